@@ -1,0 +1,108 @@
+// How units nest and cross, and how many independent comparisons there are at each level.
+//
+// An observation has one position at each level, such as oven 2 and tray 1. A unit is all the
+// observations that agree at some set of levels.
+
+import ./design { Level, Problem }
+
+// The indexes of the levels whose positions identify a kind of unit, in ascending order. With any
+// level, it has those that enclose it. It leaves out a level whose count is 1, since such a unit is
+// the same thing as the one that encloses it.
+pub type LevelSet = List<Int>
+
+pub type Structure {
+  pub readonly levels: List<Level>,
+  // For each level, the set that identifies one of its units.
+  paths: List<LevelSet>,
+  pub readonly run_count: Int,
+}
+  claim @run_count == observations(@levels)
+  claim every level in @levels { level.count >= 1 }
+
+pub spec fn observations(levels: [Level]) -> Int {
+  last = levels.last() else return 1
+  observations(levels[..levels.size - 1]) * last.count
+}
+
+pub fn Structure.new(levels: [Level]) -> Structure {
+  claim if succeeds { result.levels == levels }
+
+  if levels.is_empty() { fail Problem.no_levels }
+
+  var paths = List<LevelSet>(), run_count = 1
+  for at, level in levels {
+    invariant run_count == observations(levels[..at])
+
+    if level.count < 1 { fail Problem.no_units(level.name) }
+    if level.count > Size.max_items() / run_count { fail Problem.too_many_runs }
+    run_count *= level.count
+
+    var path: LevelSet = if level.count > 1 { [at] } else { [] }
+    for name in level.within {
+      parent = find_level(levels[..at], name) else fail Problem.unknown_parent(level.name, name)
+      path = union(path, paths[parent])
+    }
+
+    paths.push(path)
+  }
+
+  Structure { levels, paths, run_count }
+}
+
+pub fn find_level(levels: [Level], name: Str) -> Int? {
+  levels.find_where(level => level.name == name)
+}
+
+// Merges two sets of indexes.
+pub fn union(a: [Int], b: [Int]) -> List<Int> {
+  var both = a + b
+  both.sort()
+  both.dedup()
+  both
+}
+
+// Returns the levels of a set that enclose none of its others.
+pub fn Structure.innermost(self, set: [Int]) -> List<Int> {
+  set.filter(level => set.all(other => other == level or not @paths[other].has(level)))
+}
+
+// Names a kind of unit, as in "tray" or "row × column".
+pub fn Structure.name_of(self, set: [Int]) -> Text {
+  @innermost(set).map(level => @levels[level].name).join(" × ")
+}
+
+pub fn Structure.unit_count(self, set: [Int]) -> Int {
+  var units = 1
+  for level in set { units *= @levels[level].count }
+  units
+}
+
+// Returns the degrees of freedom for each kind of unit. They count the comparisons among those
+// units that aren't comparisons among any larger ones.
+pub fn Structure.degrees_of_freedom(self) -> Map<LevelSet, Int> {
+  claim result.values().sum() == @run_count - 1
+
+  var freedom = Map<LevelSet, Int>()
+  for at, level in @levels {
+    invariant freedom.values().sum() == observations(@levels[..at]) - 1
+
+    if level.count > 1 { add_level(edit freedom, @paths[at], level.count - 1) }
+  }
+
+  freedom
+}
+
+// A level brings its own comparisons, and the product of each of those with each earlier one. A
+// product belongs to the units that both of its parts are needed to identify.
+fn add_level(edit freedom: Map<LevelSet, Int>, path: LevelSet, comparisons: Int) {
+  claim freedom.values().sum() + 1 == ((old freedom).values().sum() + 1) * (comparisons + 1)
+
+  earlier = freedom.entry_list()
+  freedom.get_or_insert(path, 0) += comparisons
+  for at, entry in earlier {
+    invariant freedom.values().sum()
+      == (old freedom).values().sum() + (earlier[..at].sum(done => done.value) + 1) * comparisons
+
+    freedom.get_or_insert(union(entry.key, path), 0) += entry.value * comparisons
+  }
+}

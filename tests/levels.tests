@@ -1,0 +1,51 @@
+// Degrees of freedom from the units alone, against the textbook formulas.
+
+import nestrand { Design, Level, Plan }
+import ./helpers { level }
+
+fn plan_of(levels: [Level]) -> Plan { Plan.new(Design { levels }) }
+
+fn freedom(levels: [Level]) -> Text {
+  plan_of(levels).strata.map(stratum => "{stratum.name} {stratum.df}").join(", ")
+}
+
+test "nested levels are compared within the units that enclose them" {
+  levels = [level("day", 2), level("oven", 3, "day"), level("tray", 4, "oven")]
+  expect freedom(levels) == "day 1, oven 4, tray 18"
+  expect plan_of(levels).strata.map(stratum => stratum.units) == [2, 6, 24]
+  expect plan_of(levels).run_count == 24
+}
+
+test "crossed levels have a stratum for their crossing" {
+  expect freedom([level("row", 3), level("column", 5)]) == "row 2, column 4, row × column 8"
+}
+
+test "levels can cross inside another, and enclose another together" {
+  expect freedom([
+    level("field", 2),
+    level("row", 3, "field"),
+    level("column", 4, "field"),
+    level("plant", 2, "row column"),
+  ]) == "field 1, row 4, column 6, row × column 12, plant 24"
+}
+
+test "a level can cross a nest" {
+  expect freedom([level("oven", 2), level("tray", 3, "oven"), level("judge", 4)])
+    == "oven 1, judge 3, tray 4, oven × judge 3, tray × judge 12"
+}
+
+test "a level with a count of 1 is the same as what encloses it" {
+  expect freedom([level("day", 4), level("oven", 1, "day"), level("tray", 2, "oven")])
+    == "day 3, tray 4"
+  expect freedom([level("oven", 1)]) == ""
+}
+
+test "levels that make no sense are refused" {
+  expect plan_of([]) fails :no_levels
+  expect plan_of([level(" ", 2)]) fails :blank_name
+  expect plan_of([level("oven", 2), level("oven", 3)]) fails :duplicate_name("oven")
+  expect plan_of([level("oven", each(0, -1, Int.min_value()))]) fails :no_units("oven")
+  expect plan_of([level("oven", 2, "oven")]) fails :unknown_parent("oven", "oven")
+  expect plan_of([level("tray", 2, "oven"), level("oven", 2)]) fails :unknown_parent("tray", "oven")
+  expect plan_of([level("a", 1 << 40), level("b", 1 << 40)]) fails :too_many_runs
+}
