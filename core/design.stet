@@ -1,6 +1,11 @@
 // What a user says about an experiment, and the reasons why it may be refused.
 
-pub data Design { levels: List<Level> }
+pub data Design {
+  levels: List<Level>,
+  factors: List<Factor>,
+  // How many observations each combination of the factors' values has to get.
+  runs_per_combination: Int,
+}
 
 // A kind of unit, such as an oven or a tray. Two levels cross unless one is within the other.
 pub data Level {
@@ -12,6 +17,15 @@ pub data Level {
   within: List<Text> = [],
 }
 
+// Something that the experimenter sets, such as a temperature or a recipe.
+pub data Factor {
+  name: Text,
+  values: List<Text>,
+  // The level whose units each get one value. With several, it's applied to their crossing, as in
+  // a Latin square.
+  applied_to: List<Text>,
+}
+
 pub type Problem =
   | no_levels
   | blank_name
@@ -19,6 +33,13 @@ pub type Problem =
   | no_units(level: Text)
   | unknown_parent(level: Text, parent: Text)
   | too_many_runs
+  | too_few_values(factor: Text)
+  | duplicate_value(factor: Text, value: Text)
+  | not_applied(factor: Text)
+  | unknown_level(factor: Text, level: Text)
+  | uneven_values(factor: Text, values: Int, level: Text, count: Int)
+  | uneven_combinations(factors: List<Text>, level: Text, units: Int)
+  | wrong_run_count(stated: Int, available: Int)
 
 Problem is Shown {
   fn text(self) -> Text {
@@ -30,6 +51,14 @@ Problem is Shown {
       :unknown_parent(level, parent) =>
         "{level} is within {parent}, which isn't a level that's listed before it"
       :too_many_runs => "the design has more runs than a list can hold"
+      :too_few_values(factor) => "{factor} needs at least two values"
+      :duplicate_value(factor, value) => "{factor} has the value {value} twice"
+      :not_applied(factor) => "{factor} isn't applied to any level"
+      :unknown_level(factor, level) => "{factor} is applied to {level}, which isn't a level"
+      :uneven_values(factor, values, level, count) => "{factor} has {values} values, so the count of {level} has to be a multiple of {values}, and not {count}"
+      :uneven_combinations(factors, level, units) => "the combinations of {factors.join(" × ")} can't be shared evenly among {units} units of {level}"
+      :wrong_run_count(stated, available) =>
+        "the units give each combination {available.with_noun("run", "runs")}, and not {stated}"
     }
   }
 }

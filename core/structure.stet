@@ -61,6 +61,13 @@ pub fn union(a: [Int], b: [Int]) -> List<Int> {
   both
 }
 
+// Returns the set that identifies the crossing of these levels.
+pub fn Structure.crossing(self, levels: [Int]) -> LevelSet {
+  var set: LevelSet = []
+  for level in levels { set = union(set, @paths[level]) }
+  set
+}
+
 // Returns the levels of a set that enclose none of its others.
 pub fn Structure.innermost(self, set: [Int]) -> List<Int> {
   set.filter(level => set.all(other => other == level or not @paths[other].has(level)))

@@ -3,7 +3,11 @@
 import nestrand { Design, Level, Plan }
 import ./helpers { level }
 
-fn plan_of(levels: [Level]) -> Plan { Plan.new(Design { levels }) }
+fn plan_of(levels: [Level]) -> Plan {
+  var runs = 1
+  for each_level in levels { runs = runs *% each_level.count }
+  Plan.new(Design { levels, factors: [], runs_per_combination: runs })
+}
 
 fn freedom(levels: [Level]) -> Text {
   plan_of(levels).strata.map(stratum => "{stratum.name} {stratum.df}").join(", ")

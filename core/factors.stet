@@ -1,0 +1,72 @@
+// Ties each factor to its units, and refuses a design whose numbers can't be balanced.
+
+import ./design { Factor, Problem }
+import ./structure { LevelSet, Structure, find_level }
+
+// A factor, with the set of levels that identifies the units that receive it.
+pub data Applied { name: Text, values: List<Text>, levels: LevelSet }
+
+pub fn apply_factors(structure: Structure, factors: [Factor]) -> List<Applied> {
+  factors.map(factor => apply(structure, factor))
+}
+
+fn apply(structure: Structure, factor: Factor) -> Applied {
+  if factor.values.size < 2 { fail Problem.too_few_values(factor.name) }
+  if factor.applied_to.is_empty() { fail Problem.not_applied(factor.name) }
+
+  var seen = Set<Text>()
+  for value in factor.values {
+    if not seen.add(value) { fail Problem.duplicate_value(factor.name, value) }
+  }
+
+  levels = structure.crossing(factor.applied_to.map(name => {
+    find_level(structure.levels, name) else fail Problem.unknown_level(factor.name, name)
+  }))
+
+  // Without levels, the whole experiment is one unit, which can't take two values.
+  if levels.is_empty() {
+    fail Problem.uneven_values(factor.name, factor.values.size, factor.applied_to[0], 1)
+  }
+
+  // Each larger unit has to get each value equally often, or the factor would be mixed up with the
+  // differences among those units.
+  for at in structure.innermost(levels) {
+    level = structure.levels[at]
+    if level.count % factor.values.size != 0 {
+      fail Problem.uneven_values(factor.name, factor.values.size, level.name, level.count)
+    }
+  }
+
+  Applied { name: factor.name, values: factor.values, levels }
+}
+
+pub fn check_balance(structure: Structure, factors: [Applied], runs_per_combination: Int) {
+  for set in structure.degrees_of_freedom().keys().sorted_by(set => set.size) {
+    check_room(structure, factors, set)
+  }
+
+  available = structure.run_count / combination_count(factors)
+  if available != runs_per_combination {
+    fail Problem.wrong_run_count(runs_per_combination, available)
+  }
+}
+
+// The factors that are constant in a kind of unit have to share those units evenly.
+fn check_room(structure: Structure, factors: [Applied], set: LevelSet) {
+  constant = factors.filter(factor => factor.levels.all(level => set.has(level)))
+  units = structure.unit_count(set)
+  var share = units
+  for factor in constant {
+    if share % factor.values.size != 0 {
+      fail Problem.uneven_combinations(constant.map(it => it.name), structure.name_of(set), units)
+    }
+
+    share /= factor.values.size
+  }
+}
+
+pub fn combination_count(factors: [Applied]) -> Int {
+  var combinations = 1
+  for factor in factors { combinations *= factor.values.size }
+  combinations
+}

@@ -1,0 +1,62 @@
+// Designs that can't be balanced, and what their authors are told.
+
+import nestrand { Design, Factor, Plan }
+import ./helpers { baking, design, factor, level }
+
+fn refusal(request: Design) -> Text {
+  _ = Plan.new(request) catch problem { return "{problem}" }
+  "accepted"
+}
+
+fn with_factors(factors: [Factor]) -> Design { Design { ..baking(6), factors } }
+
+test "a factor needs its own name, distinct values and a level" {
+  expect refusal(with_factors([factor("oven", 2, "oven")])) == "the name oven is already in use"
+  expect refusal(with_factors([factor("", 2, "oven")])) == "a name is blank"
+  expect refusal(with_factors([factor("heat", each(0, 1), "oven")]))
+    == "heat needs at least two values"
+  expect refusal(with_factors([Factor { name: "heat", values: ["a", "a"], applied_to: ["oven"] }]))
+    == "heat has the value a twice"
+  expect refusal(with_factors([factor("heat", 2, "")])) == "heat isn't applied to any level"
+  expect refusal(with_factors([factor("heat", 2, "kiln")]))
+    == "heat is applied to kiln, which isn't a level"
+}
+
+test "every enclosing unit has to be able to take each value equally often" {
+  expect refusal(baking(5))
+    == "heat has 2 values, so the count of oven has to be a multiple of 2, and not 5"
+  expect Plan.new(baking(6, 2)) fails :uneven_values("recipe", 3, "tray", 2)
+  expect Plan.new(baking(1)) fails :uneven_values("heat", 2, "oven", 1)
+
+  grid = [level("row", 4), level("column", 3)]
+  expect Plan.new(design(grid, [factor("seed", 4, "row column")], 3)) fails :uneven_values(
+    "seed",
+    4,
+    "column",
+    3,
+  )
+}
+
+test "factors on the same units have to fit there together" {
+  request = design(
+    [level("oven", 6), level("tray", 2, "oven")],
+    [factor("heat", 2, "oven"), factor("steam", 2, "oven")],
+    3,
+  )
+
+  expect refusal(request)
+    == "the combinations of heat × steam can't be shared evenly among 6 units of oven"
+}
+
+test "more combinations than an Int can count are refused" {
+  factors = List.filled_by(70, i => factor("f{i}", 2, "pot"))
+  expect Plan.new(design([level("pot", 64)], factors, 1)) fails :uneven_combinations(_, "pot", 64)
+}
+
+test "the stated number of runs has to be what the units give" {
+  expect refusal(baking(6)) == "accepted"
+
+  stated = each(Int.min_value(), 0, 2, 4, Int.max_value())
+  expect refusal(Design { ..baking(6), runs_per_combination: stated })
+    == "the units give each combination 3 runs, and not {stated}"
+}
