@@ -40,6 +40,8 @@ pub type Problem =
   | uneven_values(factor: Text, values: Int, level: Text, count: Int)
   | uneven_combinations(factors: List<Text>, level: Text, units: Int)
   | wrong_run_count(stated: Int, available: Int)
+  | no_layout(factors: List<Text>)
+  | search_gave_up(max_dead_ends: Int)
 
 Problem is Shown {
   fn text(self) -> Text {
@@ -59,6 +61,9 @@ Problem is Shown {
       :uneven_combinations(factors, level, units) => "the combinations of {factors.join(" × ")} can't be shared evenly among {units} units of {level}"
       :wrong_run_count(stated, available) =>
         "the units give each combination {available.with_noun("run", "runs")}, and not {stated}"
+      :no_layout(factors) =>
+        "no regular layout balances {factors.join(" × ")} over these crossed units"
+      :search_gave_up(limit) => "no layout was found within max_dead_ends, which is {limit}"
     }
   }
 }

@@ -84,6 +84,18 @@ pub fn Structure.unit_count(self, set: [Int]) -> Int {
   units
 }
 
+// Returns the positions of a unit, given its number among its kind. The last level of the set
+// varies fastest, and the positions at other levels are 0.
+pub fn Structure.positions_of(self, set: [Int], unit: Int) -> List<Int> {
+  var positions = List.filled(@levels.size, 0), rest = unit
+  for _, level in reverse set {
+    positions[level] = rest % @levels[level].count
+    rest /= @levels[level].count
+  }
+
+  positions
+}
+
 // Returns the degrees of freedom for each kind of unit. They count the comparisons among those
 // units that aren't comparisons among any larger ones.
 pub fn Structure.degrees_of_freedom(self) -> Map<LevelSet, Int> {

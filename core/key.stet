@@ -1,0 +1,206 @@
+// Searches for a design key (Patterson and Bailey, 1978), one prime at a time.
+//
+// A position at a level, and a factor's value, are each split into digits whose bases are primes.
+// A key makes each digit of a value a linear combination of position digits, modulo their prime.
+// If those combinations are independent, every treatment combination occurs equally often.
+
+import ./design { Problem }
+import ./factors { Applied }
+import ./structure { Structure, union }
+
+// A linear combination. It has a number for each level, whose digits are the coefficients of that
+// level's position digits.
+pub type Vector = List<Int>
+
+// One digit of a factor's value.
+pub data Row { factor: Int, vector: Vector }
+
+// A combination of rows. It stands for one degree of freedom of the interaction of its factors, and
+// the levels where its vector isn't 0 decide which stratum that falls in.
+pub data Word { factors: List<Int>, vector: Vector }
+
+pub type Key {
+  pub readonly prime: Int,
+  pub readonly rows: List<Row>,
+  // Every combination of the rows, including the empty one.
+  pub readonly words: List<Word>,
+  // For each level, the place value of the first digit that no row uses.
+  unused: List<Int>,
+}
+
+type Search {
+  structure: read Structure,
+  factors: [Applied],
+  // The factor that each row is for.
+  owners: List<Int>,
+  max_dead_ends: Int,
+  dead_ends: Int = 0,
+}
+
+pub fn find_key(structure: Structure, factors: [Applied], prime: Int, max_dead_ends: Int) -> Key {
+  var owners = List<Int>()
+  for at, factor in factors {
+    for _ in prime_factors(factor.values.size).filter(each => each == prime) { owners.push(at) }
+  }
+
+  // Factors on larger units have fewer digits to choose from, so they go first.
+  owners.sort_by(owner => factors[owner].levels.size)
+
+  empty = Key {
+    prime,
+    rows: [],
+    words: [Word { factors: [], vector: List.filled(structure.levels.size, 0) }],
+    unused: List.filled(structure.levels.size, 1),
+  }
+
+  var search = Search { structure, factors, owners, max_dead_ends }
+  search.complete(empty) else fail Problem.no_layout(
+    factors.filter(it => it.values.size % prime == 0).map(it => it.name)
+  )
+}
+
+// Returns the primes whose product is n, in ascending order and with repeats.
+pub fn prime_factors(n: Int) -> List<Int> {
+  var primes = List<Int>(), rest = n
+  for divisor in 2..=n {
+    while rest % divisor == 0 {
+      primes.push(divisor)
+      rest /= divisor
+    }
+  }
+
+  primes
+}
+
+// Adds the remaining rows, trying the best first. Only crossed levels can lead to a dead end.
+fn Search.complete(edit self, take key: Key) -> Key? {
+  factor = @owners.get(key.rows.size) else return key
+  for vector in @ranked_vectors(key, factor) {
+    if @complete(key.with_row(Row { factor, vector })) is some(found) { return found }
+    @dead_ends += 1
+    if @dead_ends > @max_dead_ends { fail Problem.search_gave_up(@max_dead_ends) }
+  }
+
+  none
+}
+
+// Lists the vectors that could be this factor's next row, with the least harmful first.
+fn Search.ranked_vectors(self, key: Key, factor: Int) -> List<Vector> {
+  levels = @factors[factor].levels
+  taken = Set.of(key.words.map(word => word.vector))
+
+  // A word that matches the new row at one of the factor's innermost levels cancels it there, and
+  // so pushes their interaction out to larger units.
+  var matches = Map<(Int, Int), List<Int>>()
+  innermost = @structure.innermost(levels)
+  for at, word in key.words {
+    for level in innermost {
+      matches.get_or_insert((level, word.vector[level]), []).push(at)
+    }
+  }
+
+  var ranked = List<(List<Int>, Vector)>()
+  for vector in @candidates(key, levels) {
+    if taken.has(vector) { continue }
+    rivals = innermost.flat_map(level => matches.get((level, vector[level])) else [])
+    if @harm(key, Row { factor, vector }, rivals) is some(harm) { ranked.push((harm, vector)) }
+  }
+
+  ranked.sort_by(((harm, _)) => harm[..])
+  ranked.map(((_, vector)) => vector)
+}
+
+// Lists the vectors over these levels, leaving out those that only relabel units. At each level, a
+// vector either combines digits that are in use, or is the next unused digit alone. That digit then
+// makes the enclosing levels' coefficients irrelevant, so they stay 0.
+fn Search.candidates(self, key: Key, levels: [Int]) -> List<Vector> {
+  var vectors: List<Vector> = [List.filled(@structure.levels.size, 0)]
+  for _, level in reverse levels {
+    unused = key.unused[level]
+    has_unused = @structure.levels[level].count / unused % key.prime == 0
+    choices = if has_unused { unused + 1 } else { unused }
+    inner = levels.filter(other => other != level and @structure.crossing([other]).has(level))
+
+    vectors = vectors.flat_map(vector => {
+      if inner.any(other => vector[other] == key.unused[other]) { return [vector] }
+      List.filled_by(choices, choice => {
+        var next = copy vector
+        next[level] = choice
+        next
+      })
+    })
+  }
+
+  vectors
+}
+
+// Counts the levels by which a row pushes interactions out, for each number of factors in them. So
+// comparing two results spares the simplest interactions first. It's none if the row would push out
+// the factor's own effect.
+fn Search.harm(self, key: Key, row: Row, rivals: [Int]) -> List<Int>? {
+  levels = @factors[row.factor].levels
+  var harm = List.filled(@factors.size + 1, 0)
+  for at in rivals {
+    word = key.words[at]
+    order = word.factors.count(other => other != row.factor) + 1
+    if order == 1 { return none }
+
+    kept = @structure.crossing(differences(word.vector, row.vector))
+    harm[order] += levels.count(level => not kept.has(level))
+  }
+
+  harm
+}
+
+// Returns the levels at which two vectors differ.
+pub fn differences(a: Vector, b: Vector) -> List<Int> {
+  var levels = List<Int>()
+  for level, coefficients in a {
+    if coefficients != b[level] { levels.push(level) }
+  }
+
+  levels
+}
+
+fn Key.with_row(self, row: Row) -> Key {
+  var next = copy self
+  next.rows.push(row)
+  for level, coefficients in row.vector {
+    if coefficients == @unused[level] { next.unused[level] *= @prime }
+  }
+
+  for word in @words {
+    factors = union(word.factors, [row.factor])
+    var vector = copy word.vector
+    for _ in 1..@prime {
+      for level, coefficients in row.vector {
+        vector[level] = add_digits(vector[level], coefficients, @prime)
+      }
+
+      next.words.push(Word { factors, vector })
+    }
+  }
+
+  next
+}
+
+// Adds two numbers digit by digit, with no carries.
+fn add_digits(a: Int, b: Int, prime: Int) -> Int {
+  if a == 0 or b == 0 { return a + b }
+  add_digits(a / prime, b / prime, prime) * prime + (a + b) % prime
+}
+
+// Returns the digit that a row gives to the observation at these positions.
+pub fn Key.digit(self, row: Row, positions: [Int]) -> Int {
+  var digit = 0
+  for level, position in positions {
+    var coefficients = row.vector[level], rest = position
+    while coefficients > 0 {
+      digit = (digit + coefficients % @prime * (rest % @prime)) % @prime
+      coefficients /= @prime
+      rest /= @prime
+    }
+  }
+
+  digit
+}
