@@ -5,10 +5,12 @@ pub module
 
 import ./core/design { check_names }
 import ./core/factors { apply_factors, check_balance }
+import ./core/layout { Layout }
 import ./core/strata { strata_of }
 import ./core/structure { Structure }
 
 pub type Design = design.Design
+pub type Effect = strata.Effect
 pub type Factor = design.Factor
 pub type Level = design.Level
 pub type Problem = design.Problem
@@ -22,11 +24,15 @@ pub type Plan {
   pub readonly strata: List<Stratum>,
 }
   claim @strata.sum(stratum => stratum.df) == @run_count - 1
+  claim every stratum in @strata { strata.adds_up(stratum) }
 
-pub fn Plan.new(request: Design) -> Plan fails Problem {
+// Finds a balanced layout. The search only meets dead ends where levels cross, and it gives up
+// after `max_dead_ends` of them for any one prime, so that a hopeless design can't run for hours.
+pub fn Plan.new(request: Design, max_dead_ends: Int = 10_000) -> Plan fails Problem {
   check_names(request.levels.map(level => level.name) + request.factors.map(factor => factor.name))
   units = Structure.new(request.levels)
   applied = apply_factors(units, request.factors)
   check_balance(units, applied, request.runs_per_combination)
-  Plan { run_count: units.run_count, strata: strata_of(units) }
+  balanced = Layout.new(units, applied, max_dead_ends)
+  Plan { run_count: units.run_count, strata: strata_of(units, applied, balanced) }
 }

@@ -76,6 +76,7 @@ pub fn prime_factors(n: Int) -> List<Int> {
 fn Search.complete(edit self, take key: Key) -> Key? {
   factor = @owners.get(key.rows.size) else return key
   for vector in @ranked_vectors(key, factor) {
+    // allow(may-not-terminate): each call adds a row, and a design has fewer than 64 of those.
     if @complete(key.with_row(Row { factor, vector })) is some(found) { return found }
     @dead_ends += 1
     if @dead_ends > @max_dead_ends { fail Problem.search_gave_up(@max_dead_ends) }
@@ -186,8 +187,13 @@ fn Key.with_row(self, row: Row) -> Key {
 
 // Adds two numbers digit by digit, with no carries.
 fn add_digits(a: Int, b: Int, prime: Int) -> Int {
-  if a == 0 or b == 0 { return a + b }
-  add_digits(a / prime, b / prime, prime) * prime + (a + b) % prime
+  var sum = 0, place = 1
+  while place <= max(a, b) {
+    sum += (a / place + b / place) % prime * place
+    place *= prime
+  }
+
+  sum
 }
 
 // Returns the digit that a row gives to the observation at these positions.

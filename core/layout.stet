@@ -1,8 +1,8 @@
 // A balanced layout, before it's shuffled.
 
 import ./factors { Applied }
-import ./key { Key, find_key, prime_factors }
-import ./structure { Structure, union }
+import ./key { Key, differences, find_key, prime_factors }
+import ./structure { LevelSet, Structure, union }
 
 // It has a key for each prime that divides some factor's number of values. Digits in different
 // primes are independent of each other, by the Chinese remainder theorem.
@@ -23,4 +23,33 @@ pub fn Layout.value_at(self, factor: Int, positions: [Int]) -> Int {
   }
 
   value
+}
+
+// The main effect or interaction of some factors, as far as it falls in one stratum.
+pub data Term { levels: LevelSet, factors: List<Int> }
+
+// Returns the degrees of freedom of each term. One of them is a choice of a word from every key.
+pub fn Layout.terms(self, structure: Structure) -> Map<Term, Int> {
+  mean = Term { levels: [], factors: [] }
+  zero = List.filled(structure.levels.size, 0)
+  var terms = Map.of_pairs([(mean, 1)])
+  for key in @keys {
+    var next = Map<Term, Int>()
+    for word in key.words {
+      levels = structure.crossing(differences(word.vector, zero))
+      for term, df in terms {
+        product = Term {
+          levels: union(term.levels, levels),
+          factors: union(term.factors, word.factors),
+        }
+
+        next.get_or_insert(product, 0) += df
+      }
+    }
+
+    terms = next
+  }
+
+  terms.swap_remove(mean)
+  terms
 }

@@ -1,25 +1,95 @@
 // The table of degrees of freedom.
 
-import ./structure { Structure }
+import ./factors { Applied }
+import ./layout { Layout, Term }
+import ./structure { LevelSet, Structure }
 
 // The comparisons that are available among one kind of unit.
 pub data Stratum {
   // A level, such as "tray", or a crossing of levels, such as "row × column".
   name: Text,
+  // The indexes of the design's levels whose positions identify such a unit.
+  levels: List<Int>,
   // How many such units the whole experiment has.
   units: Int,
   df: Int,
+  // The effects that are estimated here, with the simplest first.
+  effects: List<Effect>,
+  // What the effects leave of `df`. It measures the error that they're tested against.
+  error_df: Size,
+}
+
+// A main effect or an interaction. One that's split over several strata is listed in each.
+pub data Effect {
+  factors: List<Text>,
+  df: Int,
+  // Whether it's estimated among larger units than its factors call for, and so less precisely.
+  is_confounded: Bool,
+}
+
+pub fn Effect.name(self) -> Text { @factors.join(" × ") }
+
+pub spec fn adds_up(stratum: Stratum) -> Bool {
+  stratum.effects.sum(effect => effect.df) + stratum.error_df == stratum.df
 }
 
 // Lists the strata, with each one after those of the units that enclose it.
-pub fn strata_of(structure: Structure) -> List<Stratum> {
+pub fn strata_of(structure: Structure, factors: [Applied], layout: Layout) -> List<Stratum> {
   claim result.sum(stratum => stratum.df) == structure.run_count - 1
+  claim every stratum in result { adds_up(stratum) }
 
+  effects = effects_by_stratum(structure, factors, layout)
   var entries = structure.degrees_of_freedom().entry_list()
   entries.sort_by(entry => (entry.key.size, entry.key[..]))
-  entries.map(entry => Stratum {
-    name: structure.name_of(entry.key),
-    units: structure.unit_count(entry.key),
-    df: entry.value,
-  })
+
+  var strata = List<Stratum>()
+  for at, entry in entries {
+    invariant strata.sum(stratum => stratum.df) == entries[..at].sum(done => done.value)
+
+    strata.push(stratum_of(structure, entry.key, entry.value, effects.get(entry.key) else []))
+  }
+
+  strata
+}
+
+fn stratum_of(
+  structure: Structure,
+  levels: LevelSet,
+  df: Int,
+  take effects: List<Effect>,
+) -> Stratum {
+  claim result.df == df and adds_up(result)
+
+  Stratum {
+    name: structure.name_of(levels),
+    levels,
+    units: structure.unit_count(levels),
+    df,
+    error_df: df - effects.sum(effect => effect.df),
+    effects,
+  }
+}
+
+fn effects_by_stratum(
+  structure: Structure,
+  factors: [Applied],
+  layout: Layout,
+) -> Map<LevelSet, List<Effect>> {
+  var terms = layout.terms(structure).into_list()
+  terms.sort_by(((term, _)) => (term.factors.size, term.factors[..]))
+
+  var effects = Map<LevelSet, List<Effect>>()
+  for (term, df) in terms {
+    effects.get_or_insert(term.levels, []).push(Effect {
+      factors: term.factors.map(at => factors[at].name),
+      df,
+      is_confounded: is_confounded(term, factors),
+    })
+  }
+
+  effects
+}
+
+fn is_confounded(term: Term, factors: [Applied]) -> Bool {
+  term.factors.any(at => factors[at].levels.any(level => not term.levels.has(level)))
 }
