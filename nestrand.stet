@@ -4,8 +4,9 @@
 pub module
 
 import ./core/design { check_names }
-import ./core/factors { apply_factors, check_balance }
+import ./core/factors { Applied, apply_factors, check_balance }
 import ./core/layout { Layout }
+import ./core/replication { is_fair, replication_of }
 import ./core/strata { strata_of }
 import ./core/structure { Structure }
 
@@ -14,7 +15,9 @@ pub type Effect = strata.Effect
 pub type Factor = design.Factor
 pub type Level = design.Level
 pub type Problem = design.Problem
+pub type Replication = replication.Replication
 pub type Stratum = strata.Stratum
+pub type Verdict = replication.Verdict
 
 // What a design can show.
 pub type Plan {
@@ -22,9 +25,16 @@ pub type Plan {
   pub readonly run_count: Int,
   // The degrees of freedom at each level, from the largest units to the smallest.
   pub readonly strata: List<Stratum>,
+  // What each factor's evidence rests on, in the design's order.
+  pub readonly replication: List<Replication>,
+  factors: List<Applied>,
 }
   claim @strata.sum(stratum => stratum.df) == @run_count - 1
   claim every stratum in @strata { strata.adds_up(stratum) }
+  claim @replication.size == @factors.size
+  claim every at, factor in @factors {
+    any stratum in @strata { is_fair(@replication[at], factor, stratum) }
+  }
 
 // Finds a balanced layout. The search only meets dead ends where levels cross, and it gives up
 // after `max_dead_ends` of them for any one prime, so that a hopeless design can't run for hours.
@@ -34,5 +44,19 @@ pub fn Plan.new(request: Design, max_dead_ends: Int = 10_000) -> Plan fails Prob
   applied = apply_factors(units, request.factors)
   check_balance(units, applied, request.runs_per_combination)
   balanced = Layout.new(units, applied, max_dead_ends)
-  Plan { run_count: units.run_count, strata: strata_of(units, applied, balanced) }
+  table = strata_of(units, applied, balanced)
+  Plan {
+    run_count: units.run_count,
+    strata: table,
+    replication: applied.map(factor => replication_of(factor, table)),
+    factors: applied,
+  }
+}
+
+// Returns the factors that have no true replication. The experiment can be run, but it can't show
+// that they matter.
+pub fn Plan.flagged(self) -> List<Replication> {
+  claim every each in @replication { result.has(each) == each.is_flagged() }
+
+  @replication.filter(each => each.is_flagged())
 }

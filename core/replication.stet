@@ -1,0 +1,62 @@
+// Works out what counts as true replication for each factor.
+
+import ./factors { Applied }
+import ./strata { Stratum }
+
+pub type Verdict =
+  | replicated
+  // Each value goes to just one unit, so its effect can't be told from that unit's own quirks,
+  // however many times the unit is measured.
+  | one_unit_per_value
+  // Each value goes to several units, but the effects use up all the comparisons among them. The
+  // factor can only be tested by assuming that some other effect is zero.
+  | no_error_df
+
+pub data Replication {
+  factor: Text,
+  // The name of the stratum whose units are the factor's true replicates.
+  stratum: Text,
+  units_per_value: Int,
+  // The degrees of freedom of the error that the factor has to be tested against.
+  error_df: Size,
+  verdict: Verdict,
+}
+
+pub fn Replication.is_flagged(self) -> Bool { @verdict != :replicated }
+
+// A factor is judged by the units that receive it, and passes exactly when there are two of them
+// for each value and they leave some error to test it against.
+pub spec fn is_fair(replication: Replication, factor: Applied, stratum: Stratum) -> Bool {
+  stratum.levels == factor.levels
+    and replication.factor == factor.name
+    and replication.stratum == stratum.name
+    and replication.error_df == stratum.error_df
+    and replication.is_flagged()
+      == (stratum.units < 2 * factor.values.size or stratum.error_df == 0)
+}
+
+pub fn replication_of(factor: Applied, strata: [Stratum]) -> Replication {
+  claim any stratum in strata { is_fair(result, factor, stratum) }
+
+  own = strata.first_where(stratum => stratum.levels == factor.levels)
+    else panic("every kind of unit has a stratum")
+
+  units_per_value = own.units / factor.values.size
+  Replication {
+    factor: factor.name,
+    stratum: own.name,
+    units_per_value,
+    error_df: own.error_df,
+    verdict: verdict_for(units_per_value, own.error_df),
+  }
+}
+
+fn verdict_for(units_per_value: Int, error_df: Size) -> Verdict {
+  if units_per_value < 2 {
+    :one_unit_per_value
+  } else if error_df == 0 {
+    :no_error_df
+  } else {
+    :replicated
+  }
+}
