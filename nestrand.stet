@@ -7,6 +7,7 @@ import ./core/design { check_names }
 import ./core/factors { Applied, apply_factors, check_balance }
 import ./core/layout { Layout }
 import ./core/replication { is_fair, replication_of }
+import ./core/sheet { sheet_of }
 import ./core/strata { strata_of }
 import ./core/structure { Structure }
 
@@ -16,10 +17,12 @@ pub type Factor = design.Factor
 pub type Level = design.Level
 pub type Problem = design.Problem
 pub type Replication = replication.Replication
+pub type Run = sheet.Run
+pub type RunSheet = sheet.RunSheet
 pub type Stratum = strata.Stratum
 pub type Verdict = replication.Verdict
 
-// What a design can show.
+// A balanced layout for a design, and what it can show. Nothing in it depends on a seed.
 pub type Plan {
   // The number of observations.
   pub readonly run_count: Int,
@@ -27,7 +30,9 @@ pub type Plan {
   pub readonly strata: List<Stratum>,
   // What each factor's evidence rests on, in the design's order.
   pub readonly replication: List<Replication>,
+  units: Structure,
   factors: List<Applied>,
+  layout: Layout,
 }
   claim @strata.sum(stratum => stratum.df) == @run_count - 1
   claim every stratum in @strata { strata.adds_up(stratum) }
@@ -49,7 +54,9 @@ pub fn Plan.new(request: Design, max_dead_ends: Int = 10_000) -> Plan fails Prob
     run_count: units.run_count,
     strata: table,
     replication: applied.map(factor => replication_of(factor, table)),
+    units,
     factors: applied,
+    layout: balanced,
   }
 }
 
@@ -60,3 +67,7 @@ pub fn Plan.flagged(self) -> List<Replication> {
 
   @replication.filter(each => each.is_flagged())
 }
+
+// Shuffles the layout. The same design and seed always give the same sheet, so draw a fresh seed
+// for each experiment, and keep it with the results.
+pub fn Plan.randomize(self, seed: Int) -> RunSheet { sheet_of(@units, @factors, @layout, seed) }

@@ -68,6 +68,11 @@ pub fn Structure.crossing(self, levels: [Int]) -> LevelSet {
   set
 }
 
+// Returns the set that identifies the unit around one of this level's.
+pub fn Structure.enclosing(self, level: Int) -> LevelSet {
+  @paths[level].filter(other => other != level)
+}
+
 // Returns the levels of a set that enclose none of its others.
 pub fn Structure.innermost(self, set: [Int]) -> List<Int> {
   set.filter(level => set.all(other => other == level or not @paths[other].has(level)))
@@ -82,6 +87,13 @@ pub fn Structure.unit_count(self, set: [Int]) -> Int {
   var units = 1
   for level in set { units *= @levels[level].count }
   units
+}
+
+// Returns the number, among its kind, of the unit that has these positions.
+pub fn Structure.unit_at(self, set: [Int], positions: [Int]) -> Int {
+  var unit = 0
+  for level in set { unit = unit * @levels[level].count + positions[level] }
+  unit
 }
 
 // Returns the positions of a unit, given its number among its kind. The last level of the set
