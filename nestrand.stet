@@ -6,6 +6,7 @@ pub module
 import ./core/design { check_names }
 import ./core/factors { Applied, apply_factors, check_balance }
 import ./core/layout { Layout }
+import ./core/order { run_order, setup_count }
 import ./core/replication { is_fair, replication_of }
 import ./core/sheet { sheet_of }
 import ./core/strata { strata_of }
@@ -66,6 +67,13 @@ pub fn Plan.flagged(self) -> List<Replication> {
   claim every each in @replication { result.has(each) == each.is_flagged() }
 
   @replication.filter(each => each.is_flagged())
+}
+
+// Returns how many times each factor has to be set, when a sheet is worked from the top. A unit
+// needs its own setup even if the one before had the same value, or the two aren't independent.
+pub fn Plan.setups(self) -> Map<Text, Int> {
+  order = run_order(@units, @factors)
+  Map.of(@factors, factor => (factor.name, setup_count(@units, order, factor)))
 }
 
 // Shuffles the layout. The same design and seed always give the same sheet, so draw a fresh seed

@@ -24,6 +24,9 @@ pub data Factor {
   // The level whose units each get one value. With several, it's applied to their crossing, as in
   // a Latin square.
   applied_to: List<Text>,
+  // Keeps each of its units' runs together on the sheet, so that it's set once for each unit. If
+  // the units of two such factors cross, only the factor with fewer units can have that.
+  is_hard_to_change: Bool = false,
 }
 
 pub type Problem =

@@ -4,7 +4,7 @@ import ./design { Factor, Problem }
 import ./structure { LevelSet, Structure, find_level }
 
 // A factor, with the set of levels that identifies the units that receive it.
-pub data Applied { name: Text, values: List<Text>, levels: LevelSet }
+pub data Applied { name: Text, values: List<Text>, levels: LevelSet, is_hard_to_change: Bool }
 
 pub fn apply_factors(structure: Structure, factors: [Factor]) -> List<Applied> {
   factors.map(factor => apply(structure, factor))
@@ -37,7 +37,12 @@ fn apply(structure: Structure, factor: Factor) -> Applied {
     }
   }
 
-  Applied { name: factor.name, values: factor.values, levels }
+  Applied {
+    name: factor.name,
+    values: factor.values,
+    levels,
+    is_hard_to_change: factor.is_hard_to_change,
+  }
 }
 
 pub fn check_balance(structure: Structure, factors: [Applied], runs_per_combination: Int) {

@@ -2,6 +2,7 @@
 
 import ./factors { Applied }
 import ./layout { Layout }
+import ./order { run_order }
 import ./shuffle { Shuffle }
 import ./structure { Structure }
 
@@ -42,7 +43,7 @@ pub fn sheet_of(structure: Structure, factors: [Applied], layout: Layout, seed: 
 }
 
 fn runs_of(structure: Structure, factors: [Applied], settings: [Settings]) -> List<Run> {
-  order = List.filled_by(structure.levels.size, level => level)
+  order = run_order(structure, factors)
   List.filled_by(structure.run_count, at => {
     run_at(structure, factors, settings, structure.positions_of(order, at))
   })
