@@ -3,6 +3,7 @@
 
 pub module
 
+import ./core/balance { gives_each, is_balanced }
 import ./core/design { check_names }
 import ./core/factors { Applied, apply_factors, check_balance }
 import ./core/layout { Layout }
@@ -27,6 +28,7 @@ pub type Verdict = replication.Verdict
 pub type Plan {
   // The number of observations.
   pub readonly run_count: Int,
+  pub readonly runs_per_combination: Int,
   // The degrees of freedom at each level, from the largest units to the smallest.
   pub readonly strata: List<Stratum>,
   // What each factor's evidence rests on, in the design's order.
@@ -53,6 +55,7 @@ pub fn Plan.new(request: Design, max_dead_ends: Int = 10_000) -> Plan fails Prob
   table = strata_of(units, applied, balanced)
   Plan {
     run_count: units.run_count,
+    runs_per_combination: request.runs_per_combination,
     strata: table,
     replication: applied.map(factor => replication_of(factor, table)),
     units,
@@ -78,4 +81,13 @@ pub fn Plan.setups(self) -> Map<Text, Int> {
 
 // Shuffles the layout. The same design and seed always give the same sheet, so draw a fresh seed
 // for each experiment, and keep it with the results.
-pub fn Plan.randomize(self, seed: Int) -> RunSheet { sheet_of(@units, @factors, @layout, seed) }
+pub fn Plan.randomize(self, seed: Int) -> RunSheet {
+  claim gives_each(result.runs, @factors, @runs_per_combination)
+
+  shuffled = sheet_of(@units, @factors, @layout, seed)
+  if not is_balanced(shuffled.runs, @factors, @runs_per_combination) {
+    panic("the layout isn't balanced")
+  }
+
+  shuffled
+}
