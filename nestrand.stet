@@ -5,13 +5,13 @@ pub module
 
 import ./core/balance { gives_each, is_balanced }
 import ./core/design { check_names }
-import ./core/factors { Applied, apply_factors, check_balance }
+import ./core/factors { Applied, apply_factors, are_applied, check_balance }
 import ./core/layout { Layout }
 import ./core/order { run_order, setup_count }
 import ./core/replication { is_fair, replication_of }
-import ./core/sheet { sheet_of }
+import ./core/sheet { is_constant_in_units, sheet_of }
 import ./core/strata { strata_of }
-import ./core/structure { Structure }
+import ./core/structure { Structure, observations }
 
 pub type Design = design.Design
 pub type Effect = strata.Effect
@@ -37,6 +37,7 @@ pub type Plan {
   factors: List<Applied>,
   layout: Layout,
 }
+  claim @run_count == @units.run_count
   claim @strata.sum(stratum => stratum.df) == @run_count - 1
   claim every stratum in @strata { strata.adds_up(stratum) }
   claim @replication.size == @factors.size
@@ -47,6 +48,12 @@ pub type Plan {
 // Finds a balanced layout. The search only meets dead ends where levels cross, and it gives up
 // after `max_dead_ends` of them for any one prime, so that a hopeless design can't run for hours.
 pub fn Plan.new(request: Design, max_dead_ends: Int = 10_000) -> Plan fails Problem {
+  claim if succeeds {
+    result.run_count == observations(request.levels)
+      and result.runs_per_combination == request.runs_per_combination
+      and are_applied(request.factors, result.factors)
+  }
+
   check_names(request.levels.map(level => level.name) + request.factors.map(factor => factor.name))
   units = Structure.new(request.levels)
   applied = apply_factors(units, request.factors)
@@ -82,6 +89,8 @@ pub fn Plan.setups(self) -> Map<Text, Int> {
 // Shuffles the layout. The same design and seed always give the same sheet, so draw a fresh seed
 // for each experiment, and keep it with the results.
 pub fn Plan.randomize(self, seed: Int) -> RunSheet {
+  claim result.runs.size == @run_count
+  claim is_constant_in_units(result.runs, @factors)
   claim gives_each(result.runs, @factors, @runs_per_combination)
 
   shuffled = sheet_of(@units, @factors, @layout, seed)

@@ -6,7 +6,16 @@ import ./structure { LevelSet, Structure, find_level }
 // A factor, with the set of levels that identifies the units that receive it.
 pub data Applied { name: Text, values: List<Text>, levels: LevelSet, is_hard_to_change: Bool }
 
+// No factor or value is lost or changed.
+pub spec fn are_applied(factors: [Factor], applied: [Applied]) -> Bool {
+  applied.size == factors.size and every at, factor in factors {
+    applied[at].name == factor.name and applied[at].values == factor.values
+  }
+}
+
 pub fn apply_factors(structure: Structure, factors: [Factor]) -> List<Applied> {
+  claim if succeeds { are_applied(factors, result) }
+
   factors.map(factor => apply(structure, factor))
 }
 

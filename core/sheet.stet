@@ -4,7 +4,7 @@ import ./factors { Applied }
 import ./layout { Layout }
 import ./order { run_order }
 import ./shuffle { Shuffle }
-import ./structure { Structure }
+import ./structure { Structure, same_unit_same_number, unit_number }
 
 pub data RunSheet {
   // The names of the levels and the factors, in the design's order.
@@ -25,7 +25,24 @@ pub data Run {
 // The value that a factor has in each of its units.
 type Settings = List<Text>
 
+// Two runs in the same one of a factor's units have the same value of that factor.
+pub spec fn is_constant_in_units(runs: [Run], factors: [Applied]) -> Bool {
+  every a in runs {
+    every b in runs {
+      every at, factor in factors { agree(a, b, at, factor) }
+    }
+  }
+}
+
+spec fn agree(a: Run, b: Run, at: Int, factor: Applied) -> Bool {
+  if every level in factor.levels { a.units.get(level) == b.units.get(level) } {
+    a.values.get(at) is some(value) and b.values.get(at) == value
+  }
+}
+
 pub fn sheet_of(structure: Structure, factors: [Applied], layout: Layout, seed: Int) -> RunSheet {
+  claim result.runs.size == structure.run_count and is_constant_in_units(result.runs, factors)
+
   shuffle = Shuffle.new(structure, seed)
   settings = List.filled_by(factors.size, at => {
     factor = factors[at]
@@ -43,18 +60,54 @@ pub fn sheet_of(structure: Structure, factors: [Applied], layout: Layout, seed: 
 }
 
 fn runs_of(structure: Structure, factors: [Applied], settings: [Settings]) -> List<Run> {
+  claim result.size == structure.run_count and is_constant_in_units(result, factors)
+
   order = run_order(structure, factors)
-  List.filled_by(structure.run_count, at => {
-    run_at(structure, factors, settings, structure.positions_of(order, at))
-  })
+  var runs = List<Run>()
+  for at in 0..structure.run_count {
+    invariant runs.size == at and every run in runs { follows(run, structure, factors, settings) }
+
+    runs.push(run_at(structure, factors, settings, structure.positions_of(order, at)))
+  }
+
+  prove every a in runs {
+    every b in runs {
+      every at, factor in factors { agree(a, b, at, factor) }
+    }
+  } by {
+    same_unit_same_number(structure.levels, factor.levels, from_zero(a.units), from_zero(b.units))
+  }
+
+  runs
 }
 
 fn run_at(structure: Structure, factors: [Applied], settings: [Settings], positions: [Int]) -> Run {
-  Run {
-    units: positions.map(position => position + 1),
-    values: List.filled_by(
-      factors.size,
-      at => settings[at][structure.unit_at(factors[at].levels, positions)],
-    ),
+  claim follows(result, structure, factors, settings)
+
+  var values = List<Text>()
+  for at, factor in factors {
+    invariant values.size == at
+    invariant every done in 0..at {
+      settings.get(done) is some(by_unit)
+        and by_unit.get(unit_number(structure.levels, factors[done].levels, positions))
+          == values[done]
+    }
+
+    values.push(settings[at][structure.unit_at(factor.levels, positions)])
+  }
+
+  units = positions.map(position => position + 1)
+  prove from_zero(units) == positions
+  Run { units, values }
+}
+
+// Each of a run's values is the setting of the unit that it's in.
+spec fn follows(run: Run, structure: Structure, factors: [Applied], settings: [Settings]) -> Bool {
+  every at, factor in factors {
+    run.values.get(at) is some(value)
+      and settings.get(at) is some(by_unit)
+      and by_unit.get(unit_number(structure.levels, factor.levels, from_zero(run.units))) == value
   }
 }
+
+spec fn from_zero(units: [Int]) -> [Int] { units.map(position => position - 1) }

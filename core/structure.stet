@@ -14,7 +14,7 @@ pub type Structure {
   pub readonly levels: List<Level>,
   // For each level, the set that identifies one of its units.
   paths: List<LevelSet>,
-  pub readonly run_count: Int,
+  pub readonly run_count: Size,
 }
   claim @run_count == observations(@levels)
   claim every level in @levels { level.count >= 1 }
@@ -91,9 +91,31 @@ pub fn Structure.unit_count(self, set: [Int]) -> Int {
 
 // Returns the number, among its kind, of the unit that has these positions.
 pub fn Structure.unit_at(self, set: [Int], positions: [Int]) -> Int {
+  claim result == unit_number(@levels, set, positions)
+
   var unit = 0
-  for level in set { unit = unit * @levels[level].count + positions[level] }
+  for at, level in set {
+    invariant unit == unit_number(@levels, set[..at], positions)
+
+    unit = unit * @levels[level].count + positions[level]
+  }
+
   unit
+}
+
+pub spec fn unit_number(levels: [Level], set: [Int], positions: [Int]) -> Int {
+  last = set.last() else return 0
+  unit_number(levels, set[..set.size - 1], positions) * (levels.get(last)?.count else 0)
+    + (positions.get(last) else 0)
+}
+
+// A unit's number depends on nothing but the positions in its set.
+pub proof fn same_unit_same_number(levels: [Level], set: [Int], a: [Int], b: [Int]) {
+  claim if every level in set { a.get(level) == b.get(level) } {
+    unit_number(levels, set, a) == unit_number(levels, set, b)
+  }
+
+  if set.size > 0 { same_unit_same_number(levels, set[..set.size - 1], a, b) }
 }
 
 // Returns the positions of a unit, given its number among its kind. The last level of the set
