@@ -1,0 +1,113 @@
+// Random designs, with every rule checked on the sheet by the model.
+
+import nestrand { Design, Factor, Level, Plan, Run }
+import random
+import ./helpers { factor }
+import ./model { Subset, count_units, is_inside, levels_of, members, unit_of }
+
+// Up to four levels and 144 runs, nested and crossed in any way, and as many as four factors.
+fn random_design(seed: Int) -> Design {
+  var rng = random.new(seed), levels = List<Level>(), runs = 1
+  for at in 0..rng.between(1, 4) {
+    count =
+      rng.choice([1, 2, 2, 3, 4, 4, 6, 8, 9].filter(n => n * runs <= 144)) else panic("1 fits")
+    within = levels.filter(_ => rng.chance(0.5)).map(level => level.name)
+    levels.push(Level { name: "level{at}", count, within })
+    runs *= count
+  }
+
+  var request = Design { levels, factors: [], runs_per_combination: runs }
+  for at in 0..24 {
+    values = rng.choice([2, 2, 3, 4, 6]) else panic("the list isn't empty")
+    applied_to = rng.sample(levels, rng.between(1, 3)).map(level => level.name).join(" ")
+    larger = Design {
+      levels,
+      factors: request.factors
+        + [Factor { ..factor("f{at}", values, applied_to), is_hard_to_change: rng.chance(0.3) }],
+      runs_per_combination: request.runs_per_combination / values,
+    }
+
+    // Whether a refusal is right is tested in existence.tests.
+    _ = Plan.new(larger) catch _ { continue }
+    if larger.factors.size <= 4 { request = larger }
+  }
+
+  request
+}
+
+fn expect_balance(request: Design, runs: [Run]) {
+  var observations = 1, combinations = 1
+  for level in request.levels { observations *= level.count }
+  for each_factor in request.factors { combinations *= each_factor.values.size }
+  expect runs.size == observations and Set.of(runs.map(run => run.units)).size == observations
+  for at, level in request.levels { expect runs.all(run => 1 <= run.units[at] <= level.count) }
+
+  groups = runs.group_by(run => run.values)
+  expect groups.size == combinations
+  expect groups.all((_, group) => group.size == request.runs_per_combination)
+}
+
+fn expect_table(request: Design, plan: Plan, runs: [Run]) {
+  effects = model.effect_df(request, runs)
+  strata = model.stratum_df(request, runs).filter((levels, df) => levels != 0 and df > 0)
+  expect plan.strata.size == strata.size
+  for levels, df in strata {
+    varying = members(levels, request.levels.size).filter(at => request.levels[at].count > 1)
+    stratum = plan.strata.first_where(it => it.levels == varying) else panic("a stratum is missing")
+    expect stratum.df == df and stratum.units == count_units(runs, levels)
+
+    here = effects.filter((key, share) => key.0 == levels and share != 0)
+    expect stratum.effects.size == here.size and stratum.error_df == df - here.values().sum()
+    for (_, subset), share in here {
+      factors = members(subset, request.factors.size).map(at => request.factors[at])
+      effect = stratum.effects.first_where(it => it.factors == factors.map(each => each.name))
+        else panic("an effect is missing")
+
+      var needed: Subset = 0
+      for each_factor in factors { needed = needed | levels_of(request, each_factor) }
+      expect effect.df == share
+      expect effect.is_confounded == (stratum.units < count_units(runs, needed))
+      expect factors.size > 1 or not effect.is_confounded
+    }
+  }
+}
+
+fn expect_replication(request: Design, plan: Plan, runs: [Run]) {
+  for at, each_factor in request.factors {
+    levels = levels_of(request, each_factor)
+    units = runs.group_by(run => unit_of(run, levels))
+    expect units.all((_, group) => group.all(run => run.values[at] == group[0].values[at]))
+
+    replicates = units.count((_, group) => group[0].values[at] == each_factor.values[0])
+    home = plan.strata.first_where(
+      stratum => stratum.effects.any(it => it.factors == [each_factor.name])
+    ) else panic("a main effect is missing")
+
+    reported = plan.replication[at]
+    expect reported.units_per_value == replicates
+    expect reported.stratum == home.name and reported.error_df == home.error_df
+    expect plan.flagged().has(reported) == (replicates == 1 or home.error_df == 0)
+  }
+}
+
+fn expect_setups(request: Design, plan: Plan, runs: [Run]) {
+  hard = request.factors.filter(it => it.is_hard_to_change).map(it => levels_of(request, it))
+  is_nest = hard.all(a => hard.all(b => is_inside(a, b) or is_inside(b, a)))
+  for each_factor in request.factors {
+    levels = levels_of(request, each_factor)
+    visits = runs.chunks_by(run => unit_of(run, levels)).size
+    expect plan.setups().get(each_factor.name) == visits
+    if is_nest and each_factor.is_hard_to_change { expect visits == count_units(runs, levels) }
+  }
+}
+
+test "a plan says what's true of its sheet" (design_seed: Int, seed: Int) {
+  set_time_limit(120s)
+  request = random_design(design_seed)
+  plan = Plan.new(request)
+  runs = plan.randomize(seed).runs
+  expect_balance(request, runs)
+  expect_table(request, plan, runs)
+  expect_replication(request, plan, runs)
+  expect_setups(request, plan, runs)
+}

@@ -1,0 +1,95 @@
+// A slow, plain analysis of a finished sheet. It knows only the design and the runs, and shares no
+// code with the package.
+
+import nestrand { Design, Factor, Run }
+
+// A subset of a design's levels or factors, with a bit for each.
+pub type Subset = Int
+
+pub fn has(subset: Subset, at: Int) -> Bool { (subset >> at) % 2 == 1 }
+
+pub fn is_inside(part: Subset, whole: Subset) -> Bool { (part | whole) == whole }
+
+pub fn members(subset: Subset, size: Size) -> List<Int> {
+  List.filled_by(size, at => at).filter(at => has(subset, at))
+}
+
+// Adds every level that encloses one of these.
+pub fn with_parents(request: Design, levels: Subset) -> Subset {
+  var whole = levels
+  for at, level in reverse request.levels {
+    if has(whole, at) { whole = whole | named(request, level.within) }
+  }
+
+  whole
+}
+
+fn named(request: Design, names: [Text]) -> Subset {
+  var levels = 0
+  for at, level in request.levels {
+    if names.has(level.name) { levels += 1 << at }
+  }
+
+  levels
+}
+
+pub fn levels_of(request: Design, factor: Factor) -> Subset {
+  with_parents(request, named(request, factor.applied_to))
+}
+
+// Every kind of unit, from the whole experiment to one observation.
+pub fn kinds_of_unit(request: Design) -> List<Subset> {
+  List
+    .filled_by(1 << request.levels.size, at => at)
+    .filter(levels => with_parents(request, levels) == levels)
+}
+
+pub fn unit_of(run: Run, levels: Subset) -> List<Int> {
+  members(levels, run.units.size).map(at => run.units[at])
+}
+
+pub fn treatment_of(run: Run, factors: Subset) -> List<Text> {
+  members(factors, run.values.size).map(at => run.values[at])
+}
+
+pub fn count_units(runs: [Run], levels: Subset) -> Int {
+  Set.of(runs.map(run => unit_of(run, levels))).size
+}
+
+// Each kind of unit has as many degrees of freedom as units, less those of the larger kinds.
+pub fn stratum_df(request: Design, runs: [Run]) -> Map<Subset, Int> {
+  var df = Map<Subset, Int>()
+  for levels in kinds_of_unit(request) {
+    larger = df.filter((other, _) => is_inside(other, levels)).values().sum()
+    df[levels] = count_units(runs, levels) - larger
+  }
+
+  df
+}
+
+// The same subtraction over both units and factors gives each effect's share of each stratum.
+pub fn effect_df(request: Design, runs: [Run]) -> Map<(Subset, Subset), Int> {
+  var df = Map<(Subset, Subset), Int>()
+  for levels in kinds_of_unit(request) {
+    for factors in 0..1 << request.factors.size {
+      simpler = df.filter((other, _) => is_inside(other.0, levels) and is_inside(other.1, factors))
+      df[(levels, factors)] = shared_df(runs, levels, factors) - simpler.values().sum()
+    }
+  }
+
+  df
+}
+
+// The trace of averaging by treatment and then by unit. In an orthogonal design it's a whole
+// number, which is the dimension of what the two groupings have in common.
+fn shared_df(runs: [Run], levels: Subset, factors: Subset) -> Int {
+  var cells = Map<(List<Int>, List<Text>), Int>()
+  for run in runs {
+    cells.increment((unit_of(run, levels), treatment_of(run, factors)))
+  }
+
+  treatments = Set.of(runs.map(run => treatment_of(run, factors))).size
+  scaled = cells.values().sum(n => n * n) * count_units(runs, levels) * treatments
+  if scaled % (runs.size * runs.size) != 0 { panic("the design isn't orthogonal") }
+  scaled / (runs.size * runs.size)
+}
