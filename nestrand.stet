@@ -9,7 +9,8 @@ import ./core/factors { Applied, apply_factors, are_applied, check_balance }
 import ./core/layout { Layout }
 import ./core/order { run_order, setup_count }
 import ./core/replication { is_fair, replication_of }
-import ./core/sheet { is_constant_in_units, sheet_of }
+import ./core/report { replication_table, strata_table }
+import ./core/sheet { is_constant_in_units, order_heading, sheet_of }
 import ./core/strata { strata_of }
 import ./core/structure { Structure, observations }
 
@@ -54,7 +55,11 @@ pub fn Plan.new(request: Design, max_dead_ends: Int = 10_000) -> Plan fails Prob
       and are_applied(request.factors, result.factors)
   }
 
-  check_names(request.levels.map(level => level.name) + request.factors.map(factor => factor.name))
+  check_names(
+    ["{order_heading}"]
+      + request.levels.map(level => level.name)
+      + request.factors.map(factor => factor.name)
+  )
   units = Structure.new(request.levels)
   applied = apply_factors(units, request.factors)
   check_balance(units, applied, request.runs_per_combination)
@@ -78,6 +83,9 @@ pub fn Plan.flagged(self) -> List<Replication> {
 
   @replication.filter(each => each.is_flagged())
 }
+
+// Returns the degrees of freedom and each factor's replication, as tables for printing.
+pub fn Plan.report(self) -> Text { "{strata_table(@strata)}\n{replication_table(@replication)}" }
 
 // Returns how many times each factor has to be set, when a sheet is worked from the top. A unit
 // needs its own setup even if the one before had the same value, or the two aren't independent.

@@ -1,10 +1,15 @@
 // The run sheet, which says what to do to each unit.
 
+import csv
+import unicode { Align, format_table }
 import ./factors { Applied }
 import ./layout { Layout }
 import ./order { run_order }
 import ./shuffle { Shuffle }
 import ./structure { Structure, same_unit_same_number, unit_number }
+
+// The heading of a sheet's first column, which no level or factor may share.
+pub const order_heading = "run order"
 
 pub data RunSheet {
   // The names of the levels and the factors, in the design's order.
@@ -20,6 +25,28 @@ pub data Run {
   units: List<Int>,
   // The value of each factor.
   values: List<Text>,
+}
+
+// Lines the sheet up in columns, for printing.
+pub fn RunSheet.table(self) -> Text {
+  format_table(@rows(), List.filled(@levels.size + 1, Align.right))
+}
+
+// Careful: values are written exactly, so that codes such as "+" and "-" read back unchanged. A
+// spreadsheet would run one that starts with = as a formula.
+pub fn RunSheet.csv(self) -> Text {
+  var writer = csv.Writer.for_programs(',')
+  for row in @rows() { writer.write_row(row) }
+  writer.take_text()
+}
+
+fn RunSheet.rows(self) -> List<List<Text>> {
+  var rows: List<List<Text>> = [["{order_heading}"] + @levels + @factors]
+  for at, run in @runs {
+    rows.push(["{at + 1}"] + run.units.map(position => "{position}") + run.values)
+  }
+
+  rows
 }
 
 // The value that a factor has in each of its units.

@@ -1,0 +1,54 @@
+import csv
+import nestrand { Design, Factor, Plan }
+import ./helpers { baking, design, factor, level }
+
+test "the report shows each level's comparisons, and flags what isn't replicated" {
+  expect Plan.new(baking(2)).report() == """
+    source           units  df
+    oven                 2   1
+      heat                   1
+      error                  0
+    tray                 6   4
+      recipe                 2
+      heat × recipe          2
+      error                  0
+    total                    5
+
+    factor  replicated by  units per value  error df
+    heat    oven                         1         0  NO TRUE REPLICATION: one unit per value
+    recipe  tray                         2         0  NO TRUE REPLICATION: nothing left for error
+
+    """
+}
+
+test "the report marks a confounded interaction" {
+  request = design(
+    [level("block", 4), level("plot", 2, "block")],
+    [factor("a", 2, "plot"), factor("b", 2, "plot")],
+    2,
+  )
+
+  expect Plan.new(request).report().contains("a × b (confounded)")
+}
+
+test "a printed sheet has a line for each run" {
+  expect Plan.new(baking(4)).randomize(2027).table().lines()[..3] == [
+    "run order  oven  tray  heat   recipe",
+    "        1     1     1  heat2  recipe1",
+    "        2     1     2  heat2  recipe2",
+  ]
+}
+
+test "awkward values survive being written as CSV" {
+  code = Factor { name: "a, b", values: ["+", "-", "5\" tin", "two\nlines"], applied_to: ["run"] }
+  sheet = Plan.new(design([level("run", 4)], [code], 1)).randomize(1)
+  rows = csv.rows(sheet.csv(), ',')
+  expect rows.size == 5 and rows[0] == ["run order", "run", "a, b"]
+  for at, run in sheet.runs {
+    expect rows[at + 1] == ["{at + 1}", "{at + 1}", run.values[0]]
+  }
+}
+
+test "no other column can be called run order" {
+  expect Plan.new(design([level("run order", 2)], [], 2)) fails :duplicate_name("run order")
+}
