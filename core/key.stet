@@ -73,11 +73,20 @@ pub fn prime_factors(n: Int) -> List<Int> {
 }
 
 // Adds the remaining rows, trying the best first. Only crossed levels can lead to a dead end.
-fn Search.complete(edit self, take key: Key) -> Key? {
+fn Search.complete(edit self, key: Key) -> Key? {
   factor = @owners.get(key.rows.size) else return key
+  is_last_digit = @owners.get(key.rows.size + 1) != factor
+  var hopeless = Set<Vector>()
   for vector in @ranked_vectors(key, factor) {
+    if hopeless.has(vector) { continue }
+    next = key.with_row(Row { factor, vector })
+
     // allow(may-not-terminate): each call adds a row, and a design has fewer than 64 of those.
-    if @complete(key.with_row(Row { factor, vector })) is some(found) { return found }
+    if @complete(next) is some(found) { return found }
+
+    // Whether later factors fit depends only on which vectors are taken, and any other vector of
+    // this key would take the same ones.
+    if is_last_digit { hopeless.extend(next.words.map(word => word.vector)) }
     @dead_ends += 1
     if @dead_ends > @max_dead_ends { fail Problem.search_gave_up(@max_dead_ends) }
   }

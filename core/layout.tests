@@ -55,3 +55,14 @@ test "blocks that are too small split the combinations by their highest interact
   expect picture(design([level("block", 2), level("plot", 4, "block")], factors, 1), 4)
     == ["000 101 011 110", "001 100 010 111"]
 }
+
+test "a dead end isn't met again for each way to arrange the factors before it" {
+  levels = [
+    level("block", 16),
+    level("plot", 16, "block"),
+    level("row", 2, "plot"),
+    level("column", 2, "plot"),
+  ]
+  factors = List.filled_by(10, at => factor("f{at}", 2, if at < 8 { "plot" } else { "row column" }))
+  expect picture(design(levels, factors, 1), 1, max_dead_ends: 500) fails :no_layout(_)
+}
