@@ -1,0 +1,26 @@
+// Plans and randomizes a split plot of a million runs.
+
+import nestrand { Design, Factor, Level, Plan }
+
+fn numbered(count: Size) -> List<Text> { List.filled_by(count, at => "{at}") }
+
+fn main() {
+  plan = Plan.new(Design {
+    levels: [
+      Level { name: "day", count: 1_000 },
+      Level { name: "oven", count: 10, within: ["day"] },
+      Level { name: "tray", count: 100, within: ["oven"] },
+    ],
+    factors: [
+      Factor { name: "heat", values: numbered(5), applied_to: ["oven"] },
+      Factor { name: "recipe", values: numbered(100), applied_to: ["tray"] },
+    ],
+    runs_per_combination: 2_000,
+  })
+
+  if plan.strata.map(stratum => stratum.error_df) != [999, 8_996, 989_505] {
+    panic("the error degrees of freedom are wrong")
+  }
+
+  if plan.randomize(1).csv().count("\n") != 1_000_001 { panic("the sheet has the wrong length") }
+}
