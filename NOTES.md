@@ -13,3 +13,14 @@
 5. A factor is compared at its own level, and is never mixed up with a larger one: every oven gets each recipe equally often.
 6. The shuffle moves only whole units, among those that share the same enclosing units, and each such arrangement is equally likely.
 7. The same design and seed give the same run sheet.
+
+## Other rules
+- A level with a count of 1 is the same thing as the unit around it. It has no stratum, and a factor that's applied to it is replicated by that larger unit.
+- Levels and factors share one set of names, which are compared exactly. None may be blank or "run order", the sheet's first heading.
+- A factor needs at least two values, all different. A design may have no factors.
+- Positions on a sheet count from 1 again in each enclosing unit, so there's a tray 1 in every oven.
+- If the units of two hard-to-change factors cross, the one with fewer units is kept together, or the first listed in a tie. `setups` shows what that costs the other.
+- A setup is counted for each visit to a unit, even if the unit before had the same value.
+- An interaction that's split over several strata is listed in each, with its share.
+- CSV cells are written exactly, with nothing added to stop a spreadsheet from reading one as a formula.
+- The search fails with `:search_gave_up` after `max_dead_ends` dead ends, which is 10,000 unless the caller of `Plan.new` says otherwise.
