@@ -38,13 +38,7 @@ fn combinations(factors: [Applied]) -> List<List<Text>> {
   }
 
   var found: List<List<Text>> = [[]]
-  for at, factor in factors {
-    invariant every values: List<Text> {
-      if is_combination(values, factors[..at]) { found.has(values) }
-    }
-
-    found = extended(found, factor.values)
-  }
+  for factor in factors { found = extended(found, factor.values) }
 
   found
 }

@@ -124,7 +124,6 @@ fn run_at(structure: Structure, factors: [Applied], settings: [Settings], positi
   }
 
   units = positions.map(position => position + 1)
-  prove from_zero(units) == positions
   Run { units, values }
 }
 

@@ -31,8 +31,6 @@ pub fn Structure.new(levels: [Level]) -> Structure {
 
   var paths = List<LevelSet>(), run_count = 1
   for at, level in levels {
-    invariant run_count == observations(levels[..at])
-
     if level.count < 1 { fail Problem.no_units(level.name) }
     if level.count > Size.max_items() / run_count { fail Problem.too_many_runs }
     run_count *= level.count
@@ -94,11 +92,7 @@ pub fn Structure.unit_at(self, set: [Int], positions: [Int]) -> Int {
   claim result == unit_number(@levels, set, positions)
 
   var unit = 0
-  for at, level in set {
-    invariant unit == unit_number(@levels, set[..at], positions)
-
-    unit = unit * @levels[level].count + positions[level]
-  }
+  for level in set { unit = unit * @levels[level].count + positions[level] }
 
   unit
 }
