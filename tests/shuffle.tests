@@ -1,5 +1,6 @@
-import nestrand { Design, Plan }
+import nestrand { Design, Level, Plan }
 import ./helpers { baking, design, factor, level }
+import ./model { levels_of, members, unit_of, with_parents }
 
 fn lines(request: Design, seed: Int) -> List<Text> {
   Plan.new(request).randomize(seed).runs.map(run => "{run.units} {run.values.join(" ")}")
@@ -92,4 +93,64 @@ test "the half of the combinations that a block gets is random too" {
     ),
     2 * 2 * 2,
   )
+}
+
+test "subplots are shuffled separately in every plot of every block" {
+  // Each of 2 blocks has 2 orders of its plots, and each of 4 plots has 2 orders of its subplots.
+  expect_uniform(
+    design(
+      [level("block", 2), level("plot", 2, "block"), level("subplot", 2, "plot")],
+      [factor("variety", 2, "plot"), factor("nitrogen", 2, "subplot")],
+      2,
+    ),
+    4 * 16,
+  )
+}
+
+// Gives each level a factor with a value for each of its positions, so that a sheet shows where
+// every unit went. A level with a count of 1 has nothing to show.
+fn labeled(levels: [Level]) -> Design {
+  varying = levels.filter(it => it.count > 1)
+  design(levels, varying.map(it => factor("{it.name} label", it.count, it.name)), 1)
+}
+
+fn enclosing(request: Design, at: Int) -> model.Subset {
+  with_parents(request, 1 << at) - (1 << at)
+}
+
+test "however three levels nest or cross, every arrangement is equally likely" {
+  set_time_limit(120s)
+  request =
+    labeled([level("a", 2), level("b", 2, each("", "a")), level("c", 2, each("", "a", "b", "a b"))])
+
+  // A level has 2 orders in each of the units that enclose it.
+  var arrangements = 1
+  for at in 0..3 {
+    arrangements <<= 1 << members(enclosing(request, at), 3).size
+  }
+
+  expect_uniform(request, arrangements)
+}
+
+// Four levels have too many arrangements to count, so this compares runs in pairs.
+test "two runs get the same label from every seed only if they're in the same unit" {
+  set_time_limit(120s)
+  request = labeled([
+    level("a", 2),
+    level("b", each(1, 3), each("", "a")),
+    level("c", 2, each("", "a", "b", "a b")),
+    level("d", 2, each("", "a", "b", "c", "a b", "a c", "b c", "a b c")),
+  ])
+
+  plan = Plan.new(request)
+  sheets = List.filled_by(32, seed => plan.randomize(seed).runs)
+  for at, each_factor in request.factors {
+    units = sheets[0].map(run => unit_of(run, levels_of(request, each_factor)))
+    histories = List.filled_by(units.size, run => sheets.map(sheet => sheet[run].values[at]))
+    for a in 0..units.size {
+      for b in 0..a {
+        expect (histories[a] == histories[b]) == (units[a] == units[b])
+      }
+    }
+  }
 }
