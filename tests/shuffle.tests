@@ -1,10 +1,6 @@
 import nestrand { Design, Level, Plan }
-import ./helpers { baking, design, factor, level }
+import ./helpers { design, factor, level }
 import ./model { levels_of, members, unit_of, with_parents }
-
-fn lines(request: Design, seed: Int) -> List<Text> {
-  Plan.new(request).randomize(seed).runs.map(run => "{run.units} {run.values.join(" ")}")
-}
 
 // Expects that the seeds reach exactly this many sheets, about equally often.
 fn expect_uniform(request: Design, arrangements: Int) {
@@ -20,23 +16,6 @@ fn expect_uniform(request: Design, arrangements: Int) {
   statistic = F64(tally.values().sum(count => (count - 100) * (count - 100))) / 100.0
   df = F64(arrangements - 1)
   expect statistic < df + 4.0 * (2.0 * df).sqrt()
-}
-
-test "a seed gives the same sheet in every release" {
-  expect lines(baking(4), 2027) == [
-    "[1, 1] heat2 recipe1",
-    "[1, 2] heat2 recipe2",
-    "[1, 3] heat2 recipe3",
-    "[2, 1] heat2 recipe1",
-    "[2, 2] heat2 recipe2",
-    "[2, 3] heat2 recipe3",
-    "[3, 1] heat1 recipe3",
-    "[3, 2] heat1 recipe1",
-    "[3, 3] heat1 recipe2",
-    "[4, 1] heat1 recipe2",
-    "[4, 2] heat1 recipe1",
-    "[4, 3] heat1 recipe3",
-  ]
 }
 
 test "ovens are shuffled whole, and each one's trays separately" {

@@ -1,0 +1,113 @@
+// Users keep a seed to reproduce a sheet. If one of these tests fails, their sheets have changed,
+// so mend the code and not the expected answer.
+
+import codec
+import nestrand { Design, Factor, Level, Plan }
+import random
+import sha256 { Sha256 }
+import ./helpers { baking, design, factor, level }
+
+fn lines(request: Design, seed: Int) -> List<Text> {
+  Plan.new(request).randomize(seed).runs.map(run => "{run.units} {run.values.join(" ")}")
+}
+
+test "a seed gives the same sheet in every release" {
+  expect lines(baking(4), 2027) == [
+    "[1, 1] heat2 recipe1",
+    "[1, 2] heat2 recipe2",
+    "[1, 3] heat2 recipe3",
+    "[2, 1] heat2 recipe1",
+    "[2, 2] heat2 recipe2",
+    "[2, 3] heat2 recipe3",
+    "[3, 1] heat1 recipe3",
+    "[3, 2] heat1 recipe1",
+    "[3, 3] heat1 recipe2",
+    "[4, 1] heat1 recipe2",
+    "[4, 2] heat1 recipe1",
+    "[4, 3] heat1 recipe3",
+  ]
+}
+
+// Writes each run as its values, as in a2b1.
+fn picture(levels: [Level], factors: [Factor], runs: Int, seed: Int = 2027) -> Text {
+  sheet = Plan.new(design(levels, factors, runs)).randomize(seed)
+  sheet.runs.map(run => run.values.join("")).join(" ")
+}
+
+test "so does a factor whose number of values has several primes" {
+  expect picture([level("pot", 6)], [factor("a", 6, "pot")], 1) == "a2 a5 a3 a6 a1 a4"
+  expect picture([level("pot", 12)], [factor("a", 12, "pot")], 1)
+    == "a8 a10 a11 a5 a6 a3 a2 a9 a12 a7 a1 a4"
+}
+
+test "so does a deep nest" {
+  levels = [level("block", 2), level("plot", 3, "block"), level("subplot", 2, "plot")]
+  expect picture(levels, [factor("a", 3, "plot"), factor("b", 2, "subplot")], 2)
+    == "a3b1 a3b2 a2b1 a2b2 a1b2 a1b1 a1b2 a1b1 a2b1 a2b2 a3b2 a3b1"
+}
+
+test "so does a Graeco-Latin square" {
+  factors = [factor("a", 4, "row column"), factor("b", 4, "row column")]
+  expect picture([level("row", 4), level("column", 4)], factors, 1)
+    == "a4b3 a1b2 a2b1 a3b4 a3b2 a2b3 a1b4 a4b1 a1b1 a4b4 a3b3 a2b2 a2b4 a3b1 a4b2 a1b3"
+}
+
+test "so does a confounded factorial" {
+  factors = [factor("a", 2, "plot"), factor("b", 2, "plot"), factor("c", 2, "plot")]
+  expect picture([level("block", 2), level("plot", 4, "block")], factors, 1)
+    == "a2b2c1 a2b1c2 a1b2c2 a1b1c1 a1b1c2 a2b1c1 a2b2c2 a1b2c1"
+}
+
+test "so does a seed at either end of its range" {
+  pots = [level("pot", 7)]
+  expect picture(pots, [factor("a", 7, "pot")], 1, Int.min_value()) == "a1 a7 a5 a4 a2 a3 a6"
+  expect picture(pots, [factor("a", 7, "pot")], 1, Int.max_value()) == "a5 a2 a4 a6 a3 a7 a1"
+}
+
+// The digests below depend on these designs, so they aren't shared with other tests. They're drawn
+// with `below` and `sample` alone, whose results stay the same in later releases of Stet.
+fn pinned_design(number: Int, depth: Int) -> Design {
+  var rng = random.new(number), levels = List<Level>(), runs = 1
+  for at in 0..depth {
+    counts = [1, 2, 3, 4, 4, 5, 6, 8, 9, 10, 12].filter(count => count * runs <= 400)
+    count = counts[rng.below(counts.size)]
+    within = levels.filter(_ => rng.below(2) == 0).map(it => it.name)
+    levels.push(Level { name: "level{at}", count, within })
+    runs *= count
+  }
+
+  var request = design(levels, [], runs)
+  for at in 0..20 {
+    applied_to = rng.sample(levels, 1 + rng.below(2))
+    values = 2 + rng.below(max(applied_to[0].count - 1, 1))
+    added = factor("f{at}", values, applied_to.map(it => it.name).join(" "))
+    larger = design(
+      levels,
+      request.factors + [Factor { ..added, is_hard_to_change: rng.below(3) == 0 }],
+      request.runs_per_combination / values,
+    )
+
+    _ = Plan.new(larger) catch _ { continue }
+    request = larger
+  }
+
+  request
+}
+
+// Sums up the sheets of 100 designs that have this many levels.
+fn digest_of_sheets(depth: Int) -> Text {
+  var hash = Sha256.new()
+  for number in 0..100 {
+    for line in lines(pinned_design(number, depth), number) { hash.add("{line}\n") }
+  }
+
+  codec.hex(hash.digest()[..8])
+}
+
+test "so do 400 designs of every kind" {
+  set_time_limit(120s)
+  expect digest_of_sheets(1) == "9e5031c5887b4f20"
+  expect digest_of_sheets(2) == "c9014fe0f8b60e57"
+  expect digest_of_sheets(3) == "cc55ee2354b33a3d"
+  expect digest_of_sheets(4) == "70142072ab0bb498"
+}
