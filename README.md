@@ -80,7 +80,7 @@ The sheet goes through the levels in the order listed. Where levels cross, give 
 It builds full factorials in which every main effect is estimated wholly at its own level.
 - A factor's number of values has to divide the count of the level that it's applied to, or of each level in a crossing. So there are no incomplete blocks for a single factor, and no fractions.
 - If a unit is too small for every combination, some interactions are confounded with larger units, and are marked so. The search spares the simplest interactions first, one factor at a time, which doesn't always give minimum aberration.
-- Layouts are regular, which means that they come from modular arithmetic. A few crossed designs only have irregular ones, such as a Graeco-Latin square of size 10, and fail with `:no_layout`.
+- Layouts are regular, which means that they come from modular arithmetic. Some crossed designs only have irregular ones, and fail with `:no_layout`. Two examples are a pair of two-value factors on the cells of a 6 × 6 square, and a Graeco-Latin square of size 10.
 - A sheet is held in memory, and the package sets no limit of its own, so bound the counts of a design that comes from someone else. A million runs take about a second. Planning is slowest with many factors in tiny nested blocks: 14 two-value factors in blocks of two took 4 seconds, and each further factor takes four times as long.
 
 ## What's proved and what's tested

@@ -56,6 +56,13 @@ pub fn count_units(runs: [Run], levels: Subset) -> Int {
   Set.of(runs.map(run => unit_of(run, levels))).size
 }
 
+// The kinds of unit that are made up of several units of this kind.
+pub fn larger_kinds(request: Design, runs: [Run], levels: Subset) -> List<Subset> {
+  kinds_of_unit(request).filter(kind => {
+    is_inside(kind, levels) and count_units(runs, kind) < count_units(runs, levels)
+  })
+}
+
 // Each kind of unit has as many degrees of freedom as units, less those of the larger kinds.
 pub fn stratum_df(request: Design, runs: [Run]) -> Map<Subset, Int> {
   var df = Map<Subset, Int>()
