@@ -1,33 +1,17 @@
 // Random designs, with every rule checked on the sheet by the model.
 
-import nestrand { Design, Factor, Level, Plan, Run }
+import nestrand { Design, Plan, Run }
 import random
-import ./helpers { factor }
+import ./designs { random_units, with_random_factor }
 import ./model { Subset, count_units, is_inside, levels_of, members, unit_of }
 
-// Up to four levels and 144 runs, nested and crossed in any way, and as many as four factors.
+// A design that has a layout, with as many as four factors.
 fn random_design(seed: Int) -> Design {
-  var rng = random.new(seed), levels = List<Level>(), runs = 1
-  for at in 0..rng.between(1, 4) {
-    count =
-      rng.choice([1, 2, 2, 3, 4, 4, 6, 8, 9].filter(n => n * runs <= 144)) else panic("1 fits")
-    within = levels.filter(_ => rng.chance(0.5)).map(level => level.name)
-    levels.push(Level { name: "level{at}", count, within })
-    runs *= count
-  }
+  var rng = random.new(seed), request = random_units(edit rng)
+  for _ in 0..24 {
+    larger = with_random_factor(request, edit rng)
 
-  var request = Design { levels, factors: [], runs_per_combination: runs }
-  for at in 0..24 {
-    values = rng.choice([2, 2, 3, 4, 6]) else panic("the list isn't empty")
-    applied_to = rng.sample(levels, rng.between(1, 3)).map(level => level.name).join(" ")
-    larger = Design {
-      levels,
-      factors: request.factors
-        + [Factor { ..factor("f{at}", values, applied_to), is_hard_to_change: rng.chance(0.3) }],
-      runs_per_combination: request.runs_per_combination / values,
-    }
-
-    // Whether a refusal is right is tested in existence.tests.
+    // Whether a refusal is right is tested in reasons.tests.
     _ = Plan.new(larger) catch _ { continue }
     if larger.factors.size <= 4 { request = larger }
   }
