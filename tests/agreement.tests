@@ -1,9 +1,10 @@
 // Random designs, with every rule checked on the sheet by the model.
 
-import nestrand { Design, Plan, Run }
+import csv
+import nestrand { Design, Plan, Run, RunSheet }
 import random
 import ./designs { random_units, with_random_factor }
-import ./model { Subset, count_units, is_inside, levels_of, members, unit_of }
+import ./model { Subset, count_units, is_inside, larger_kinds, levels_of, members, unit_of }
 
 // A design that has a layout, with as many as four factors.
 fn random_design(seed: Int) -> Design {
@@ -31,10 +32,24 @@ fn expect_balance(request: Design, runs: [Run]) {
   expect groups.all((_, group) => group.size == request.runs_per_combination)
 }
 
+// Every larger unit gets each of a factor's values equally often.
+fn expect_even_spread(request: Design, runs: [Run]) {
+  for at, each_factor in request.factors {
+    for kind in larger_kinds(request, runs, levels_of(request, each_factor)) {
+      for _, group in runs.group_by(run => unit_of(run, kind)) {
+        expect each_factor.values.all(value => {
+          group.count(run => run.values[at] == value) * each_factor.values.size == group.size
+        })
+      }
+    }
+  }
+}
+
 fn expect_table(request: Design, plan: Plan, runs: [Run]) {
   effects = model.effect_df(request, runs)
   strata = model.stratum_df(request, runs).filter((levels, df) => levels != 0 and df > 0)
   expect plan.strata.size == strata.size
+  expect plan.strata.map(stratum => stratum.levels.size).is_sorted()
   for levels, df in strata {
     varying = members(levels, request.levels.size).filter(at => request.levels[at].count > 1)
     stratum = plan.strata.first_where(it => it.levels == varying) else panic("a stratum is missing")
@@ -85,13 +100,38 @@ fn expect_setups(request: Design, plan: Plan, runs: [Run]) {
   }
 }
 
+// The sheet counts through the levels as listed, but first through those of hard factors, starting
+// with the factor that has the fewest units.
+fn expect_order(request: Design, runs: [Run]) {
+  hard = request.factors.filter(it => it.is_hard_to_change).map(it => levels_of(request, it))
+  kinds = hard.sorted_by(kind => count_units(runs, kind)) + [(1 << request.levels.size) - 1]
+  expect runs.map(run => kinds.flat_map(kind => unit_of(run, kind))).is_sorted()
+}
+
+// What's printed or saved is what the runs say, under the design's own names.
+fn expect_text(request: Design, sheet: RunSheet) {
+  rows = csv.rows(sheet.csv(), ',')
+  expect rows.size == sheet.runs.size + 1
+  expect rows[0][1..] == request.levels.map(it => it.name) + request.factors.map(it => it.name)
+  for at, run in sheet.runs {
+    expect rows[at + 1] == ["{at + 1}"] + run.units.map(position => "{position}") + run.values
+  }
+
+  expect sheet.table().lines().map(line => line.words().list().join(" "))
+    == rows.map(row => row.join(" "))
+}
+
 test "a plan says what's true of its sheet" (design_seed: Int, seed: Int) {
   set_time_limit(120s)
   request = random_design(design_seed)
   plan = Plan.new(request)
-  runs = plan.randomize(seed).runs
+  sheet = plan.randomize(seed)
+  runs = sheet.runs
   expect_balance(request, runs)
+  expect_even_spread(request, runs)
   expect_table(request, plan, runs)
   expect_replication(request, plan, runs)
   expect_setups(request, plan, runs)
+  expect_order(request, runs)
+  expect_text(request, sheet)
 }

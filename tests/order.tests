@@ -42,3 +42,11 @@ test "where hard factors cross, the one with fewer units is kept together" {
   expect order(request) == "11 21 31 12 22 32"
   expect setups(request) == [6, 2]
 }
+
+test "in a tie, it's the one that's listed first" {
+  levels = [level("row", 2), level("column", 2)]
+  plow = hard(factor("plow", 2, "row"))
+  water = hard(factor("water", 2, "column"))
+  expect order(design(levels, [plow, water], 1)) == "11 12 21 22"
+  expect order(design(levels, [water, plow], 1)) == "11 21 12 22"
+}
