@@ -10,7 +10,7 @@ import ./core/layout { Layout }
 import ./core/order { run_order, setup_count }
 import ./core/replication { is_fair, replication_of }
 import ./core/report { replication_table, strata_table }
-import ./core/sheet { is_constant_in_units, order_heading, sheet_of }
+import ./core/sheet { keeps_units_whole, order_heading, sheet_of }
 import ./core/strata { strata_of }
 import ./core/structure { Structure, observations }
 
@@ -34,10 +34,14 @@ pub type Plan {
   pub readonly strata: List<Stratum>,
   // What each factor's evidence rests on, in the design's order.
   pub readonly replication: List<Replication>,
+  // The design that it was made from, so that claims can be in its author's terms.
+  request: ProofOnly<Design>,
   units: Structure,
   factors: List<Applied>,
   layout: Layout,
 }
+  claim @units.levels == @request.levels
+  claim are_applied(@request.levels, @request.factors, @factors)
   claim @run_count == @units.run_count
   claim @strata.sum(stratum => stratum.df) == @run_count - 1
   claim every stratum in @strata { strata.adds_up(stratum) }
@@ -50,9 +54,9 @@ pub type Plan {
 // after `max_dead_ends` of them for any one prime, so that a hopeless design can't run for hours.
 pub fn Plan.new(request: Design, max_dead_ends: Int = 10_000) -> Plan fails Problem {
   claim if succeeds {
-    result.run_count == observations(request.levels)
+    result.request == request
+      and result.run_count == observations(request.levels)
       and result.runs_per_combination == request.runs_per_combination
-      and are_applied(request.factors, result.factors)
   }
 
   check_names(
@@ -70,6 +74,7 @@ pub fn Plan.new(request: Design, max_dead_ends: Int = 10_000) -> Plan fails Prob
     runs_per_combination: request.runs_per_combination,
     strata: table,
     replication: applied.map(factor => replication_of(factor, table)),
+    request: proof_only(request),
     units,
     factors: applied,
     layout: balanced,
@@ -98,7 +103,7 @@ pub fn Plan.setups(self) -> Map<Text, Int> {
 // for each experiment, and keep it with the results.
 pub fn Plan.randomize(self, seed: Int) -> RunSheet {
   claim result.runs.size == @run_count
-  claim is_constant_in_units(result.runs, @factors)
+  claim keeps_units_whole(result.runs, @request)
   claim gives_each(result.runs, @factors, @runs_per_combination)
 
   shuffled = sheet_of(@units, @factors, @layout, seed)
@@ -106,5 +111,6 @@ pub fn Plan.randomize(self, seed: Int) -> RunSheet {
     panic("the layout isn't balanced")
   }
 
+  proof sheet.constant_units_are_whole(shuffled.runs, @request, @factors)
   shuffled
 }

@@ -73,6 +73,8 @@ Problem is Shown {
 
 // Checks that names can be told apart.
 pub fn check_names(names: [Text]) {
+  claim if succeeds { names.all_distinct(name => name) }
+
   var seen = Set<Text>()
   for name in names {
     if name.is_blank() { fail Problem.blank_name }

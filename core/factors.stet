@@ -1,25 +1,34 @@
 // Ties each factor to its units, and refuses a design whose numbers can't be balanced.
 
-import ./design { Factor, Problem }
+import ./design { Factor, Level, Problem }
+import ./meaning { identifies, varies }
 import ./structure { LevelSet, Structure, find_level }
 
 // A factor, with the set of levels that identifies the units that receive it.
 pub data Applied { name: Text, values: List<Text>, levels: LevelSet, is_hard_to_change: Bool }
 
-// No factor or value is lost or changed.
-pub spec fn are_applied(factors: [Factor], applied: [Applied]) -> Bool {
-  applied.size == factors.size and every at, factor in factors {
-    applied[at].name == factor.name and applied[at].values == factor.values
+// No factor or value is lost or changed, and each factor has the units that its author gave it.
+pub spec fn are_applied(levels: [Level], factors: [Factor], applied: [Applied]) -> Bool {
+  applied.size == factors.size
+    and every at, factor in factors { is_applied(levels, factor, applied[at]) }
+}
+
+pub spec fn is_applied(levels: [Level], factor: Factor, applied: Applied) -> Bool {
+  applied.name == factor.name and applied.values == factor.values and every level: Int {
+    applied.levels.has(level)
+      == (varies(levels, level) and identifies(levels, level, factor.applied_to))
   }
 }
 
 pub fn apply_factors(structure: Structure, factors: [Factor]) -> List<Applied> {
-  claim if succeeds { are_applied(factors, result) }
+  claim if succeeds { are_applied(structure.levels, factors, result) }
 
   factors.map(factor => apply(structure, factor))
 }
 
 fn apply(structure: Structure, factor: Factor) -> Applied {
+  claim if succeeds { is_applied(structure.levels, factor, result) }
+
   if factor.values.size < 2 { fail Problem.too_few_values(factor.name) }
   if factor.applied_to.is_empty() { fail Problem.not_applied(factor.name) }
 

@@ -2,8 +2,10 @@
 
 import csv
 import unicode { Align, format_table }
-import ./factors { Applied }
+import ./design { Design }
+import ./factors { Applied, are_applied }
 import ./layout { Layout }
+import ./meaning { identifies }
 import ./order { run_order }
 import ./shuffle { Shuffle }
 import ./structure { Structure, same_unit_same_number, unit_number }
@@ -52,11 +54,40 @@ fn RunSheet.rows(self) -> List<List<Text>> {
 // The value that a factor has in each of its units.
 type Settings = List<Text>
 
-// Two runs in the same one of a factor's units have the same value of that factor.
-pub spec fn is_constant_in_units(runs: [Run], factors: [Applied]) -> Bool {
+// One oven, one temperature: two runs have the same value of a factor if they have the same
+// position at the levels that it's applied to, and at all that those are within.
+pub spec fn keeps_units_whole(runs: [Run], request: Design) -> Bool {
+  every a in runs {
+    every b in runs {
+      every at, factor in request.factors {
+        if every level in 0..request.levels.size {
+          if identifies(request.levels, level, factor.applied_to) {
+            a.units.get(level) == b.units.get(level)
+          }
+        } {
+          a.values.get(at) is some(value) and b.values.get(at) == value
+        }
+      }
+    }
+  }
+}
+
+// The same, for the sets of levels that the package works out.
+spec fn is_constant_in_units(runs: [Run], factors: [Applied]) -> Bool {
   every a in runs {
     every b in runs {
       every at, factor in factors { agree(a, b, at, factor) }
+    }
+  }
+}
+
+pub proof fn constant_units_are_whole(runs: [Run], request: Design, factors: [Applied]) {
+  require are_applied(request.levels, request.factors, factors), is_constant_in_units(runs, factors)
+  claim keeps_units_whole(runs, request)
+
+  prove every at, factor in request.factors {
+    every level in factors[at].levels {
+      0 <= level < request.levels.size and identifies(request.levels, level, factor.applied_to)
     }
   }
 }

@@ -4,6 +4,7 @@
 // observations that agree at some set of levels.
 
 import ./design { Level, Problem }
+import ./meaning { have_own_names, lies_in, varies }
 
 // The indexes of the levels whose positions identify a kind of unit, in ascending order. With any
 // level, it has those that enclose it. It leaves out a level whose count is 1, since such a unit is
@@ -18,6 +19,15 @@ pub type Structure {
 }
   claim @run_count == observations(@levels)
   claim every level in @levels { level.count >= 1 }
+  claim have_own_names(@levels)
+  claim @paths.size == @levels.size
+  claim every at, path in @paths { is_path(@levels, at, path) }
+
+spec fn is_path(levels: [Level], at: Int, path: [Int]) -> Bool {
+  every other: Int {
+    path.has(other) == (varies(levels, other) and lies_in(levels, at, other))
+  }
+}
 
 pub spec fn observations(levels: [Level]) -> Int {
   last = levels.last() else return 1
@@ -25,18 +35,29 @@ pub spec fn observations(levels: [Level]) -> Int {
 }
 
 pub fn Structure.new(levels: [Level]) -> Structure {
+  proved require have_own_names(levels)
   claim if succeeds { result.levels == levels }
 
   if levels.is_empty() { fail Problem.no_levels }
 
   var paths = List<LevelSet>(), run_count = 1
   for at, level in levels {
+    invariant paths.size == at and every done, path in paths { is_path(levels, done, path) }
+
     if level.count < 1 { fail Problem.no_units(level.name) }
     if level.count > Size.max_items() / run_count { fail Problem.too_many_runs }
     run_count *= level.count
 
     var path: LevelSet = if level.count > 1 { [at] } else { [] }
-    for name in level.within {
+    for index, name in level.within {
+      invariant every other: Int {
+        path.has(other)
+          == (varies(levels, other)
+            and (other == at or any parent in 0..at {
+              level.within[..index].has(levels[parent].name) and lies_in(levels, parent, other)
+            }))
+      }
+
       parent = find_level(levels[..at], name) else fail Problem.unknown_parent(level.name, name)
       path = union(path, paths[parent])
     }
@@ -53,6 +74,8 @@ pub fn find_level(levels: [Level], name: Str) -> Int? {
 
 // Merges two sets of indexes.
 pub fn union(a: [Int], b: [Int]) -> List<Int> {
+  claim every item: Int { result.has(item) == (a.has(item) or b.has(item)) }
+
   var both = a + b
   both.sort()
   both.dedup()
@@ -61,6 +84,11 @@ pub fn union(a: [Int], b: [Int]) -> List<Int> {
 
 // Returns the set that identifies the crossing of these levels.
 pub fn Structure.crossing(self, levels: [Int]) -> LevelSet {
+  claim every other: Int {
+    result.has(other)
+      == (varies(@levels, other) and any level in levels { lies_in(@levels, level, other) })
+  }
+
   var set: LevelSet = []
   for level in levels { set = union(set, @paths[level]) }
   set

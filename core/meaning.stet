@@ -1,0 +1,33 @@
+// What a design says, in its author's terms. The claims are stated with these, so they mustn't call
+// any of the package's code.
+
+import ./design { Level }
+
+// Whether each unit of the level `inner` lies in one unit of the level `outer`.
+pub spec fn lies_in(levels: [Level], inner: Int, outer: Int) -> Bool {
+  decreases inner
+
+  level = levels.get(inner) else return false
+  inner == outer or any parent in 0..inner {
+    level.within.has(levels[parent].name) and lies_in(levels, parent, outer)
+  }
+}
+
+// Whether it takes a position at this level to pick out a unit of the levels that are named. For a
+// tray, it takes the tray's own position and its oven's.
+pub spec fn identifies(levels: [Level], level: Int, names: [Text]) -> Bool {
+  any named in 0..levels.size {
+    names.has(levels[named].name) and lies_in(levels, named, level)
+  }
+}
+
+// Whether a level has more than one unit in each that encloses it.
+pub spec fn varies(levels: [Level], level: Int) -> Bool {
+  0 <= level < levels.size and levels[level].count > 1
+}
+
+pub spec fn have_own_names(levels: [Level]) -> Bool {
+  every b in 0..levels.size {
+    every a in 0..b { levels[a].name != levels[b].name }
+  }
+}
