@@ -5,10 +5,10 @@ pub module
 
 import ./core/balance { gives_each, is_balanced }
 import ./core/design { check_names }
-import ./core/factors { Applied, apply_factors, are_applied, check_balance }
+import ./core/factors { Applied, apply_factors, are_applied, check_balance, has_named_units }
 import ./core/layout { Layout }
 import ./core/order { run_order, setup_count }
-import ./core/replication { is_fair, replication_of }
+import ./core/replication { counts_own_units, is_fair, replication_of }
 import ./core/report { replication_table, strata_table }
 import ./core/sheet { keeps_units_whole, order_heading, sheet_of }
 import ./core/strata { strata_of }
@@ -49,6 +49,9 @@ pub type Plan {
   claim every at, factor in @factors {
     any stratum in @strata { is_fair(@replication[at], factor, stratum) }
   }
+  claim every at, factor in @request.factors {
+    counts_own_units(@replication[at], @request.levels, factor)
+  }
 
 // Finds a balanced layout. The search only meets dead ends where levels cross, and it gives up
 // after `max_dead_ends` of them for any one prime, so that a hopeless design can't run for hours.
@@ -69,11 +72,18 @@ pub fn Plan.new(request: Design, max_dead_ends: Int = 10_000) -> Plan fails Prob
   check_balance(units, applied, request.runs_per_combination)
   balanced = Layout.new(units, applied, max_dead_ends)
   table = strata_of(units, applied, balanced)
+  judged = applied.map(factor => replication_of(factor, table))
+  prove every at, factor in request.factors {
+    counts_own_units(judged[at], request.levels, factor)
+  } by {
+    has_named_units(request.levels, factor, applied[at])
+  }
+
   Plan {
     run_count: units.run_count,
     runs_per_combination: request.runs_per_combination,
     strata: table,
-    replication: applied.map(factor => replication_of(factor, table)),
+    replication: judged,
     request: proof_only(request),
     units,
     factors: applied,
@@ -84,7 +94,7 @@ pub fn Plan.new(request: Design, max_dead_ends: Int = 10_000) -> Plan fails Prob
 // Returns the factors that have no true replication. The experiment can be run, but it can't show
 // that they matter.
 pub fn Plan.flagged(self) -> List<Replication> {
-  claim every each in @replication { result.has(each) == each.is_flagged() }
+  claim result == @replication.filter(each => each.verdict != :replicated)
 
   @replication.filter(each => each.is_flagged())
 }

@@ -1,7 +1,10 @@
 // Ties each factor to its units, and refuses a design whose numbers can't be balanced.
 
+import ./counting {
+  divisor_of_a_count, has_no_repeats, product, product_counts_units, same_counts_same_units,
+}
 import ./design { Factor, Level, Problem }
-import ./meaning { identifies, varies }
+import ./meaning { identifies, units_named, varies }
 import ./structure { LevelSet, Structure, find_level }
 
 // A factor, with the set of levels that identifies the units that receive it.
@@ -14,10 +17,24 @@ pub spec fn are_applied(levels: [Level], factors: [Factor], applied: [Applied]) 
 }
 
 pub spec fn is_applied(levels: [Level], factor: Factor, applied: Applied) -> Bool {
-  applied.name == factor.name and applied.values == factor.values and every level: Int {
-    applied.levels.has(level)
-      == (varies(levels, level) and identifies(levels, level, factor.applied_to))
-  }
+  applied.name == factor.name
+    and applied.values == factor.values
+    and every level: Int {
+      applied.levels.has(level)
+        == (varies(levels, level) and identifies(levels, level, factor.applied_to))
+    }
+    and has_no_repeats(applied.levels)
+    and applied.values.size >= 2
+    and product(levels, applied.levels) % applied.values.size == 0
+}
+
+pub proof fn has_named_units(levels: [Level], factor: Factor, applied: Applied) {
+  require is_applied(levels, factor, applied), every level in levels { level.count >= 1 }
+  claim product(levels, applied.levels) == units_named(levels, factor.applied_to)
+
+  named = range_list(0, levels.size).filter(level => identifies(levels, level, factor.applied_to))
+  product_counts_units(levels, applied.levels)
+  same_counts_same_units(levels, applied.levels, levels, named)
 }
 
 pub fn apply_factors(structure: Structure, factors: [Factor]) -> List<Applied> {
@@ -48,13 +65,15 @@ fn apply(structure: Structure, factor: Factor) -> Applied {
 
   // Each larger unit has to get each value equally often, or the factor would be mixed up with the
   // differences among those units.
-  for at in structure.innermost(levels) {
+  innermost = structure.innermost(levels)
+  for at in innermost {
     level = structure.levels[at]
     if level.count % factor.values.size != 0 {
       fail Problem.uneven_values(factor.name, factor.values.size, level.name, level.count)
     }
   }
 
+  proof divisor_of_a_count(structure.levels, levels, innermost[0], factor.values.size)
   Applied {
     name: factor.name,
     values: factor.values,

@@ -5,6 +5,7 @@ import ./design { Level }
 
 // Whether each unit of the level `inner` lies in one unit of the level `outer`.
 pub spec fn lies_in(levels: [Level], inner: Int, outer: Int) -> Bool {
+  claim if result { 0 <= outer <= inner < levels.size }
   decreases inner
 
   level = levels.get(inner) else return false
@@ -30,4 +31,15 @@ pub spec fn have_own_names(levels: [Level]) -> Bool {
   every b in 0..levels.size {
     every a in 0..b { levels[a].name != levels[b].name }
   }
+}
+
+// How many units the crossing of the named levels has, in the whole experiment.
+pub spec fn units_named(levels: [Level], names: [Text]) -> Int {
+  units_in(levels, range_list(0, levels.size).filter(level => identifies(levels, level, names)))
+}
+
+// The product of the counts of the levels that are in a set.
+pub spec fn units_in(levels: [Level], set: [Int]) -> Int {
+  last = levels.last() else return 1
+  units_in(levels[..levels.size - 1], set) * (if set.has(levels.size - 1) { last.count } else { 1 })
 }

@@ -1,6 +1,8 @@
 // Works out what counts as true replication for each factor.
 
+import ./design { Factor, Level }
 import ./factors { Applied }
+import ./meaning { units_named }
 import ./strata { Stratum }
 
 pub type Verdict =
@@ -24,15 +26,31 @@ pub data Replication {
 
 pub fn Replication.is_flagged(self) -> Bool { @verdict != :replicated }
 
-// A factor is judged by the units that receive it, and passes exactly when there are two of them
-// for each value and they leave some error to test it against.
+// A factor's replicates are the units that it's applied to. It passes exactly when there are two of
+// them for each value and they leave some error to test it against.
+pub spec fn counts_own_units(replication: Replication, levels: [Level], factor: Factor) -> Bool {
+  replication.factor == factor.name
+    and replication.units_per_value * factor.values.size == units_named(levels, factor.applied_to)
+    and has_true_verdict(replication)
+}
+
+spec fn has_true_verdict(replication: Replication) -> Bool {
+  match replication.verdict {
+    :one_unit_per_value => replication.units_per_value < 2
+    :no_error_df => replication.units_per_value >= 2 and replication.error_df == 0
+    :replicated => replication.units_per_value >= 2 and replication.error_df >= 1
+  }
+}
+
+// A factor is judged by the stratum of the units that receive it.
 pub spec fn is_fair(replication: Replication, factor: Applied, stratum: Stratum) -> Bool {
   stratum.levels == factor.levels
     and replication.factor == factor.name
     and replication.stratum == stratum.name
     and replication.error_df == stratum.error_df
-    and replication.is_flagged()
-      == (stratum.units < 2 * factor.values.size or stratum.error_df == 0)
+    and factor.values.size > 0
+    and replication.units_per_value == stratum.units / factor.values.size
+    and has_true_verdict(replication)
 }
 
 pub fn replication_of(factor: Applied, strata: [Stratum]) -> Replication {

@@ -1,5 +1,6 @@
 // The table of degrees of freedom.
 
+import ./counting { product }
 import ./factors { Applied }
 import ./layout { Layout, Term }
 import ./structure { LevelSet, Structure }
@@ -37,6 +38,7 @@ pub spec fn adds_up(stratum: Stratum) -> Bool {
 pub fn strata_of(structure: Structure, factors: [Applied], layout: Layout) -> List<Stratum> {
   claim result.sum(stratum => stratum.df) == structure.run_count - 1
   claim every stratum in result { adds_up(stratum) }
+  claim every stratum in result { stratum.units == product(structure.levels, stratum.levels) }
 
   effects = effects_by_stratum(structure, factors, layout)
   var entries = structure.degrees_of_freedom().entry_list()
@@ -59,6 +61,7 @@ fn stratum_of(
   take effects: List<Effect>,
 ) -> Stratum {
   claim result.df == df and adds_up(result)
+  claim result.levels == levels and result.units == product(structure.levels, levels)
 
   Stratum {
     name: structure.name_of(levels),

@@ -3,6 +3,7 @@
 // An observation has one position at each level, such as oven 2 and tray 1. A unit is all the
 // observations that agree at some set of levels.
 
+import ./counting { has_no_repeats, product }
 import ./design { Level, Problem }
 import ./meaning { have_own_names, lies_in, varies }
 
@@ -75,6 +76,7 @@ pub fn find_level(levels: [Level], name: Str) -> Int? {
 // Merges two sets of indexes.
 pub fn union(a: [Int], b: [Int]) -> List<Int> {
   claim every item: Int { result.has(item) == (a.has(item) or b.has(item)) }
+  claim has_no_repeats(result)
 
   var both = a + b
   both.sort()
@@ -89,6 +91,8 @@ pub fn Structure.crossing(self, levels: [Int]) -> LevelSet {
       == (varies(@levels, other) and any level in levels { lies_in(@levels, level, other) })
   }
 
+  claim has_no_repeats(result)
+
   var set: LevelSet = []
   for level in levels { set = union(set, @paths[level]) }
   set
@@ -101,6 +105,15 @@ pub fn Structure.enclosing(self, level: Int) -> LevelSet {
 
 // Returns the levels of a set that enclose none of its others.
 pub fn Structure.innermost(self, set: [Int]) -> List<Int> {
+  claim every level in result { set.has(level) }
+  claim set.is_empty() or not result.is_empty()
+
+  proof if set.max() is some(last) {
+    prove every other in set {
+      other == last or not (@paths.get(other) is some(path) and path.has(last))
+    }
+  }
+
   set.filter(level => set.all(other => other == level or not @paths[other].has(level)))
 }
 
@@ -110,6 +123,8 @@ pub fn Structure.name_of(self, set: [Int]) -> Text {
 }
 
 pub fn Structure.unit_count(self, set: [Int]) -> Int {
+  claim result == product(@levels, set)
+
   var units = 1
   for level in set { units *= @levels[level].count }
   units
