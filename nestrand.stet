@@ -7,12 +7,13 @@ import ./core/balance { gives_each, is_balanced }
 import ./core/design { check_names }
 import ./core/factors { Applied, apply_factors, are_applied, check_balance, has_named_units }
 import ./core/layout { Layout }
+import ./core/meaning { observations }
 import ./core/order { run_order, setup_count }
 import ./core/replication { counts_own_units, is_fair, replication_of }
 import ./core/report { replication_table, strata_table }
-import ./core/sheet { keeps_units_whole, order_heading, sheet_of }
+import ./core/sheet { keeps_units_whole, lists_each_once, order_heading, sheet_of }
 import ./core/strata { strata_of }
-import ./core/structure { Structure, observations }
+import ./core/structure { Structure }
 
 pub type Design = design.Design
 pub type Effect = strata.Effect
@@ -113,6 +114,9 @@ pub fn Plan.setups(self) -> Map<Text, Int> {
 // for each experiment, and keep it with the results.
 pub fn Plan.randomize(self, seed: Int) -> RunSheet {
   claim result.runs.size == @run_count
+  claim result.levels == @request.levels.map(level => level.name)
+  claim result.factors == @request.factors.map(factor => factor.name)
+  claim lists_each_once(result.runs, @request.levels)
   claim keeps_units_whole(result.runs, @request)
   claim gives_each(result.runs, @factors, @runs_per_combination)
 

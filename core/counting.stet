@@ -1,7 +1,7 @@
 // Lemmas about products of the levels' counts.
 
 import ./design { Level }
-import ./meaning { units_in, varies }
+import ./meaning { observations, units_in }
 
 // The product that the code works out, which follows the set's order and would count a repeat.
 pub spec fn product(levels: [Level], set: [Int]) -> Int {
@@ -62,4 +62,11 @@ pub proof fn divisor_of_a_count(levels: [Level], set: [Int], at: Int, divisor: I
 pub proof fn product_is_positive(levels: [Level], set: [Int]) {
   require every level in levels { level.count >= 1 }
   claim product(levels, set) >= 1
+}
+
+pub proof fn all_levels_give_observations(levels: [Level], set: [Int]) {
+  require every level in 0..levels.size { set.has(level) }
+  claim units_in(levels, set) == observations(levels)
+
+  if levels.size > 0 { all_levels_give_observations(levels[..levels.size - 1], set) }
 }

@@ -43,3 +43,13 @@ pub spec fn units_in(levels: [Level], set: [Int]) -> Int {
   last = levels.last() else return 1
   units_in(levels[..levels.size - 1], set) * (if set.has(levels.size - 1) { last.count } else { 1 })
 }
+
+pub spec fn observations(levels: [Level]) -> Int {
+  last = levels.last() else return 1
+  observations(levels[..levels.size - 1]) * last.count
+}
+
+// Whether these positions, counting from 1, pick out one of the smallest units.
+pub spec fn is_observation(levels: [Level], positions: [Int]) -> Bool {
+  positions.size == levels.size and every at, level in levels { 1 <= positions[at] <= level.count }
+}

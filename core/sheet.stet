@@ -2,13 +2,18 @@
 
 import csv
 import unicode { Align, format_table }
-import ./design { Design }
+import ./counting { all_levels_give_observations, product, product_counts_units }
+import ./design { Design, Level }
 import ./factors { Applied, are_applied }
 import ./layout { Layout }
-import ./meaning { identifies }
-import ./order { run_order }
+import ./meaning { identifies, is_observation }
+import ./numbering {
+  are_positions_of, is_set_of, number_gives_positions, positions_give_number, same_unit_same_number,
+  unit_number,
+}
+import ./order { have_known_levels, run_order }
 import ./shuffle { Shuffle }
-import ./structure { Structure, same_unit_same_number, unit_number }
+import ./structure { Structure }
 
 // The heading of a sheet's first column, which no level or factor may share.
 pub const order_heading = "run order"
@@ -98,8 +103,49 @@ spec fn agree(a: Run, b: Run, at: Int, factor: Applied) -> Bool {
   }
 }
 
+// Every unit is on the sheet exactly once, and nothing else is.
+pub spec fn lists_each_once(runs: [Run], levels: [Level]) -> Bool {
+  (every run in runs { is_observation(levels, run.units) }) and every units: List<Int> {
+    if is_observation(levels, units) { runs.count(run => run.units == units) == 1 }
+  }
+}
+
+// The runs count through the units, with the levels in this order.
+spec fn are_numbered(runs: [Run], levels: [Level], order: [Int]) -> Bool {
+  every at, run in runs {
+    run.units.size == levels.size and are_positions_of(levels, order, at, from_zero(run.units))
+  }
+}
+
+proof fn numbered_runs_list_each_once(runs: [Run], levels: [Level], order: [Int]) {
+  require is_set_of(levels, order), every level in 0..levels.size { order.has(level) }
+  require are_numbered(runs, levels, order), runs.size == product(levels, order)
+  claim lists_each_once(runs, levels)
+
+  prove every at, run in runs {
+    is_observation(levels, run.units) and unit_number(levels, order, from_zero(run.units)) == at
+  } by {
+    number_gives_positions(levels, order, at, from_zero(run.units))
+  }
+
+  prove every units: List<Int> {
+    if is_observation(levels, units) { runs.count(run => run.units == units) == 1 }
+  } by {
+    positions_give_number(levels, order, from_zero(units))
+    at = unit_number(levels, order, from_zero(units))
+    prove every level in 0..levels.size {
+      from_zero(runs[at].units)[level] == from_zero(units)[level]
+    }
+
+    prove runs[at].units == units
+    count_differs_at(runs, at, run => run.units == units, _ => false)
+  }
+}
+
 pub fn sheet_of(structure: Structure, factors: [Applied], layout: Layout, seed: Int) -> RunSheet {
+  proved require have_known_levels(structure, factors)
   claim result.runs.size == structure.run_count and is_constant_in_units(result.runs, factors)
+  claim lists_each_once(result.runs, structure.levels)
 
   shuffle = Shuffle.new(structure, seed)
   settings = List.filled_by(factors.size, at => {
@@ -118,12 +164,15 @@ pub fn sheet_of(structure: Structure, factors: [Applied], layout: Layout, seed: 
 }
 
 fn runs_of(structure: Structure, factors: [Applied], settings: [Settings]) -> List<Run> {
+  proved require have_known_levels(structure, factors)
   claim result.size == structure.run_count and is_constant_in_units(result, factors)
+  claim lists_each_once(result, structure.levels)
 
   order = run_order(structure, factors)
   var runs = List<Run>()
   for at in 0..structure.run_count {
     invariant runs.size == at and every run in runs { follows(run, structure, factors, settings) }
+    invariant are_numbered(runs, structure.levels, order)
 
     runs.push(run_at(structure, factors, settings, structure.positions_of(order, at)))
   }
@@ -136,11 +185,14 @@ fn runs_of(structure: Structure, factors: [Applied], settings: [Settings]) -> Li
     same_unit_same_number(structure.levels, factor.levels, from_zero(a.units), from_zero(b.units))
   }
 
+  proof product_counts_units(structure.levels, order)
+  proof all_levels_give_observations(structure.levels, order)
+  proof numbered_runs_list_each_once(runs, structure.levels, order)
   runs
 }
 
 fn run_at(structure: Structure, factors: [Applied], settings: [Settings], positions: [Int]) -> Run {
-  claim follows(result, structure, factors, settings)
+  claim follows(result, structure, factors, settings) and from_zero(result.units) == positions
 
   var values = List<Text>()
   for at, factor in factors {

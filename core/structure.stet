@@ -5,7 +5,8 @@
 
 import ./counting { has_no_repeats, product }
 import ./design { Level, Problem }
-import ./meaning { have_own_names, lies_in, varies }
+import ./meaning { have_own_names, lies_in, observations, varies }
+import ./numbering { are_positions_of, is_set_of, position_at, unit_number }
 
 // The indexes of the levels whose positions identify a kind of unit, in ascending order. With any
 // level, it has those that enclose it. It leaves out a level whose count is 1, since such a unit is
@@ -28,11 +29,6 @@ spec fn is_path(levels: [Level], at: Int, path: [Int]) -> Bool {
   every other: Int {
     path.has(other) == (varies(levels, other) and lies_in(levels, at, other))
   }
-}
-
-pub spec fn observations(levels: [Level]) -> Int {
-  last = levels.last() else return 1
-  observations(levels[..levels.size - 1]) * last.count
 }
 
 pub fn Structure.new(levels: [Level]) -> Structure {
@@ -140,26 +136,28 @@ pub fn Structure.unit_at(self, set: [Int], positions: [Int]) -> Int {
   unit
 }
 
-pub spec fn unit_number(levels: [Level], set: [Int], positions: [Int]) -> Int {
-  last = set.last() else return 0
-  unit_number(levels, set[..set.size - 1], positions) * (levels.get(last)?.count else 0)
-    + (positions.get(last) else 0)
-}
-
-// A unit's number depends on nothing but the positions in its set.
-pub proof fn same_unit_same_number(levels: [Level], set: [Int], a: [Int], b: [Int]) {
-  claim if every level in set { a.get(level) == b.get(level) } {
-    unit_number(levels, set, a) == unit_number(levels, set, b)
-  }
-
-  if set.size > 0 { same_unit_same_number(levels, set[..set.size - 1], a, b) }
-}
-
 // Returns the positions of a unit, given its number among its kind. The last level of the set
 // varies fastest, and the positions at other levels are 0.
 pub fn Structure.positions_of(self, set: [Int], unit: Int) -> List<Int> {
+  claim result.size == @levels.size
+  claim if is_set_of(@levels, set) { are_positions_of(@levels, set, unit, result) }
+
   var positions = List.filled(@levels.size, 0), rest = unit
-  for _, level in reverse set {
+  for at, level in reverse set {
+    invariant positions.size == @levels.size
+    invariant if is_set_of(@levels, set) {
+      every done in at..set.size {
+        positions.get(set[done]) == position_at(@levels, set, unit, set[done])
+      }
+    }
+
+    invariant if is_set_of(@levels, set) {
+      every left in 0..at {
+        position_at(@levels, set[..at], rest, set[left])
+          == position_at(@levels, set, unit, set[left])
+      }
+    }
+
     positions[level] = rest % @levels[level].count
     rest /= @levels[level].count
   }
