@@ -9,10 +9,10 @@ import ./core/factors { Applied, apply_factors, are_applied, check_balance, has_
 import ./core/layout { Layout }
 import ./core/meaning { observations }
 import ./core/order { run_order, setup_count }
-import ./core/replication { counts_own_units, is_fair, replication_of }
+import ./core/replication { counts_own_units, error_fits_units, is_fair, replication_of }
 import ./core/report { replication_table, strata_table }
 import ./core/sheet { keeps_units_whole, lists_each_once, order_heading, sheet_of }
-import ./core/strata { strata_of }
+import ./core/strata { fit_their_units, strata_of }
 import ./core/structure { Structure }
 
 pub type Design = design.Design
@@ -46,6 +46,7 @@ pub type Plan {
   claim @run_count == @units.run_count
   claim @strata.sum(stratum => stratum.df) == @run_count - 1
   claim every stratum in @strata { strata.adds_up(stratum) }
+  claim fit_their_units(@strata, @request.levels)
   claim @replication.size == @factors.size
   claim every at, factor in @factors {
     any stratum in @strata { is_fair(@replication[at], factor, stratum) }
@@ -78,6 +79,7 @@ pub fn Plan.new(request: Design, max_dead_ends: Int = 10_000) -> Plan fails Prob
     counts_own_units(judged[at], request.levels, factor)
   } by {
     has_named_units(request.levels, factor, applied[at])
+    error_fits_units(table, request.levels, factor, applied[at])
   }
 
   Plan {

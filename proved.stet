@@ -3,7 +3,7 @@
 import ./nestrand { Design, Plan }
 import ./core/counting { same_counts_same_units }
 import ./core/design { Level }
-import ./core/meaning { identifies, lies_in, units_named }
+import ./core/meaning { identifies, levels_named, lies_in, units_named }
 
 // More trays never count as more ovens. Whatever happens to the other factors, and to the counts of
 // the levels that don't pick out a factor's units, it has as many units for each value as before.
@@ -44,12 +44,7 @@ proof fn same_units_named(a: [Level], b: [Level], names: [Text]) {
     same_enclosures(a, b, level, a.size)
   }
 
-  same_counts_same_units(
-    a,
-    range_list(0, a.size).filter(level => identifies(a, level, names)),
-    b,
-    range_list(0, b.size).filter(level => identifies(b, level, names)),
-  )
+  same_counts_same_units(a, levels_named(a, names), b, levels_named(b, names))
 }
 
 proof fn same_enclosures(a: [Level], b: [Level], outer: Int, end: Int) {

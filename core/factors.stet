@@ -4,7 +4,7 @@ import ./counting {
   divisor_of_a_count, has_no_repeats, product, product_counts_units, same_counts_same_units,
 }
 import ./design { Factor, Level, Problem }
-import ./meaning { identifies, units_named, varies }
+import ./meaning { identifies, levels_named, units_named, varies }
 import ./structure { LevelSet, Structure, find_level }
 
 // A factor, with the set of levels that identifies the units that receive it.
@@ -32,9 +32,8 @@ pub proof fn has_named_units(levels: [Level], factor: Factor, applied: Applied) 
   require is_applied(levels, factor, applied), every level in levels { level.count >= 1 }
   claim product(levels, applied.levels) == units_named(levels, factor.applied_to)
 
-  named = range_list(0, levels.size).filter(level => identifies(levels, level, factor.applied_to))
   product_counts_units(levels, applied.levels)
-  same_counts_same_units(levels, applied.levels, levels, named)
+  same_counts_same_units(levels, applied.levels, levels, levels_named(levels, factor.applied_to))
 }
 
 pub fn apply_factors(structure: Structure, factors: [Factor]) -> List<Applied> {

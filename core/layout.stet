@@ -30,6 +30,8 @@ pub data Term { levels: LevelSet, factors: List<Int> }
 
 // Returns the degrees of freedom of each term. One of them is a choice of a word from every key.
 pub fn Layout.terms(self, structure: Structure) -> Map<Term, Int> {
+  claim every _, df in result { df >= 0 }
+
   mean = Term { levels: [], factors: [] }
   zero = List.filled(structure.levels.size, 0)
   var terms = Map.of_pairs([(mean, 1)])

@@ -35,7 +35,13 @@ pub spec fn have_own_names(levels: [Level]) -> Bool {
 
 // How many units the crossing of the named levels has, in the whole experiment.
 pub spec fn units_named(levels: [Level], names: [Text]) -> Int {
-  units_in(levels, range_list(0, levels.size).filter(level => identifies(levels, level, names)))
+  units_in(levels, levels_named(levels, names))
+}
+
+pub spec fn levels_named(levels: [Level], names: [Text]) -> [Int] {
+  claim every level in 0..levels.size { result.has(level) == identifies(levels, level, names) }
+
+  range_list(0, levels.size).filter(level => identifies(levels, level, names))
 }
 
 // The product of the counts of the levels that are in a set.

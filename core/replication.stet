@@ -1,9 +1,10 @@
 // Works out what counts as true replication for each factor.
 
 import ./design { Factor, Level }
-import ./factors { Applied }
-import ./meaning { units_named }
-import ./strata { Stratum }
+import ./factors { Applied, is_applied }
+import ./freedom { is_inside }
+import ./meaning { identifies, levels_named, units_named }
+import ./strata { Stratum, df_inside, fit_their_units }
 
 pub type Verdict =
   | replicated
@@ -26,11 +27,13 @@ pub data Replication {
 
 pub fn Replication.is_flagged(self) -> Bool { @verdict != :replicated }
 
-// A factor's replicates are the units that it's applied to. It passes exactly when there are two of
-// them for each value and they leave some error to test it against.
+// A factor's replicates are the units that it's applied to, and its error has fewer degrees of
+// freedom than there are of those. It passes exactly when there are two of them for each value and
+// they leave some error to test it against.
 pub spec fn counts_own_units(replication: Replication, levels: [Level], factor: Factor) -> Bool {
   replication.factor == factor.name
     and replication.units_per_value * factor.values.size == units_named(levels, factor.applied_to)
+    and replication.error_df < units_named(levels, factor.applied_to)
     and has_true_verdict(replication)
 }
 
@@ -51,6 +54,31 @@ pub spec fn is_fair(replication: Replication, factor: Applied, stratum: Stratum)
     and factor.values.size > 0
     and replication.units_per_value == stratum.units / factor.values.size
     and has_true_verdict(replication)
+}
+
+pub proof fn error_fits_units(
+  strata: [Stratum],
+  levels: [Level],
+  factor: Factor,
+  applied: Applied,
+) {
+  require is_applied(levels, factor, applied), fit_their_units(strata, levels)
+  require every stratum in strata { stratum.error_df <= stratum.df }
+  claim every stratum in strata {
+    if stratum.levels == applied.levels {
+      stratum.error_df < units_named(levels, factor.applied_to)
+    }
+  }
+
+  whole = levels_named(levels, factor.applied_to)
+  prove every level in applied.levels {
+    0 <= level < levels.size and identifies(levels, level, factor.applied_to)
+  }
+
+  prove is_inside(applied.levels, whole)
+  prove every stratum in strata {
+    if is_inside(stratum.levels, whole) { stratum.df <= df_inside(strata, whole) }
+  }
 }
 
 pub fn replication_of(factor: Applied, strata: [Stratum]) -> Replication {

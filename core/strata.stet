@@ -1,8 +1,11 @@
 // The table of degrees of freedom.
 
 import ./counting { product }
+import ./design { Level }
 import ./factors { Applied }
+import ./freedom { freedom_inside, is_inside, is_kind_of_unit, names_give_a_kind_of_unit }
 import ./layout { Layout, Term }
+import ./meaning { levels_named, units_in, units_named }
 import ./structure { LevelSet, Structure }
 
 // The comparisons that are available among one kind of unit.
@@ -34,11 +37,25 @@ pub spec fn adds_up(stratum: Stratum) -> Bool {
   stratum.effects.sum(effect => effect.df) + stratum.error_df == stratum.df
 }
 
+// Four ovens allow three comparisons, however many trays they hold. That goes for any level or
+// crossing, if its own stratum is counted with those of the larger units that it's in.
+pub spec fn fit_their_units(strata: [Stratum], levels: [Level]) -> Bool {
+  every names: List<Text> {
+    df_inside(strata, levels_named(levels, names)) == units_named(levels, names) - 1
+  }
+}
+
+pub spec fn df_inside(strata: [Stratum], whole: [Int]) -> Int {
+  strata.sum(stratum => if is_inside(stratum.levels, whole) { stratum.df } else { 0 })
+}
+
 // Lists the strata, with each one after those of the units that enclose it.
 pub fn strata_of(structure: Structure, factors: [Applied], layout: Layout) -> List<Stratum> {
   claim result.sum(stratum => stratum.df) == structure.run_count - 1
   claim every stratum in result { adds_up(stratum) }
   claim every stratum in result { stratum.units == product(structure.levels, stratum.levels) }
+  claim every stratum in result { stratum.error_df <= stratum.df }
+  claim fit_their_units(result, structure.levels)
 
   effects = effects_by_stratum(structure, factors, layout)
   var entries = structure.degrees_of_freedom().entry_list()
@@ -47,8 +64,24 @@ pub fn strata_of(structure: Structure, factors: [Applied], layout: Layout) -> Li
   var strata = List<Stratum>()
   for at, entry in entries {
     invariant strata.sum(stratum => stratum.df) == entries[..at].sum(done => done.value)
+    invariant every whole: List<Int> {
+      df_inside(strata, whole) == freedom_inside(entries[..at], whole)
+    }
 
     strata.push(stratum_of(structure, entry.key, entry.value, effects.get(entry.key) else []))
+  }
+
+  prove every whole: List<Int> {
+    if is_kind_of_unit(structure.levels, whole) {
+      df_inside(strata, whole) == units_in(structure.levels, whole) - 1
+    }
+  }
+
+  prove every names: List<Text> {
+    df_inside(strata, levels_named(structure.levels, names))
+      == units_named(structure.levels, names) - 1
+  } by {
+    names_give_a_kind_of_unit(structure.levels, names)
   }
 
   strata
@@ -78,6 +111,10 @@ fn effects_by_stratum(
   factors: [Applied],
   layout: Layout,
 ) -> Map<LevelSet, List<Effect>> {
+  claim every _, listed in result {
+    every effect in listed { effect.df >= 0 }
+  }
+
   var terms = layout.terms(structure).into_list()
   terms.sort_by(((term, _)) => (term.factors.size, term.factors[..]))
 

@@ -5,7 +5,8 @@
 
 import ./counting { has_no_repeats, product }
 import ./design { Level, Problem }
-import ./meaning { have_own_names, lies_in, observations, varies }
+import ./freedom { freedom_inside, is_inside, is_kind_of_unit }
+import ./meaning { have_own_names, lies_in, observations, units_in, varies }
 import ./numbering { are_positions_of, is_set_of, position_at, unit_number }
 
 // The indexes of the levels whose positions identify a kind of unit, in ascending order. With any
@@ -169,10 +170,30 @@ pub fn Structure.positions_of(self, set: [Int], unit: Int) -> List<Int> {
 // units that aren't comparisons among any larger ones.
 pub fn Structure.degrees_of_freedom(self) -> Map<LevelSet, Int> {
   claim result.values().sum() == @run_count - 1
+  claim every _, df in result { df >= 0 }
+  claim every whole: List<Int> {
+    if is_kind_of_unit(@levels, whole) {
+      freedom_inside(result.entry_list(), whole) == units_in(@levels, whole) - 1
+    }
+  }
 
   var freedom = Map<LevelSet, Int>()
   for at, level in @levels {
     invariant freedom.values().sum() == observations(@levels[..at]) - 1
+    invariant every _, df in freedom { df >= 0 }
+    invariant every whole: List<Int> {
+      if is_kind_of_unit(@levels, whole) {
+        freedom_inside(freedom.entry_list(), whole) == units_in(@levels[..at], whole) - 1
+      }
+    }
+
+    prove every whole: List<Int> {
+      if is_kind_of_unit(@levels, whole) and level.count > 1 {
+        is_inside(@paths[at], whole) == whole.has(at)
+      }
+    } by {
+      prove level.count == 1 or @paths[at].has(at)
+    }
 
     if level.count > 1 { add_level(edit freedom, @paths[at], level.count - 1) }
   }
@@ -184,13 +205,52 @@ pub fn Structure.degrees_of_freedom(self) -> Map<LevelSet, Int> {
 // product belongs to the units that both of its parts are needed to identify.
 fn add_level(edit freedom: Map<LevelSet, Int>, path: LevelSet, comparisons: Int) {
   claim freedom.values().sum() + 1 == ((old freedom).values().sum() + 1) * (comparisons + 1)
+  claim if comparisons >= 0 and every _, df in old freedom { df >= 0 } {
+    every _, df in freedom { df >= 0 }
+  }
+
+  claim every whole: List<Int> {
+    freedom_inside(freedom.entry_list(), whole) + 1
+      == (freedom_inside((old freedom).entry_list(), whole) + 1)
+        * (if is_inside(path, whole) { comparisons + 1 } else { 1 })
+  }
 
   earlier = freedom.entry_list()
-  freedom.get_or_insert(path, 0) += comparisons
+  add_df(edit freedom, path, comparisons)
   for at, entry in earlier {
     invariant freedom.values().sum()
       == (old freedom).values().sum() + (earlier[..at].sum(done => done.value) + 1) * comparisons
+    invariant every whole: List<Int> {
+      freedom_inside(freedom.entry_list(), whole)
+        == freedom_inside(earlier, whole)
+          + if is_inside(path, whole) {
+            (freedom_inside(earlier[..at], whole) + 1) * comparisons
+          } else {
+            0
+          }
+    }
 
-    freedom.get_or_insert(union(entry.key, path), 0) += entry.value * comparisons
+    both = union(entry.key, path)
+    prove every whole: List<Int> {
+      is_inside(both, whole) == (is_inside(entry.key, whole) and is_inside(path, whole))
+    }
+
+    prove every whole: List<Int> {
+      freedom_inside(earlier[..at + 1], whole)
+        == freedom_inside(earlier[..at], whole)
+          + if is_inside(entry.key, whole) { entry.value } else { 0 }
+    }
+
+    add_df(edit freedom, both, entry.value * comparisons)
   }
+}
+
+fn add_df(edit freedom: Map<LevelSet, Int>, set: LevelSet, df: Int) {
+  claim every whole: List<Int> {
+    freedom_inside(freedom.entry_list(), whole)
+      == freedom_inside((old freedom).entry_list(), whole)
+        + if is_inside(set, whole) { df } else { 0 }
+  }
+
+  freedom.get_or_insert(set, 0) += df
 }
