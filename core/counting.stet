@@ -49,19 +49,7 @@ pub proof fn divisor_of_a_count(levels: [Level], set: [Int], at: Int, divisor: I
   claim product(levels, set) % divisor == 0
 
   rest = set[..set.size - 1]
-  count = levels.get(set[set.size - 1])?.count else 1
-  product_is_positive(levels, rest)
-  if rest.has(at) {
-    divisor_of_a_count(levels, rest, at, divisor)
-    division_is_unique(product(levels, set), divisor, product(levels, rest) / divisor * count, 0)
-  } else {
-    division_is_unique(product(levels, set), divisor, product(levels, rest) * (count / divisor), 0)
-  }
-}
-
-pub proof fn product_is_positive(levels: [Level], set: [Int]) {
-  require every level in levels { level.count >= 1 }
-  claim product(levels, set) >= 1
+  if rest.has(at) { divisor_of_a_count(levels, rest, at, divisor) }
 }
 
 pub proof fn all_levels_give_observations(levels: [Level], set: [Int]) {

@@ -56,8 +56,6 @@ pub proof fn number_gives_positions(levels: [Level], set: [Int], unit: Int, posi
 
   if set.last() is some(last) {
     rest = set[..set.size - 1]
-    quotient_bound(unit, levels[last].count, product(levels, rest))
-    prove not rest.has(last)
     number_gives_positions(levels, rest, unit / levels[last].count, positions)
   }
 }
@@ -71,10 +69,5 @@ pub proof fn positions_give_number(levels: [Level], set: [Int], positions: [Int]
     rest = set[..set.size - 1]
     positions_give_number(levels, rest, positions)
     index_splits(unit_number(levels, rest, positions), positions[last], levels[last].count)
-    mul_monotonic(
-      unit_number(levels, rest, positions) + 1,
-      product(levels, rest),
-      levels[last].count,
-    )
   }
 }

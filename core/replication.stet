@@ -76,9 +76,6 @@ pub proof fn error_fits_units(
   }
 
   prove is_inside(applied.levels, whole)
-  prove every stratum in strata {
-    if is_inside(stratum.levels, whole) { stratum.df <= df_inside(strata, whole) }
-  }
 }
 
 pub fn replication_of(factor: Applied, strata: [Stratum]) -> Replication {

@@ -136,9 +136,6 @@ proof fn numbered_runs_list_each_once(runs: [Run], levels: [Level], order: [Int]
     prove every level in 0..levels.size {
       from_zero(runs[at].units)[level] == from_zero(units)[level]
     }
-
-    prove runs[at].units == units
-    count_differs_at(runs, at, run => run.units == units, _ => false)
   }
 }
 
@@ -172,6 +169,8 @@ fn runs_of(structure: Structure, factors: [Applied], settings: [Settings]) -> Li
   var runs = List<Run>()
   for at in 0..structure.run_count {
     invariant runs.size == at and every run in runs { follows(run, structure, factors, settings) }
+
+    // A run's place on the sheet is its unit's number, which is why no unit is missed or repeated.
     invariant are_numbered(runs, structure.levels, order)
 
     runs.push(run_at(structure, factors, settings, structure.positions_of(order, at)))

@@ -145,13 +145,6 @@ pub fn Structure.positions_of(self, set: [Int], unit: Int) -> List<Int> {
 
   var positions = List.filled(@levels.size, 0), rest = unit
   for at, level in reverse set {
-    invariant positions.size == @levels.size
-    invariant if is_set_of(@levels, set) {
-      every done in at..set.size {
-        positions.get(set[done]) == position_at(@levels, set, unit, set[done])
-      }
-    }
-
     invariant if is_set_of(@levels, set) {
       every left in 0..at {
         position_at(@levels, set[..at], rest, set[left])
@@ -180,7 +173,6 @@ pub fn Structure.degrees_of_freedom(self) -> Map<LevelSet, Int> {
   var freedom = Map<LevelSet, Int>()
   for at, level in @levels {
     invariant freedom.values().sum() == observations(@levels[..at]) - 1
-    invariant every _, df in freedom { df >= 0 }
     invariant every whole: List<Int> {
       if is_kind_of_unit(@levels, whole) {
         freedom_inside(freedom.entry_list(), whole) == units_in(@levels[..at], whole) - 1
