@@ -49,7 +49,7 @@ fn expect_table(request: Design, plan: Plan, runs: [Run]) {
   effects = model.effect_df(request, runs)
   strata = model.stratum_df(request, runs).filter((levels, df) => levels != 0 and df > 0)
   expect plan.strata.size == strata.size
-  expect plan.strata.map(stratum => stratum.levels.size).is_sorted()
+  expect plan.strata.map(stratum => (stratum.levels.size, stratum.levels)).is_sorted()
   for levels, df in strata {
     varying = members(levels, request.levels.size).filter(at => request.levels[at].count > 1)
     stratum = plan.strata.first_where(it => it.levels == varying) else panic("a stratum is missing")

@@ -38,6 +38,12 @@ test "a level can cross a nest" {
     == "oven 1, judge 3, tray 4, oven × judge 3, tray × judge 12"
 }
 
+test "crossings of as many levels are listed in the order of those levels" {
+  strata = plan_of([level("a", 2), level("b", 2), level("c", 2), level("d", 2)]).strata
+  expect strata[4..10].map(stratum => stratum.name)
+    == ["a × b", "a × c", "a × d", "b × c", "b × d", "c × d"]
+}
+
 test "a level with a count of 1 is the same as what encloses it" {
   expect freedom([level("day", 4), level("oven", 1, "day"), level("tray", 2, "oven")])
     == "day 3, tray 4"

@@ -48,6 +48,40 @@ test "factors on the same units have to fit there together" {
     == "the combinations of heat × steam can't be shared evenly among 6 units of oven"
 }
 
+test "the refusal names the largest units that are too few" {
+  request = design(
+    [level("day", 3), level("oven", 2, "day"), level("tray", 3, "oven")],
+    [factor("heat", 2, "oven"), factor("steam", 2, "oven")],
+    4,
+  )
+
+  expect Plan.new(request) fails :uneven_combinations(["heat", "steam"], "oven", 6)
+}
+
+test "the search may meet as many dead ends as the caller allows" {
+  request = design(
+    [level("row", 2), level("column", 2)],
+    [factor("a", 2, "row column"), factor("b", 2, "row column")],
+    1,
+  )
+
+  expect Plan.new(request, max_dead_ends: 0) fails :search_gave_up(0)
+  expect Plan.new(request, max_dead_ends: 1) fails :no_layout(["a", "b"])
+  expect refusal(request) == "no regular layout balances a × b over these crossed units"
+}
+
+test "by default, it gets through more than a thousand" {
+  set_time_limit(120s)
+
+  // The first six factors use up the cells in many ways, and none leaves room for the last two.
+  cells = "a b"
+  levels = [level("a", 8), level("b", 8), level("row", 2, cells), level("column", 2, cells)]
+  factors = List.filled_by(8, at => factor("f{at}", 2, if at < 6 { cells } else { "row column" }))
+  request = design(levels, factors, 1)
+  expect Plan.new(request) fails :no_layout(_)
+  expect Plan.new(request, max_dead_ends: 1_000) fails :search_gave_up(1_000)
+}
+
 test "more combinations than an Int can count are refused" {
   factors = List.filled_by(70, i => factor("f{i}", 2, "pot"))
   expect Plan.new(design([level("pot", 64)], factors, 1)) fails :uneven_combinations(_, "pot", 64)

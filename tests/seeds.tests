@@ -58,6 +58,19 @@ test "so does a confounded factorial" {
     == "a2b2c1 a2b1c2 a1b2c2 a1b1c1 a1b1c2 a2b1c1 a2b2c2 a1b2c1"
 }
 
+test "so does a design for which the search has to drop its first three choices" {
+  levels = [level("x", 4), level("y", 4), level("z", 4)]
+  factors = [
+    factor("a", 2, "y"),
+    factor("b", 2, "x y z"),
+    factor("c", 2, "x y z"),
+    factor("d", 4, "x y z"),
+    factor("e", 2, "x"),
+  ]
+  expect picture(levels, factors, 1).words().list()[..6].join(" ")
+    == "a1b2c2d4e2 a1b2c1d2e2 a1b1c1d3e2 a1b1c2d1e2 a2b1c2d2e2 a2b1c1d4e2"
+}
+
 test "so does a seed at either end of its range" {
   pots = [level("pot", 7)]
   expect picture(pots, [factor("a", 7, "pot")], 1, Int.min_value()) == "a1 a7 a5 a4 a2 a3 a6"

@@ -133,3 +133,13 @@ test "two runs get the same label from every seed only if they're in the same un
     }
   }
 }
+
+test "every unit of a large level is moved" {
+  plan = Plan.new(design([level("pot", 1_000)], [factor("feed", 2, "pot")], 500))
+  sheets = List.filled_by(32, seed => plan.randomize(seed).runs)
+
+  // A pot that stayed put, or moved with another, would show it in the values that it gets.
+  histories = List.filled_by(1_000, pot => sheets.map(runs => runs[pot].values[0]))
+  expect Set.of(histories).size == 1_000
+  expect histories.all(values => values.has("feed1") and values.has("feed2"))
+}

@@ -21,6 +21,32 @@ test "the report shows each level's comparisons, and flags what isn't replicated
     """
 }
 
+test "the report gives a replicated factor its own level's error" {
+  request = design(
+    [level("block", 6), level("plot", 3, "block"), level("subplot", 4, "plot")],
+    [factor("variety", 3, "plot"), factor("nitrogen", 4, "subplot")],
+    6,
+  )
+
+  expect Plan.new(request).report() == """
+    source                units  df
+    block                     6   5
+    plot                     18  12
+      variety                     2
+      error                      10
+    subplot                  72  54
+      nitrogen                    3
+      variety × nitrogen          6
+      error                      45
+    total                        71
+
+    factor    replicated by  units per value  error df
+    variety   plot                         6        10
+    nitrogen  subplot                     18        45
+
+    """
+}
+
 test "the report marks a confounded interaction" {
   request = design(
     [level("block", 4), level("plot", 2, "block")],
