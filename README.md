@@ -84,14 +84,18 @@ It builds full factorials in which every main effect is estimated wholly at its 
 - A sheet is held in memory, and the package sets no limit of its own, so bound the counts of a design that comes from someone else. A million runs take about a second. Planning is slowest with many factors in tiny nested blocks: 14 two-value factors in blocks of two took 4 seconds, and each further factor takes four times as long.
 
 ## What's proved and what's tested
-Proved, for every plan or sheet that's returned:
-- The degrees of freedom add up to one less than the product of the levels' counts, which is the number of runs on the sheet. Each level's effects and error add up to its own. How they're shared out is only tested.
-- Two runs in the same one of a factor's units have the same value of it. Working out those units from `applied_to` and `within` is only tested.
-- A factor is flagged exactly when its level has fewer than two units for each value, or no degrees of freedom for error. Counting those units and that error is only tested.
+Proved, for every plan or sheet that's returned, in terms of the design as you wrote it:
+- Every unit is on the sheet exactly once, and nothing else is. The sheet has your levels' and factors' names, in your order.
+- One oven, one temperature. Two runs have the same value of a factor if they have the same position at the levels in its `applied_to`, and at every level that those are `within`.
+- More trays never count as more ovens. A factor's `units_per_value` is the number of units that it's applied to, divided by its number of values, and its `error_df` is less than that number of units.
+- A factor's verdict is `:one_unit_per_value` exactly when it has fewer than two units for each value. Otherwise it's `:no_error_df` exactly when its own stratum's `error_df` is 0. `flagged()` lists just those factors.
+- The degrees of freedom add up to one less than the number of runs. The same goes for each level or crossing: its own and those of the larger units that it's in add up to one less than its number of units.
+- A stratum's effects and error add up to its degrees of freedom. Which effects fall in it, and so how much is left for error, is only tested.
 
 Checked on every call: each treatment combination gets its stated number of runs. The check is proved to let no other sheet through, and `randomize` would panic rather than return one.
 
 Only tested:
-- Every number in a plan, the balance of each main effect within larger units, and the run order. They're compared with a plain analysis of the finished sheet, on random designs, and the tables are compared with textbook ones.
-- That a design is refused only when it has no layout. That's compared with brute force for three two-value factors on eight runs.
-- That the shuffle reaches just the allowed arrangements, equally often, on six small designs, and that a seed repeats its sheet.
+- The effects in each stratum, that every larger unit gets each of a factor's values equally often, the run order, `setups()`, and the sheet as a table or CSV. They're compared with a plain analysis of the finished sheet, on random designs with factors of up to 12 values. The tables are compared with textbook ones, and `report()` with examples.
+- That a design is accepted when it should be, since no proof says that any is. Each refusal of a random design has to give a true reason, and `:no_layout` is compared with trying every regular layout. On small designs, of 8 to 27 runs with factors of up to nine values, refusals are compared with trying every assignment.
+- That the shuffle reaches just the allowed arrangements, equally often. That's counted for every way to nest or cross three levels of two, and for seven other designs. With four levels, two runs move together only if they're in the same unit. There are 2⁶⁴ seeds, so a design with more arrangements than that can't reach them all.
+- That a seed gives the same sheet in every release. The sheets of some 400 designs are pinned.
