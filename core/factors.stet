@@ -30,6 +30,7 @@ pub spec fn is_applied(levels: [Level], factor: Factor, applied: Applied) -> Boo
 
 pub proof fn has_named_units(levels: [Level], factor: Factor, applied: Applied) {
   require is_applied(levels, factor, applied), every level in levels { level.count >= 1 }
+  require levels.size <= Int.max_value()  // `is_applied` only speaks of indexes that fit in an Int.
   claim product(levels, applied.levels) == units_named(levels, factor.applied_to)
 
   product_counts_units(levels, applied.levels)
