@@ -1,6 +1,7 @@
 // The search settles a crossed design without running out of dead ends.
 
-import nestrand { Factor, Plan }
+import nestrand { Design, Factor, Level, Plan }
+import random
 import ./helpers { design, factor, level }
 
 // Gives a factor of two values to each of these places.
@@ -30,4 +31,76 @@ test "a Graeco-Latin square doesn't meet its dead end again for each block" {
     factor("b", 8, "row column"),
   ]
   expect Plan.new(design(levels, factors, 1), max_dead_ends: 1).run_count == 1_024
+}
+
+// Up to five levels whose counts are powers of a prime, and the name of each digit's level.
+fn random_levels(prime: Int, edit rng: random.Rng) -> (List<Level>, List<Text>) {
+  var levels = List<Level>(), digits = List<Text>()
+  for at in 0..rng.between(2, 5) {
+    width = rng.between(1, 3)
+    if prime.pow(digits.size + width) > 256 { continue }
+    within = levels.filter(_ => rng.chance(0.25)).map(it => it.name)
+    levels.push(Level { name: "level{at}", count: prime.pow(width), within })
+    digits.grow_by(width, "level{at}")
+  }
+
+  (levels, digits)
+}
+
+// Builds a design from a layout that has one run for each combination. Each factor is a sum of
+// digits of a run's position, and is applied to those digits' levels. It starts as a digit of its
+// own, and adding one factor to another keeps them independent.
+fn design_with_layout(prime: Int, edit rng: random.Rng) -> Design {
+  (levels, digits) = random_levels(prime, edit rng)
+  size = digits.size
+  var sums = List.filled_by(size, own => List.filled_by(size, at => if at == own { 1 } else { 0 }))
+  for _ in 0..3 * size {
+    [to, from] = rng.sample(List.filled_by(size, at => at), 2) else panic("there are two digits")
+    sums[to] = List.filled_by(size, at => (sums[to][at] + sums[from][at]) % prime)
+  }
+
+  factors = List.filled_by(size, at => {
+    used = List.filled_by(size, digit => digit).filter(digit => sums[at][digit] != 0)
+    factor("f{at}", prime, used.map(digit => digits[digit]).join(" "))
+  })
+
+  design(levels, factors, 1)
+}
+
+test "with prime numbers of values, a layout is found without a dead end" {
+  set_time_limit(120s)
+  prime = each(2, 3)
+  var rng = random.new(prime)
+  for _ in 0..500 {
+    _ = Plan.new(design_with_layout(prime, edit rng), max_dead_ends: 0)
+  }
+}
+
+test "and a design that has none is refused without one" (seed: Int) {
+  set_time_limit(120s)
+  var rng = random.new(seed)
+  (levels, digits) = random_levels(2, edit rng)
+  places = List.filled_by(2, _ => rng.sample(levels, 3).map(it => it.name).join(" "))
+  factors = pairs_at(digits.map(_ => places[rng.below(2)][..]))
+  _ = Plan.new(design(levels, factors, 1), max_dead_ends: 0) catch problem {
+    expect problem is :no_layout(_) | :uneven_combinations(_, _, _)
+  }
+}
+
+test "a square that's repeated in blocks meets no more dead ends than it does alone" {
+  set_time_limit(120s)
+  sizes: List<Int> = each([8, 8], [2, 4, 8], [4, 2, 8], [2, 2, 2, 8], [8, 4, 2], [4, 4, 4])
+  cells = List.filled_by(sizes.size, at => factor("f{at}", sizes[at], "row column"))
+  alone = design([level("row", 8), level("column", 8)], cells, 1)
+  var needed = 0
+  while gives_up(alone, needed) { needed += 1 }
+
+  blocks = each(2, 4, 8)
+  levels = [level("block", blocks), level("row", 8, each("", "block")), level("column", 8, "block")]
+  expect not gives_up(design(levels, [factor("site", blocks, "block")] + cells, 1), needed)
+}
+
+fn gives_up(request: Design, max_dead_ends: Int) -> Bool {
+  _ = Plan.new(request, max_dead_ends) catch :search_gave_up(_) { return true }
+  false
 }
