@@ -6,6 +6,7 @@
 
 import ./design { Problem }
 import ./factors { Applied }
+import ./room
 import ./structure { Structure, union }
 
 // A linear combination. It has a number for each level, whose digits are the coefficients of that
@@ -72,13 +73,17 @@ pub fn prime_factors(n: Int) -> List<Int> {
   primes
 }
 
-// Adds the remaining rows, trying the best first. Only crossed levels can lead to a dead end.
+// Adds the remaining rows, trying the best first. Only a factor with several digits, on crossed
+// levels, can lead to a dead end.
 fn Search.complete(edit self, key: Key) -> Key? {
   factor = @owners.get(key.rows.size) else return key
   is_last_digit = @owners.get(key.rows.size + 1) != factor
+  later = @owners[key.rows.size + 1..].map(owner => @factors[owner].levels)
+  reserved = try room.reserved(@structure, key.prime, key.rows.map(row => row.vector), later)
+
   var hopeless = Set<Vector>()
   for vector in @ranked_vectors(key, factor) {
-    if hopeless.has(vector) { continue }
+    if hopeless.has(vector) or reserved.has(vector) { continue }
     next = key.with_row(Row { factor, vector })
 
     // allow(may-not-terminate): each call adds a row, and a design has fewer than 64 of those.
@@ -97,7 +102,6 @@ fn Search.complete(edit self, key: Key) -> Key? {
 // Lists the vectors that could be this factor's next row, with the least harmful first.
 fn Search.ranked_vectors(self, key: Key, factor: Int) -> List<Vector> {
   levels = @factors[factor].levels
-  taken = Set.of(key.words.map(word => word.vector))
 
   // A word that matches the new row at one of the factor's innermost levels cancels it there, and
   // so pushes their interaction out to larger units.
@@ -111,7 +115,6 @@ fn Search.ranked_vectors(self, key: Key, factor: Int) -> List<Vector> {
 
   var ranked = List<(List<Int>, Vector)>()
   for vector in @candidates(key, levels) {
-    if taken.has(vector) { continue }
     rivals = innermost.flat_map(level => matches.get((level, vector[level])) else [])
     if @harm(key, Row { factor, vector }, rivals) is some(harm) { ranked.push((harm, vector)) }
   }

@@ -47,7 +47,7 @@ test "there's no Graeco-Latin square of size 2 or 6" {
 }
 
 test "a search that's cut short doesn't say that there's no layout" {
-  expect picture(squares(2, 2), 1, max_dead_ends: 0) fails :search_gave_up(0)
+  expect picture(squares(8, 2), 1, max_dead_ends: 0) fails :search_gave_up(0)
 }
 
 test "blocks that are too small split the combinations by their highest interaction" {

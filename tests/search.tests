@@ -72,7 +72,7 @@ test "with prime numbers of values, a layout is found without a dead end" {
   prime = each(2, 3)
   var rng = random.new(prime)
   for _ in 0..500 {
-    _ = Plan.new(design_with_layout(prime, edit rng), max_dead_ends: 0)
+    expect Plan.new(design_with_layout(prime, edit rng), max_dead_ends: 0) succeeds
   }
 }
 
