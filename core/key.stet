@@ -77,7 +77,6 @@ pub fn prime_factors(n: Int) -> List<Int> {
 // levels, can lead to a dead end.
 fn Search.complete(edit self, key: Key) -> Key? {
   factor = @owners.get(key.rows.size) else return key
-  is_last_digit = @owners.get(key.rows.size + 1) != factor
   later = @owners[key.rows.size + 1..].map(owner => @factors[owner].levels)
   reserved = try room.reserved(@structure, key.prime, key.rows.map(row => row.vector), later)
 
@@ -89,14 +88,29 @@ fn Search.complete(edit self, key: Key) -> Key? {
     // allow(may-not-terminate): each call adds a row, and a design has fewer than 64 of those.
     if @complete(next) is some(found) { return found }
 
-    // Whether later factors fit depends only on which vectors are taken, and any other vector of
-    // this key would take the same ones.
-    if is_last_digit { hopeless.extend(next.words.map(word => word.vector)) }
+    hopeless.extend(@equivalents(next, factor))
     @dead_ends += 1
     if @dead_ends > @max_dead_ends { fail Problem.search_gave_up(@max_dead_ends) }
   }
 
   none
+}
+
+// Lists vectors that would leave the later rows no better off than the key's last row does. Any of
+// its words would take the same vectors, which is all that matters to other factors. The factor's
+// own later digits also depend on what its rows are at its innermost levels.
+fn Search.equivalents(self, key: Key, factor: Int) -> List<Vector> {
+  vectors = key.words.map(word => word.vector)
+  if @owners.get(key.rows.size) != factor { return vectors }
+
+  innermost = @structure.innermost(@factors[factor].levels)
+  own = Set.of(key.own_vectors(factor).map(vector => innermost.map(level => vector[level])))
+  vectors.filter(vector => own.has(innermost.map(level => vector[level])))
+}
+
+// Returns the combinations of one factor's rows, including the empty one.
+fn Key.own_vectors(self, factor: Int) -> List<Vector> {
+  @words.filter(word => word.factors.all(other => other == factor)).map(word => word.vector)
 }
 
 // Lists the vectors that could be this factor's next row, with the least harmful first.
