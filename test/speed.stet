@@ -1,8 +1,9 @@
-// Planning should take about as long as writing the sheet. Comparing the two, and not reading the
-// time alone, gives the same verdict on a slow machine.
+// However the units fit together, planning shouldn't take far longer than writing the sheet does.
+// Comparing the two gives the same verdict on a slow machine as on a fast one.
 
 import nestrand { Design, Factor, Level, Plan }
 
+const run_count = 32_768
 const max_ratio = 20
 
 // Fills the crossing of all the levels with factors, so that each combination has one run.
@@ -22,26 +23,46 @@ fn filled(levels: [Level], values: Size) -> Design {
   Design { levels, factors, runs_per_combination: 1 }
 }
 
-fn is_quick(levels: [Level], values: Size) -> Bool {
-  request = filled(levels, values)
-  start = Clock.monotonic()
-  plan = Plan.new(request)
-  planning = Clock.monotonic() - start
-  lines = plan.randomize(1).csv().count("\n")
-  writing = Clock.monotonic() - start - planning
-  if planning <= writing * max_ratio { return true }
+// Every way that three levels with these counts can nest or cross.
+fn structures(a: Int, b: Int, c: Int) -> List<List<Level>> {
+  around_b: List<List<Text>> = [[], ["a"]]
+  around_c: List<List<Text>> = [[], ["a"], ["b"], ["a", "b"]]
+  around_b.flat_map(b_within => around_c.map(c_within => [
+    Level { name: "a", count: a },
+    Level { name: "b", count: b, within: b_within },
+    Level { name: "c", count: c, within: c_within },
+  ]))
+}
 
-  shape = levels.map(level => "{level.name} {level.count} within {level.within}").join(", ")
-  Log.line("{shape}: planning took {planning}, and writing {lines} lines took {writing}")
-  false
+fn time_to_write() -> Duration {
+  plan = Plan.new(filled([Level { name: "a", count: run_count }], 2))
+  start = Clock.monotonic()
+  if plan.randomize(1).csv().count("\n") != run_count + 1 {
+    panic("the sheet has the wrong length")
+  }
+
+  Clock.monotonic() - start
+}
+
+// Finding that there's no layout has to be as quick as finding one.
+fn time_to_plan(request: Design) -> Duration {
+  start = Clock.monotonic()
+  _ = Plan.new(request) catch :no_layout(_) {}
+  Clock.monotonic() - start
 }
 
 fn main() -> u8 {
-  nest = [
-    Level { name: "site", count: 2 },
-    Level { name: "block", count: 8_192, within: ["site"] },
-    Level { name: "plot", count: 2, within: ["block"] },
-  ]
+  writing = time_to_write()
+  for (a, c, values) in [(2, 2, 2), (8_192, 2, 2), (32, 32, 2), (8, 8, 8), (32, 32, 32)] {
+    for levels in structures(a, run_count / a / c, c) {
+      planning = time_to_plan(filled(levels, values))
+      if planning > writing * max_ratio {
+        Log.line("{levels}, with factors of {values} values")
+        Log.line("planning took {planning}, and writing a sheet took {writing}")
+        return 1
+      }
+    }
+  }
 
-  if is_quick(nest, 2) { 0 } else { 1 }
+  0
 }
