@@ -116,25 +116,18 @@ fn Key.own_vectors(self, factor: Int) -> List<Vector> {
 // Lists the vectors that could be this factor's next row, with the least harmful first.
 fn Search.ranked_vectors(self, key: Key, factor: Int) -> List<Vector> {
   levels = @factors[factor].levels
+  var vectors = @candidates(key, levels)
 
   // A word that matches the new row at one of the factor's innermost levels cancels it there, and
-  // so pushes their interaction out to larger units.
-  var matches = Map<(Int, Int), List<Int>>()
-  innermost = @structure.innermost(levels)
-  for at, word in key.words {
-    for level in innermost {
-      matches.get_or_insert((level, word.vector[level]), []).push(at)
-    }
+  // so pushes their interaction out to larger units. The factor's own effect has to stay.
+  own = key.own_vectors(factor)
+  for level in @structure.innermost(levels) {
+    matching = Set.of(own.map(vector => vector[level]))
+    vectors.retain(vector => not matching.has(vector[level]))
   }
 
-  var ranked = List<(List<Int>, Vector)>()
-  for vector in @candidates(key, levels) {
-    rivals = innermost.flat_map(level => matches.get((level, vector[level])) else [])
-    if @harm(key, Row { factor, vector }, rivals) is some(harm) { ranked.push((harm, vector)) }
-  }
-
-  ranked.sort_by(((harm, _)) => harm[..])
-  ranked.map(((_, vector)) => vector)
+  harms = @harms(key, factor, vectors)
+  List.filled_by(vectors.size, at => at).sorted_by(at => harms[at][..]).map(at => vectors[at])
 }
 
 // Lists the vectors over these levels, leaving out those that only relabel units. At each level, a
@@ -161,32 +154,44 @@ fn Search.candidates(self, key: Key, levels: [Int]) -> List<Vector> {
   vectors
 }
 
-// Counts the levels by which a row pushes interactions out, for each number of factors in them. So
-// comparing two results spares the simplest interactions first. It's none if the row would push out
-// the factor's own effect.
-fn Search.harm(self, key: Key, row: Row, rivals: [Int]) -> List<Int>? {
-  levels = @factors[row.factor].levels
-  var harm = List.filled(@factors.size + 1, 0)
-  for at in rivals {
-    word = key.words[at]
-    order = word.factors.count(other => other != row.factor) + 1
-    if order == 1 { return none }
+// Counts the levels by which each vector would push interactions out, for each number of factors in
+// them. So comparing two results spares the simplest interactions first.
+fn Search.harms(self, key: Key, factor: Int, vectors: [Vector]) -> List<List<Int>> {
+  harmless = List.filled(@factors.size + 1, 0)
+  orders = key.words.map(word => word.factors.count(other => other != factor) + 1)
+  var harms = List.filled(vectors.size, harmless)
+  for set in @cancellations(@factors[factor].levels) {
+    // There may be as many words and vectors as runs, so they aren't compared in pairs. A level's
+    // coefficients are less than its count, so they can be numbered as positions are.
+    var tallies = Map<Int, List<Int>>()
+    for at, word in key.words {
+      edit tally = tallies.get_or_insert_by(@structure.unit_at(set, word.vector), () => harmless)
+      tally[orders[at]] += 1
+    }
 
-    kept = @structure.crossing(differences(word.vector, row.vector))
-    harm[order] += levels.count(level => not kept.has(level))
+    for at, vector in vectors {
+      tally = tallies.get(@structure.unit_at(set, vector)) else continue
+      for order, count in tally { harms[at][order] += count }
+    }
   }
 
-  harm
+  harms
 }
 
-// Returns the levels at which two vectors differ.
-pub fn differences(a: Vector, b: Vector) -> List<Int> {
-  var levels = List<Int>()
-  for level, coefficients in a {
-    if coefficients != b[level] { levels.push(level) }
-  }
+// Lists the sets of levels at which a word has to match a row, for their interaction to lose one of
+// the factor's levels. That takes a match at the level and at all that are inside it. The loss is
+// counted once for each innermost level that matches too, and users' sheets depend on that.
+fn Search.cancellations(self, levels: [Int]) -> List<List<Int>> {
+  all_levels = List.filled_by(@structure.levels.size, at => at)
+  levels.flat_map(level => {
+    inside = all_levels.filter(other => @structure.crossing([other]).has(level))
+    @structure.innermost(levels).map(innermost => union(inside, [innermost]))
+  })
+}
 
-  levels
+// Returns the levels at which a vector isn't 0.
+pub fn levels_used(vector: Vector) -> List<Int> {
+  List.filled_by(vector.size, level => level).filter(level => vector[level] != 0)
 }
 
 fn Key.with_row(self, row: Row) -> Key {

@@ -1,7 +1,7 @@
 // A balanced layout, before it's shuffled.
 
 import ./factors { Applied }
-import ./key { Key, differences, find_key, prime_factors }
+import ./key { Key, find_key, levels_used, prime_factors }
 import ./structure { LevelSet, Structure, union }
 
 // It has a key for each prime that divides some factor's number of values. Digits in different
@@ -33,12 +33,11 @@ pub fn Layout.terms(self, structure: Structure) -> Map<Term, Int> {
   claim every _, df in result { df >= 0 }
 
   mean = Term { levels: [], factors: [] }
-  zero = List.filled(structure.levels.size, 0)
   var terms = Map.of_pairs([(mean, 1)])
   for key in @keys {
     var next = Map<Term, Int>()
     for word in key.words {
-      levels = structure.crossing(differences(word.vector, zero))
+      levels = structure.crossing(levels_used(word.vector))
       for term, df in terms {
         product = Term {
           levels: union(term.levels, levels),
