@@ -55,8 +55,8 @@ pub type Plan {
     counts_own_units(@replication[at], @request.levels, factor)
   }
 
-// Finds a balanced layout. The search only meets dead ends where levels cross, and it gives up
-// after `max_dead_ends` of them for any one prime, so that a hopeless design can't run for hours.
+// Finds a balanced layout. The search only meets dead ends where levels cross and a factor's number
+// of values has a repeated prime, as 8 does. It gives up after `max_dead_ends` for any one prime.
 pub fn Plan.new(request: Design, max_dead_ends: Int = 10_000) -> Plan fails Problem {
   claim if succeeds {
     result.request == request

@@ -87,7 +87,6 @@ fn Search.complete(edit self, key: Key) -> Key? {
 
     // allow(may-not-terminate): each call adds a row, and a design has fewer than 64 of those.
     if @complete(next) is some(found) { return found }
-
     hopeless.extend(@equivalents(next, factor))
     @dead_ends += 1
     if @dead_ends > @max_dead_ends { fail Problem.search_gave_up(@max_dead_ends) }
@@ -96,16 +95,14 @@ fn Search.complete(edit self, key: Key) -> Key? {
   none
 }
 
-// Lists vectors that would leave the later rows no better off than the key's last row does. Any of
-// its words would take the same vectors, which is all that matters to other factors. The factor's
-// own later digits also depend on what its rows are at its innermost levels.
+// Lists vectors that would leave the later rows no better off than the key's last row does. Those
+// only depend on which vectors are taken, and on what their own factor has at its innermost levels.
 fn Search.equivalents(self, key: Key, factor: Int) -> List<Vector> {
-  vectors = key.words.map(word => word.vector)
-  if @owners.get(key.rows.size) != factor { return vectors }
-
   innermost = @structure.innermost(@factors[factor].levels)
   own = Set.of(key.own_vectors(factor).map(vector => innermost.map(level => vector[level])))
-  vectors.filter(vector => own.has(innermost.map(level => vector[level])))
+  key.words
+    .map(word => word.vector)
+    .filter(vector => own.has(innermost.map(level => vector[level])))
 }
 
 // Returns the combinations of one factor's rows, including the empty one.

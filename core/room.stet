@@ -55,6 +55,8 @@ fn largest_full_span(span: Span, rows: Int, needs: [Need]) -> Span? {
   for direction in need.directions { wider.add(direction) }
 
   others = needs[..needs.size - 1]
+
+  // allow(may-not-terminate): each call drops a need, and a design has fewer than 64 of those.
   with_need = try largest_full_span(wider, rows + need.rows, others)
 
   // A need that brings no new direction can only make a group fuller, so it's never left out.
