@@ -64,7 +64,7 @@ A level's `count` is per enclosing unit. Levels cross unless one is `within` the
 
 An oven that's set afresh each day is `within` day. If it crosses day, it keeps one temperature throughout, and more days don't replicate that.
 
-The sheet goes through the levels in the order listed. Where levels cross, give a factor `is_hard_to_change: true` to keep each of its units' runs together.
+The sheet goes through the levels in the order listed. Where levels cross, give a factor `is_hard_to_change: true` to keep each of its units' runs together. Hard factors whose units cross can't all have that, so check `setups()`.
 
 | Call | What it gives |
 |-|-|
@@ -79,9 +79,9 @@ The sheet goes through the levels in the order listed. Where levels cross, give 
 ## What it can lay out
 It builds full factorials in which every main effect is estimated wholly at its own level.
 - A factor's number of values has to divide the count of the level that it's applied to, or of each level in a crossing. So there are no incomplete blocks for a single factor, and no fractions.
-- If a unit is too small for every combination, some interactions are confounded with larger units, and are marked so. The search spares the simplest interactions first, one factor at a time, which doesn't always give minimum aberration.
+- If a unit is too small for every combination, some interactions are confounded with larger units, and are marked so. The search spares the simplest interactions first, but doesn't go back for a better layout. So the order in which you list the factors can change what's confounded, and even whether a factor has any error left. If the report gives up something that you need, try another order, such as the factors with the most values first.
 - Layouts are regular, which means that they come from modular arithmetic. Some crossed designs only have irregular ones, and fail with `:no_layout`. Two examples are a pair of two-value factors on the cells of a 6 × 6 square, and a Graeco-Latin square of size 10.
-- A sheet is held in memory, and the package sets no limit of its own, so bound the counts of a design that comes from someone else. A million runs take about a second. Planning is slowest with many factors in tiny nested blocks: 14 two-value factors in blocks of two took 4 seconds, and each further factor takes four times as long.
+- A sheet is held in memory, and the package sets no limit of its own, so bound the counts of a design that comes from someone else. A million runs take about a second, and planning a million combinations takes about three. The slowest design that's known, a Graeco-Latin square of size 512, takes six.
 
 ## What's proved and what's tested
 Proved, for every plan or sheet that's returned, in terms of the design as you wrote it:
@@ -96,6 +96,7 @@ Checked on every call: each treatment combination gets its stated number of runs
 
 Only tested:
 - The effects in each stratum, that every larger unit gets each of a factor's values equally often, the run order, `setups()`, and the sheet as a table or CSV. They're compared with a plain analysis of the finished sheet, on random designs with factors of up to 12 values. The tables are compared with textbook ones, and `report()` with examples.
-- That a design is accepted when it should be, since no proof says that any is. Each refusal of a random design has to give a true reason, and `:no_layout` is compared with trying every regular layout. On small designs, of 8 to 27 runs with factors of up to nine values, refusals are compared with trying every assignment.
+- That a design is accepted when it should be, since no proof says that any is. Each refusal of a random design has to give a true reason, and `:no_layout` is compared with trying every regular layout. On small designs, of 8 to 27 runs with factors of up to nine values, refusals are compared with trying every assignment. Designs of up to 256 runs that are built from a known layout, with factors of two or three values, have to be accepted without a dead end.
+- That planning is quick. It's timed against writing a sheet, on every way to nest or cross three levels with 32,768 runs.
 - That the shuffle reaches just the allowed arrangements, equally often. That's counted for every way to nest or cross three levels of two, and for seven other designs. With four levels, two runs move together only if they're in the same unit. There are 2⁶⁴ seeds, so a design with more arrangements than that can't reach them all.
 - That a seed gives the same sheet in every release. The sheets of some 400 designs are pinned.
