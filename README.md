@@ -81,7 +81,7 @@ It builds full factorials in which every main effect is estimated wholly at its 
 - A factor's number of values has to divide the count of the level that it's applied to, or of each level in a crossing. So there are no incomplete blocks for a single factor, and no fractions.
 - If a unit is too small for every combination, some interactions are confounded with larger units, and are marked so. The search spares the simplest interactions first, but doesn't go back for a better layout. So the order in which you list the factors can change what's confounded, and even whether a factor has any error left. If the report gives up something that you need, try another order, such as the factors with the most values first.
 - Layouts are regular, which means that they come from modular arithmetic. Some crossed designs only have irregular ones, and fail with `:no_layout`. Two examples are a pair of two-value factors on the cells of a 6 × 6 square, and a Graeco-Latin square of size 10.
-- A sheet is held in memory, and the package sets no limit of its own, so bound the counts of a design that comes from someone else. A million runs take about a second, and planning a million combinations takes about three. The slowest design that's known, a Graeco-Latin square of size 512, takes six.
+- A sheet is held in memory, and the package sets no limit of its own, so bound the counts of a design that comes from someone else. A million runs take about a second, and planning a million combinations takes about three. A few large crossed designs take longer for their size, such as six seconds for a Graeco-Latin square of size 512.
 
 ## What's proved and what's tested
 Proved, for every plan or sheet that's returned, in terms of the design as you wrote it:
