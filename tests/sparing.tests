@@ -1,0 +1,55 @@
+// A small design gives up no more than it has to.
+
+import nestrand { Design, Factor, Plan }
+import ./helpers { design, factor, level }
+
+// A, B and C have two values, and D has four.
+fn listed(names: Str, applied_to: Str) -> List<Factor> {
+  names.words().map(name => factor(name, if name == "D" { 4 } else { 2 }, applied_to))
+}
+
+fn in_blocks(names: Str) -> Design {
+  design([level("block", 4), level("plot", 8, "block")], listed(names, "plot"), 1)
+}
+
+fn confounded(request: Design) -> List<Text> {
+  Plan.new(request).strata.flat_map(stratum => {
+    lost = stratum.effects.filter(it => it.is_confounded)
+    lost.map(effect => "{stratum.name}: {effect.name()} {effect.df}")
+  })
+}
+
+test "four blocks of eight keep every two-factor interaction" {
+  expect confounded(in_blocks("A B C D"))
+    == ["block: A × B × D 1", "block: A × C × D 1", "block: B × C × D 1"]
+  expect confounded(in_blocks("D A B C"))
+    == ["block: D × A × B 1", "block: D × A × C 1", "block: D × B × C 1"]
+}
+
+test "so does a split plot" {
+  levels = [level("oven", 8), level("tray", 8, "oven")]
+  request = design(levels, [factor("heat", 2, "oven")] + listed("A B C D", "tray"), 1)
+  expect loss_of(request) == [0, 0, 0, 3, 3, 0]
+}
+
+test "so do rows and columns" {
+  request = design([level("row", 8), level("column", 8)], listed("A B C D", "row column"), 2)
+  expect loss_of(request) == [0, 0, 0, 6, 0]
+}
+
+test "six factors in four blocks of 16 keep every three-factor interaction" {
+  factors = List.filled_by(6, at => factor("f{at}", 2, "plot"))
+  plan = Plan.new(design([level("block", 4), level("plot", 16, "block")], factors, 1))
+  expect plan.strata[0].effects.map(it => (it.factors.size, it.df)) == [(4, 1), (4, 1), (4, 1)]
+  expect plan.strata[1].effects.all(it => not it.is_confounded)
+}
+
+// The degrees of freedom that a plan marks as confounded, for each number of factors from 0 up.
+fn loss_of(request: Design) -> List<Int> {
+  var loss = List.filled(request.factors.size + 1, 0)
+  for effect in Plan.new(request).strata.flat_map(stratum => stratum.effects) {
+    if effect.is_confounded { loss[effect.factors.size] += effect.df }
+  }
+
+  loss
+}
