@@ -1,6 +1,6 @@
-// Random designs, which may have no layout.
+// Random designs.
 
-import nestrand { Design, Factor, Level }
+import nestrand { Design, Factor, Level, Plan }
 import random
 import ./helpers { factor }
 
@@ -30,4 +30,39 @@ pub fn with_random_factor(request: Design, edit rng: random.Rng) -> Design {
     factors: request.factors + [Factor { ..added, is_hard_to_change: rng.chance(0.3) }],
     runs_per_combination: request.runs_per_combination / values,
   }
+}
+
+// A design that has a layout, with up to 64 combinations. Its units are mostly too small to hold
+// them all, so that interactions have to be given up. seeds.tests pins these designs, so they're
+// drawn with `below` and `sample` alone, whose results stay the same in later releases of Stet.
+pub fn crowded_design(seed: Int, max_runs: Int = 256) -> Design {
+  var rng = random.new(seed), levels = List<Level>(), runs = 1
+  for at in 0..2 + rng.below(3) {
+    counts =
+      [1, 2, 3, 4, 4, 4, 4, 6, 6, 8, 8, 8, 8, 9, 12, 16, 16].filter(n => n * runs <= max_runs)
+    count = counts[rng.below(counts.size)]
+    within = levels.filter(_ => rng.below(2) == 0).map(it => it.name)
+    levels.push(Level { name: "level{at}", count, within })
+    runs *= count
+  }
+
+  var request = Design { levels, factors: [], runs_per_combination: runs }
+  usual = rng.sample(levels, 1 + rng.below(3))
+  for at in 0..20 {
+    applied_to = if rng.below(4) == 0 { rng.sample(levels, 1 + rng.below(2)) } else { usual }
+    values = [2, 2, 2, 2, 3, 3, 4, 4, 6, 8, 12][rng.below(11)]
+    if runs / request.runs_per_combination * values > 64 { continue }
+
+    added = factor("f{at}", values, applied_to.map(it => it.name).join(" "))
+    larger = Design {
+      levels,
+      factors: request.factors + [added],
+      runs_per_combination: request.runs_per_combination / values,
+    }
+
+    _ = Plan.new(larger) catch _ { continue }
+    request = larger
+  }
+
+  request
 }

@@ -1,7 +1,10 @@
 // A small design gives up no more than it has to.
 
 import nestrand { Design, Factor, Plan }
+import random
+import ./designs { crowded_design }
 import ./helpers { design, factor, level }
+import ./regular { Loss, least_loss }
 
 // A, B and C have two values, and D has four.
 fn listed(names: Str, applied_to: Str) -> List<Factor> {
@@ -44,8 +47,33 @@ test "six factors in four blocks of 16 keep every three-factor interaction" {
   expect plan.strata[1].effects.all(it => not it.is_confounded)
 }
 
-// The degrees of freedom that a plan marks as confounded, for each number of factors from 0 up.
-fn loss_of(request: Design) -> List<Int> {
+fn expect_least_loss(request: Design, seed: Int) {
+  least = least_loss(request)
+  expect loss_of(request) == least
+
+  var rng = random.new(seed), relisted = copy request
+  rng.shuffle(edit relisted.factors)
+  expect loss_of(relisted) == least
+}
+
+test "no regular layout gives up less than the plan, however its factors are listed" (seed: Int) {
+  set_time_limit(120s)
+  expect_least_loss(crowded_design(seed, max_runs: 64), seed)
+}
+
+// A few designs of this size take the plain search a minute, so they aren't drawn afresh.
+test "that holds up to 256 runs" {
+  set_time_limit(120s)
+  for number in 0..300 { expect_least_loss(crowded_design(number), number) }
+}
+
+test "and at the limit of 64 combinations and 256 runs" {
+  set_time_limit(120s)
+  factors = List.filled_by(6, at => factor("f{at}", 2, "plot"))
+  expect_least_loss(design([level("block", 16), level("plot", 16, "block")], factors, 4), 0)
+}
+
+fn loss_of(request: Design) -> Loss {
   var loss = List.filled(request.factors.size + 1, 0)
   for effect in Plan.new(request).strata.flat_map(stratum => stratum.effects) {
     if effect.is_confounded { loss[effect.factors.size] += effect.df }
