@@ -5,6 +5,7 @@ import codec
 import nestrand { Design, Factor, Level, Plan }
 import random
 import sha256 { Sha256 }
+import ./designs { crowded_design }
 import ./helpers { baking, design, factor, level }
 
 fn lines(request: Design, seed: Int) -> List<Text> {
@@ -107,14 +108,18 @@ fn pinned_design(number: Int, depth: Int) -> Design {
   request
 }
 
-// Sums up the sheets of 100 designs that have this many levels.
-fn digest_of_sheets(depth: Int) -> Text {
+fn digest_of(requests: [Design]) -> Text {
   var hash = Sha256.new()
-  for number in 0..100 {
-    for line in lines(pinned_design(number, depth), number) { hash.add("{line}\n") }
+  for number, request in requests {
+    for line in lines(request, number) { hash.add("{line}\n") }
   }
 
   codec.hex(hash.digest()[..8])
+}
+
+// Sums up the sheets of 100 designs that have this many levels.
+fn digest_of_sheets(depth: Int) -> Text {
+  digest_of(List.filled_by(100, number => pinned_design(number, depth)))
 }
 
 test "so do 400 designs of every kind" {
@@ -123,4 +128,27 @@ test "so do 400 designs of every kind" {
   expect digest_of_sheets(2) == "c9014fe0f8b60e57"
   expect digest_of_sheets(3) == "cc55ee2354b33a3d"
   expect digest_of_sheets(4) == "70142072ab0bb498"
+}
+
+// Of the first 300 crowded designs, those whose first layout gives up more than it has to.
+const improvable: List<Int> = [
+  3, 7, 17, 35, 49, 67, 70, 114, 132, 158, 174, 187, 203, 206, 209, 222, 246, 247, 258, 274,
+]
+
+test "so do crowded designs whose first layout is as good as any" {
+  set_time_limit(120s)
+  numbers = List.filled_by(300, number => number).filter(number => not improvable.has(number))
+  expect digest_of(numbers.map(number => crowded_design(number))) == "54b9b60aa2c3d068"
+
+  factors = [factor("D", 4, "plot")] + ["A", "B", "C"].map(name => factor(name, 2, "plot"))
+  request = design([level("block", 4), level("plot", 8, "block")], factors, 1)
+  expect digest_of(List.filled(20, request)) == "2b6f98a95fe6785a"
+}
+
+test "so do designs of just over 64 combinations or 256 runs" {
+  pairs = List.filled_by(7, at => factor("f{at}", 2, "plot"))
+  expect digest_of([
+    design([level("block", 4), level("plot", 32, "block")], pairs, 1),
+    design([level("block", 20), level("plot", 16, "block")], pairs[..6], 5),
+  ]) == "426eeeded9b71f91"
 }
