@@ -1,7 +1,7 @@
 # Notes
 
 ## Open questions
-- **May a better layout change the sheet that a seed gives?** The first layout that's found is kept. Factors of 2, 2, 2 and 4 values in four blocks of eight lose part of a two-factor interaction to blocks, and listed as 4, 2, 2, 2 they lose none.
+- **Should a layout that leaves some error beat one that gives up less?** Layouts are ranked by confounded degrees of freedom alone. So the best one can leave a factor flagged for having no error where a worse one wouldn't, and so, rarely, can one of two that tie.
 - **Should values be checked as names are?** A value may be blank, or differ from another only by a space, though a printed sheet doesn't show the difference. The alternative is to refuse those.
 
 ## Rules that must always hold
@@ -11,7 +11,9 @@
 4. A factor without true replication is flagged. More trays never count as more ovens.
 5. A factor is compared at its own level, and is never mixed up with a larger one: every oven gets each recipe equally often.
 6. The shuffle moves only whole units, among those that share the same enclosing units, and each such arrangement is equally likely, as far as 2⁶⁴ seeds allow.
-7. The same design and seed give the same run sheet.
+7. The same design and seed give the same run sheet, in every release.
+8. Up to 64 combinations and 256 runs, no regular layout gives up less than my plan does.
+9. The first layout that's found is kept unless another is strictly better, and no design is refused because a better one was looked for.
 
 ## Other rules
 - A design states one run count for all of its combinations. If the units don't give exactly that, it's refused, and nothing is rounded or left empty.
@@ -25,4 +27,4 @@
 - A setup is counted for each visit to a unit, even if the unit before had the same value.
 - An interaction that's split over several strata is listed in each, with its share.
 - CSV cells are written exactly, with nothing added to stop a spreadsheet from reading one as a formula.
-- The search fails with `:search_gave_up` after `max_dead_ends` dead ends, which is 10,000 unless the caller of `Plan.new` says otherwise.
+- The search fails with `:search_gave_up` after `max_dead_ends` dead ends, which is 10,000 unless the caller of `Plan.new` says otherwise. Looking for a better layout uses none of them.

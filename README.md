@@ -79,7 +79,10 @@ The sheet goes through the levels in the order listed. Where levels cross, give 
 ## What it can lay out
 It builds full factorials in which every main effect is estimated wholly at its own level.
 - A factor's number of values has to divide the count of the level that it's applied to, or of each level in a crossing. So there are no incomplete blocks for a single factor, and no fractions.
-- If a unit is too small for every combination, some interactions are confounded with larger units, and are marked so. The search spares the simplest interactions first, but doesn't go back for a better layout. So the order in which you list the factors can change what's confounded, and even whether a factor has any error left. If the report gives up something that you need, try another order, such as the factors with the most values first.
+- If a unit is too small for every combination, some interactions are confounded with larger units, and are marked so. The better of two layouts confounds fewer degrees of freedom in two-factor interactions, or in a tie fewer in three-factor ones, and so on.
+  - **Up to 64 combinations and 256 runs,** the plan is as good as the best regular layout, however you list the factors. Finding it takes under a second. The order can still decide which of several equally good layouts you get.
+  - Beyond either limit, the search spares the simplest interactions first, but doesn't go back for a better layout. If the report gives up something that you need, listing the factors in another order may help.
+  - Error isn't part of that measure. An interaction that's kept at a factor's own level takes its degrees of freedom from the error there, so check `flagged()`.
 - Layouts are regular, which means that they come from modular arithmetic. Some crossed designs only have irregular ones, and fail with `:no_layout`. Two examples are a pair of two-value factors on the cells of a 6 × 6 square, and a Graeco-Latin square of size 10.
 - A sheet is held in memory, and the package sets no limit of its own, so bound the counts of a design that comes from someone else. A million runs take about a second, and planning a million combinations takes about three. A few large crossed designs take longer for their size, such as six seconds for a Graeco-Latin square of size 512.
 
@@ -90,6 +93,7 @@ Proved, for every plan or sheet that's returned, in terms of the design as you w
 - More trays never count as more ovens. A factor's `units_per_value` is the number of units that it's applied to, divided by its number of values, and its `error_df` is less than that number of units.
 - A factor's verdict is `:one_unit_per_value` exactly when it has fewer than two units for each value. Otherwise it's `:no_error_df` exactly when its own stratum's `error_df` is 0. `flagged()` lists just those factors.
 - The degrees of freedom add up to one less than the number of runs. The same goes for each level or crossing: its own and those of the larger units that it's in add up to one less than its number of units.
+- Looking for a better layout never gets a design refused, and the first layout that's found is replaced only by one with a strictly lower score. That the score follows the measure above is only tested.
 - A stratum's effects and error add up to its degrees of freedom. Which effects fall in it, and so how much is left for error, is only tested.
 
 Checked on every call: each treatment combination gets its stated number of runs. The check is proved to let no other sheet through, and `randomize` would panic rather than return one.
@@ -97,6 +101,7 @@ Checked on every call: each treatment combination gets its stated number of runs
 Only tested:
 - The effects in each stratum, that every larger unit gets each of a factor's values equally often, the run order, `setups()`, and the sheet as a table or CSV. They're compared with a plain analysis of the finished sheet, on random designs with factors of up to 12 values. The tables are compared with textbook ones, and `report()` with examples.
 - That a design is accepted when it should be, since no proof says that any is. Each refusal of a random design has to give a true reason, and `:no_layout` is compared with trying every regular layout. On small designs, of 8 to 27 runs with factors of up to nine values, refusals are compared with trying every assignment. Designs of up to 256 runs that are built from a known layout, with factors of two or three values, have to be accepted without a dead end.
-- That planning is quick. It's timed against writing a sheet, on every way to nest or cross three levels with 32,768 runs.
+- That a small design gets the best layout. What its plan gives up is compared with a separate search of every regular layout, on random designs with their factors in two orders.
+- That planning is quick. It's timed against writing a sheet, on every way to nest or cross three levels with 32,768 runs, and on the slowest designs of 256 runs that we know of.
 - That the shuffle reaches just the allowed arrangements, equally often. That's counted for every way to nest or cross three levels of two, and for seven other designs. With four levels, two runs move together only if they're in the same unit. There are 2⁶⁴ seeds, so a design with more arrangements than that can't reach them all.
-- That a seed gives the same sheet in every release. The sheets of some 400 designs are pinned.
+- That a seed gives the same sheet in every release. The sheets of some 700 designs are pinned.

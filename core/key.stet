@@ -47,15 +47,8 @@ pub fn find_key(structure: Structure, factors: [Applied], prime: Int, max_dead_e
   // Factors on larger units have fewer digits to choose from, so they go first.
   owners.sort_by(owner => factors[owner].levels.size)
 
-  empty = Key {
-    prime,
-    rows: [],
-    words: [Word { factors: [], vector: List.filled(structure.levels.size, 0) }],
-    unused: List.filled(structure.levels.size, 1),
-  }
-
   var search = Search { structure, factors, owners, max_dead_ends }
-  search.complete(empty) else fail Problem.no_layout(
+  search.complete(Key.of(structure, prime, [])) else fail Problem.no_layout(
     factors.filter(it => it.values.size % prime == 0).map(it => it.name)
   )
 }
@@ -191,11 +184,23 @@ pub fn levels_used(vector: Vector) -> List<Int> {
   List.filled_by(vector.size, level => level).filter(level => vector[level] != 0)
 }
 
+pub fn Key.of(structure: Structure, prime: Int, rows: [Row]) -> Key {
+  var key = Key {
+    prime,
+    rows: [],
+    words: [Word { factors: [], vector: List.filled(structure.levels.size, 0) }],
+    unused: List.filled(structure.levels.size, 1),
+  }
+
+  for row in rows { key = key.with_row(row) }
+  key
+}
+
 fn Key.with_row(self, row: Row) -> Key {
   var next = copy self
   next.rows.push(row)
   for level, coefficients in row.vector {
-    if coefficients == @unused[level] { next.unused[level] *= @prime }
+    while coefficients >= next.unused[level] { next.unused[level] *= @prime }
   }
 
   for word in @words {

@@ -1,5 +1,6 @@
 // A balanced layout, before it's shuffled.
 
+import ./best { Loss, best_keys, can_try_all, weight }
 import ./factors { Applied }
 import ./key { Key, find_key, levels_used, prime_factors }
 import ./structure { LevelSet, Structure, union }
@@ -9,8 +10,34 @@ import ./structure { LevelSet, Structure, union }
 pub type Layout { keys: List<Key> }
 
 pub fn Layout.new(structure: Structure, factors: [Applied], max_dead_ends: Int) -> Layout {
+  // Looking for a better layout costs no design its plan, and no seed its sheet for nothing.
+  claim if Layout.first_found(structure, factors, max_dead_ends) returns found {
+    succeeds
+      and (result == found or result.loss(structure, factors) < found.loss(structure, factors))
+  }
+
+  first = Layout.first_found(structure, factors, max_dead_ends)
+  if not can_try_all(structure, factors) { return first }
+
+  loss = first.loss(structure, factors)
+  if loss == 0 { return first }
+
+  other = Layout { keys: best_keys(structure, factors, first.keys.map(key => key.prime)) }
+  if other.loss(structure, factors) < loss { other } else { first }
+}
+
+fn Layout.first_found(structure: Structure, factors: [Applied], max_dead_ends: Int) -> Layout {
   primes = union([], factors.flat_map(factor => prime_factors(factor.values.size)))
   Layout { keys: primes.map(prime => find_key(structure, factors, prime, max_dead_ends)) }
+}
+
+fn Layout.loss(self, structure: Structure, factors: [Applied]) -> Loss {
+  var loss = 0
+  for term, df in @terms(structure) {
+    if term.is_confounded(factors) { loss += df * weight(term.factors.size, factors) }
+  }
+
+  loss
 }
 
 // Returns the index of the value that a factor has at these positions.
@@ -27,6 +54,10 @@ pub fn Layout.value_at(self, factor: Int, positions: [Int]) -> Int {
 
 // The main effect or interaction of some factors, as far as it falls in one stratum.
 pub data Term { levels: LevelSet, factors: List<Int> }
+
+pub fn Term.is_confounded(self, factors: [Applied]) -> Bool {
+  @factors.any(at => factors[at].levels.any(level => not @levels.has(level)))
+}
 
 // Returns the degrees of freedom of each term. One of them is a choice of a word from every key.
 pub fn Layout.terms(self, structure: Structure) -> Map<Term, Int> {

@@ -4,7 +4,7 @@ import ./counting { product }
 import ./design { Level }
 import ./factors { Applied }
 import ./freedom { freedom_inside, is_inside, is_kind_of_unit, names_give_a_kind_of_unit }
-import ./layout { Layout, Term }
+import ./layout { Layout }
 import ./meaning { levels_named, units_in, units_named }
 import ./structure { LevelSet, Structure }
 
@@ -123,13 +123,9 @@ fn effects_by_stratum(
     effects.get_or_insert(term.levels, []).push(Effect {
       factors: term.factors.map(at => factors[at].name),
       df,
-      is_confounded: is_confounded(term, factors),
+      is_confounded: term.is_confounded(factors),
     })
   }
 
   effects
-}
-
-fn is_confounded(term: Term, factors: [Applied]) -> Bool {
-  term.factors.any(at => factors[at].levels.any(level => not term.levels.has(level)))
 }

@@ -51,16 +51,39 @@ fn time_to_plan(request: Design) -> Duration {
   Clock.monotonic() - start
 }
 
+// Designs of 64 combinations and 256 runs, the largest for which every layout is tried. Four
+// crossed levels take the longest, and most of all when one factor isn't applied to them all.
+fn hardest_to_improve() -> List<Design> {
+  var requests = List<Design>()
+  for counts in [[4, 4, 4, 4], [2, 4, 8, 4], [4, 8, 4, 2], [2, 2, 8, 8], [2, 2, 4, 16]] {
+    levels = List.filled_by(4, at => Level { name: "level{at}", count: counts[at] })
+    full = Design { levels, factors: filled(levels, 2).factors[..6], runs_per_combination: 4 }
+    requests.push(full)
+    for at in 0..4 {
+      var request = copy full
+      _ = request.factors[0].applied_to.remove(at)
+      requests.push(request)
+    }
+  }
+
+  requests
+}
+
 fn main() -> u8 {
-  writing = time_to_write()
+  var requests = hardest_to_improve()
   for (a, c, values) in [(2, 2, 2), (8_192, 2, 2), (32, 32, 2), (8, 8, 8), (32, 32, 32)] {
-    for levels in structures(a, run_count / a / c, c) {
-      planning = time_to_plan(filled(levels, values))
-      if planning > writing * max_ratio {
-        Log.line("{levels}, with factors of {values} values")
-        Log.line("planning took {planning}, and writing a sheet took {writing}")
-        return 1
-      }
+    requests += structures(a, run_count / a / c, c).map(levels => filled(levels, values))
+  }
+
+  writing = time_to_write()
+  for request in requests {
+    planning = time_to_plan(request)
+    if planning > writing * max_ratio {
+      Log.line(
+        "{request.levels}, with {request.factors.map(it => (it.values.size, it.applied_to))}"
+      )
+      Log.line("planning took {planning}, and writing a sheet took {writing}")
+      return 1
     }
   }
 

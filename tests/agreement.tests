@@ -3,7 +3,7 @@
 import csv
 import nestrand { Design, Plan, Run, RunSheet }
 import random
-import ./designs { random_units, with_random_factor }
+import ./designs { crowded_design, improvable, random_units, with_random_factor }
 import ./model { Subset, count_units, is_inside, larger_kinds, levels_of, members, unit_of }
 
 // A design that has a layout, with as many as four factors.
@@ -121,9 +121,7 @@ fn expect_text(request: Design, sheet: RunSheet) {
     == rows.map(row => row.join(" "))
 }
 
-test "a plan says what's true of its sheet" (design_seed: Int, seed: Int) {
-  set_time_limit(120s)
-  request = random_design(design_seed)
+fn expect_true_plan(request: Design, seed: Int) {
   plan = Plan.new(request)
   sheet = plan.randomize(seed)
   runs = sheet.runs
@@ -134,4 +132,14 @@ test "a plan says what's true of its sheet" (design_seed: Int, seed: Int) {
   expect_setups(request, plan, runs)
   expect_order(request, runs)
   expect_text(request, sheet)
+}
+
+test "a plan says what's true of its sheet" (design_seed: Int, seed: Int) {
+  set_time_limit(120s)
+  expect_true_plan(random_design(design_seed), seed)
+}
+
+test "so does one whose first layout was replaced by a better one" {
+  set_time_limit(120s)
+  for number in improvable { expect_true_plan(crowded_design(number), number) }
 }

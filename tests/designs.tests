@@ -66,3 +66,8 @@ pub fn crowded_design(seed: Int, max_runs: Int = 256) -> Design {
 
   request
 }
+
+// Of the first 300 crowded designs, those whose first layout gives up more than it has to.
+pub const improvable: List<Int> = [
+  3, 7, 17, 35, 49, 67, 70, 114, 132, 158, 174, 187, 203, 206, 209, 222, 246, 247, 258, 274,
+]

@@ -5,7 +5,7 @@ import codec
 import nestrand { Design, Factor, Level, Plan }
 import random
 import sha256 { Sha256 }
-import ./designs { crowded_design }
+import ./designs { crowded_design, improvable }
 import ./helpers { baking, design, factor, level }
 
 fn lines(request: Design, seed: Int) -> List<Text> {
@@ -69,6 +69,11 @@ test "so does a design for which the search has to drop its first three choices"
     factor("e", 2, "x"),
   ]
   expect picture(levels, factors, 1).words().list()[..6].join(" ")
+    == "a1b1c2d1e1 a1b2c2d3e1 a1b2c1d4e1 a1b1c1d2e1 a2b2c2d3e1 a2b1c2d1e1"
+
+  // Measured five times, it's too large for a better layout to be looked for.
+  runs = picture(levels + [level("w", 5)], factors, 5).words().list()
+  expect List.filled_by(6, at => runs[at * 5]).join(" ")
     == "a1b2c2d4e2 a1b2c1d2e2 a1b1c1d3e2 a1b1c2d1e2 a2b1c2d2e2 a2b1c1d4e2"
 }
 
@@ -130,11 +135,6 @@ test "so do 400 designs of every kind" {
   expect digest_of_sheets(4) == "70142072ab0bb498"
 }
 
-// Of the first 300 crowded designs, those whose first layout gives up more than it has to.
-const improvable: List<Int> = [
-  3, 7, 17, 35, 49, 67, 70, 114, 132, 158, 174, 187, 203, 206, 209, 222, 246, 247, 258, 274,
-]
-
 test "so do crowded designs whose first layout is as good as any" {
   set_time_limit(120s)
   numbers = List.filled_by(300, number => number).filter(number => not improvable.has(number))
@@ -143,6 +143,11 @@ test "so do crowded designs whose first layout is as good as any" {
   factors = [factor("D", 4, "plot")] + ["A", "B", "C"].map(name => factor(name, 2, "plot"))
   request = design([level("block", 4), level("plot", 8, "block")], factors, 1)
   expect digest_of(List.filled(20, request)) == "2b6f98a95fe6785a"
+}
+
+test "so do those that get a better one" {
+  set_time_limit(120s)
+  expect digest_of(improvable.map(number => crowded_design(number))) == "4bfd11fcdedefa42"
 }
 
 test "so do designs of just over 64 combinations or 256 runs" {

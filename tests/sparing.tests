@@ -47,6 +47,17 @@ test "six factors in four blocks of 16 keep every three-factor interaction" {
   expect plan.strata[1].effects.all(it => not it.is_confounded)
 }
 
+test "what's given up goes to ovens, and not to days, if it can" {
+  levels = [level("day", 2), level("oven", 4, "day"), level("tray", 8, "oven")]
+  expect confounded(design(levels, listed("A B C D", "tray"), 2))
+    == ["oven: A × B × D 1", "oven: A × C × D 1", "oven: B × C × D 1"]
+}
+
+test "looking for a better layout uses up no dead ends" {
+  expect Plan.new(in_blocks("A B C D"), max_dead_ends: 0).strata
+    == Plan.new(in_blocks("A B C D")).strata
+}
+
 fn expect_least_loss(request: Design, seed: Int) {
   least = least_loss(request)
   expect loss_of(request) == least
