@@ -57,7 +57,10 @@ pub type Plan {
 
 // Finds a balanced layout. The search only meets dead ends where levels cross and a factor's number
 // of values has a repeated prime, as 8 does. It gives up after `max_dead_ends` for any one prime.
-pub fn Plan.new(request: Design, max_dead_ends: Int = 10_000) -> Plan fails Problem {
+// A sheet is held in memory, so a design of more than `max_runs` runs is refused.
+pub fn Plan.new(request: Design, max_dead_ends: Int = 10_000, max_runs: Int = 2_000_000) -> Plan
+    fails Problem {
+  claim if succeeds { observations(request.levels) <= max_runs }
   claim if succeeds {
     result.request == request
       and result.run_count == observations(request.levels)
