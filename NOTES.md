@@ -14,6 +14,7 @@
 7. The same design and seed give the same run sheet, in every release.
 8. Up to 64 combinations and 256 runs, no regular layout gives up less than my plan does.
 9. The first layout that's found is kept unless another is strictly better, and no design is refused because a better one was looked for.
+10. A design with more runs than `max_runs` never gets a plan.
 
 ## Other rules
 - A design states one run count for all of its combinations. If the units don't give exactly that, it's refused, and nothing is rounded or left empty.

@@ -84,10 +84,11 @@ It builds full factorials in which every main effect is estimated wholly at its 
   - Beyond either limit, the search spares the simplest interactions first, but doesn't go back for a better layout. If the report gives up something that you need, listing the factors in another order may help.
   - Error isn't part of that measure. An interaction that's kept at a factor's own level takes its degrees of freedom from the error there, so check `flagged()`.
 - Layouts are regular, which means that they come from modular arithmetic. Some crossed designs only have irregular ones, and fail with `:no_layout`. Two examples are a pair of two-value factors on the cells of a 6 × 6 square, and a Graeco-Latin square of size 10.
-- A sheet is held in memory, and the package sets no limit of its own, so bound the counts of a design that comes from someone else. A million runs take about a second, and planning a million combinations takes about three. A few large crossed designs take longer for their size, such as six seconds for a Graeco-Latin square of size 512.
+- A sheet is held in memory, so a design of more than 2,000,000 runs is refused with `:over_max_runs`. To raise or lower that limit, write `Plan.new(design, max_runs: n)`. A million runs take about a second, and planning a million combinations takes about three. A few large crossed designs take longer for their size, such as six seconds for a Graeco-Latin square of size 512.
 
 ## What's proved and what's tested
 Proved, for every plan or sheet that's returned, in terms of the design as you wrote it:
+- A design with more runs than `max_runs` never gets a plan.
 - Every unit is on the sheet exactly once, and nothing else is. The sheet has your levels' and factors' names, in your order.
 - One oven, one temperature. Two runs have the same value of a factor if they have the same position at the levels in its `applied_to`, and at every level that those are `within`.
 - More trays never count as more ovens. A factor's `units_per_value` is the number of units that it's applied to, divided by its number of values, and its `error_df` is less than that number of units.

@@ -72,7 +72,7 @@ pub fn Plan.new(request: Design, max_dead_ends: Int = 10_000, max_runs: Int = 2_
       + request.levels.map(level => level.name)
       + request.factors.map(factor => factor.name)
   )
-  units = Structure.new(request.levels)
+  units = Structure.new(request.levels, max_runs)
   applied = apply_factors(units, request.factors)
   check_balance(units, applied, request.runs_per_combination)
   balanced = Layout.new(units, applied, max_dead_ends)

@@ -35,6 +35,7 @@ pub type Problem =
   | duplicate_name(Text)
   | no_units(level: Text)
   | unknown_parent(level: Text, parent: Text)
+  | over_max_runs(max_runs: Int)
   | too_many_runs
   | too_few_values(factor: Text)
   | duplicate_value(factor: Text, value: Text)
@@ -55,6 +56,7 @@ Problem is Shown {
       :no_units(level) => "the count of {level} has to be at least 1"
       :unknown_parent(level, parent) =>
         "{level} is within {parent}, which isn't a level that's listed before it"
+      :over_max_runs(limit) => "the design has more runs than max_runs, which is {limit}"
       :too_many_runs => "the design has more runs than a list can hold"
       :too_few_values(factor) => "{factor} needs at least two values"
       :duplicate_value(factor, value) => "{factor} has the value {value} twice"

@@ -5,7 +5,7 @@ import ../tests/helpers { baking, design, factor, level }
 // Writes each observation as its factors' value indexes, and ends a line after each `width` of
 // them.
 fn picture(request: Design, width: Int, max_dead_ends: Int = 100) -> List<Text> {
-  structure = Structure.new(request.levels)
+  structure = Structure.new(request.levels, Int.max_value())
   factors = apply_factors(structure, request.factors)
   layout = Layout.new(structure, factors, max_dead_ends)
   all_levels = List.filled_by(request.levels.size, at => at)

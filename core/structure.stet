@@ -32,9 +32,9 @@ spec fn is_path(levels: [Level], at: Int, path: [Int]) -> Bool {
   }
 }
 
-pub fn Structure.new(levels: [Level]) -> Structure {
+pub fn Structure.new(levels: [Level], max_runs: Int) -> Structure {
   proved require have_own_names(levels)
-  claim if succeeds { result.levels == levels }
+  claim if succeeds { result.levels == levels and result.run_count <= max_runs }
 
   if levels.is_empty() { fail Problem.no_levels }
 
@@ -43,6 +43,7 @@ pub fn Structure.new(levels: [Level]) -> Structure {
     invariant paths.size == at and every done, path in paths { is_path(levels, done, path) }
 
     if level.count < 1 { fail Problem.no_units(level.name) }
+    if level.count > max_runs / run_count { fail Problem.over_max_runs(max_runs) }
     if level.count > Size.max_items() / run_count { fail Problem.too_many_runs }
     run_count *= level.count
 

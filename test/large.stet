@@ -1,4 +1,4 @@
-// Plans and randomizes a split plot of a million runs.
+// Plans and randomizes a split plot of 2,000,000 runs, the most that's allowed by default.
 
 import nestrand { Design, Factor, Level, Plan }
 
@@ -7,7 +7,7 @@ fn numbered(count: Size) -> List<Text> { List.filled_by(count, at => "{at}") }
 fn main() {
   plan = Plan.new(Design {
     levels: [
-      Level { name: "day", count: 1_000 },
+      Level { name: "day", count: 2_000 },
       Level { name: "oven", count: 10, within: ["day"] },
       Level { name: "tray", count: 100, within: ["oven"] },
     ],
@@ -15,12 +15,12 @@ fn main() {
       Factor { name: "heat", values: numbered(5), applied_to: ["oven"] },
       Factor { name: "recipe", values: numbered(100), applied_to: ["tray"] },
     ],
-    runs_per_combination: 2_000,
+    runs_per_combination: 4_000,
   })
 
-  if plan.strata.map(stratum => stratum.error_df) != [999, 8_996, 989_505] {
+  if plan.strata.map(stratum => stratum.error_df) != [1_999, 17_996, 1_979_505] {
     panic("the error degrees of freedom are wrong")
   }
 
-  if plan.randomize(1).csv().count("\n") != 1_000_001 { panic("the sheet has the wrong length") }
+  if plan.randomize(1).csv().count("\n") != 2_000_001 { panic("the sheet has the wrong length") }
 }

@@ -57,5 +57,5 @@ test "levels that make no sense are refused" {
   expect plan_of([level("oven", each(0, -1, Int.min_value()))]) fails :no_units("oven")
   expect plan_of([level("oven", 2, "oven")]) fails :unknown_parent("oven", "oven")
   expect plan_of([level("tray", 2, "oven"), level("oven", 2)]) fails :unknown_parent("tray", "oven")
-  expect plan_of([level("a", 1 << 40), level("b", 1 << 40)]) fails :too_many_runs
+  expect plan_of([level("a", 1 << 40), level("b", 1 << 40)]) fails :over_max_runs(_)
 }
