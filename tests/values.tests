@@ -1,6 +1,7 @@
 // Whoever works from a sheet has to be able to tell a factor's values apart.
 
 import nestrand { Design, Factor, Plan }
+import random
 import ./helpers { design, level }
 
 fn pots(values: [Text]) -> Design {
@@ -18,4 +19,26 @@ test "other values are written exactly as they're given" {
   values: List<Text> = each(["rye", "Rye"], ["rye ", "spelt"])
   runs = Plan.new(pots(values)).randomize(1).runs
   expect runs.map(run => run.values[0]).sorted() == (values + values).sorted()
+}
+
+const words: List<Text> = ["", "rye", "Rye", "r ye", "r  ye", "spelt", "épeautre", "+"]
+const spaces: List<Text> = ["", "", " ", "  ", "\t", "\r\n", "\u{a0}", "\u{2003} ", "\u{3000}"]
+
+fn pick(options: [Text], edit rng: random.Rng) -> Text { options[rng.below(options.size)] }
+
+test "values are accepted exactly if each shows a word of its own" (seed: Int) {
+  var rng = random.new(seed)
+  seen = List.filled_by(rng.between(2, 4), _ => pick(words, edit rng))
+  values = seen.map(word => "{pick(spaces, edit rng)}{word}{pick(spaces, edit rng)}")
+  if seen.has("") or Set.of(seen).size < seen.size {
+    expect refusal(values).starts_with("grain has ")
+  } else {
+    expect Set.of(Plan.new(pots(values)).randomize(seed).runs.map(run => run.values[0]))
+      == Set.of(values)
+  }
+}
+
+fn refusal(values: [Text]) -> Text {
+  _ = Plan.new(pots(values)) catch problem { return "{problem}" }
+  "accepted"
 }
