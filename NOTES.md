@@ -2,7 +2,7 @@
 
 ## Open questions
 - **Should a layout that leaves some error beat one that gives up less?** Layouts are ranked by confounded degrees of freedom alone. So the best one can leave a factor flagged for having no error where a worse one wouldn't, and so, rarely, can one of two that tie.
-- **Should values be checked as names are?** A value may be blank, or differ from another only by a space, though a printed sheet doesn't show the difference. The alternative is to refuse those.
+- **Should names be checked as values are?** Levels or factors called "oven" and "oven " are accepted together, though their headings look the same on a printed sheet.
 
 ## Rules that must always hold
 1. A factor never changes within a unit that it's applied to: one oven, one temperature.
@@ -22,7 +22,8 @@
 - Incomplete blocks, such as four recipes on two trays an oven, are refused. So are designs with only irregular layouts.
 - A level with a count of 1 is the same thing as the unit around it. It has no stratum, and a factor that's applied to it is replicated by that larger unit.
 - Levels and factors share one set of names, which are compared exactly. None may be blank or "run order", the sheet's first heading.
-- A factor needs at least two values, all different. A design may have no factors.
+- A factor needs at least two values. None may be blank, and no two may be the same apart from white space at their ends, which is any that Unicode lists. Zero-width characters alone make a value blank, but otherwise count as a difference. Accepted values are written exactly as given.
+- A design may have no factors.
 - Positions on a sheet count from 1 again in each enclosing unit, so there's a tray 1 in every oven.
 - The sheet goes through the levels of hard-to-change factors first, starting with the factor that has the fewest units, or the first listed in a tie. That one is kept together, and so is each later one whose units lie inside those of all before it. `setups` shows what it costs the rest. That goes for three hard factors too, though one may then be split up for another that's split up anyway.
 - A setup is counted for each visit to a unit, even if the unit before had the same value.

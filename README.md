@@ -62,6 +62,8 @@ A level's `count` is per enclosing unit. Levels cross unless one is `within` the
 | Latin square | row; column | `["row", "column"]` |
 | Subsampling | tank; fish within tank | tank |
 
+A factor's values go on the sheet exactly as you give them. A blank one is refused, and so are two that differ only by white space at their ends.
+
 An oven that's set afresh each day is `within` day. If it crosses day, it keeps one temperature throughout, and more days don't replicate that.
 
 The sheet goes through the levels in the order listed. Where levels cross, give a factor `is_hard_to_change: true` to keep each of its units' runs together. Hard factors whose units cross can't all have that, so check `setups()`.
@@ -102,6 +104,7 @@ Checked on every call: each treatment combination gets its stated number of runs
 Only tested:
 - The effects in each stratum, that every larger unit gets each of a factor's values equally often, the run order, `setups()`, and the sheet as a table or CSV. They're compared with a plain analysis of the finished sheet, on random designs with factors of up to 12 values. The tables are compared with textbook ones, and `report()` with examples.
 - That a design is accepted when it should be, since no proof says that any is. Each refusal of a random design has to give a true reason, and `:no_layout` is compared with trying every regular layout. On small designs, of 8 to 27 runs with factors of up to nine values, refusals are compared with trying every assignment. Designs of up to 256 runs that are built from a known layout, with factors of two or three values, have to be accepted without a dead end.
+- That blank and look-alike values are refused, on random words with random white space around them.
 - That a small design gets the best layout. What its plan gives up is compared with a separate search of every regular layout, on random designs with their factors in two orders.
 - That planning is quick. It's timed against writing a sheet, on every way to nest or cross three levels with 32,768 runs, and on the slowest designs of 256 runs that we know of.
 - That the shuffle reaches just the allowed arrangements, equally often. That's counted for every way to nest or cross three levels of two, and for seven other designs. With four levels, two runs move together only if they're in the same unit. There are 2⁶⁴ seeds, so a design with more arrangements than that can't reach them all.

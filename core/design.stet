@@ -38,7 +38,9 @@ pub type Problem =
   | over_max_runs(max_runs: Int)
   | too_many_runs
   | too_few_values(factor: Text)
+  | blank_value(factor: Text)
   | duplicate_value(factor: Text, value: Text)
+  | lookalike_values(factor: Text, first: Text, second: Text)
   | not_applied(factor: Text)
   | unknown_level(factor: Text, level: Text)
   | uneven_values(factor: Text, values: Int, level: Text, count: Int)
@@ -59,7 +61,9 @@ Problem is Shown {
       :over_max_runs(limit) => "the design has more runs than max_runs, which is {limit}"
       :too_many_runs => "the design has more runs than a list can hold"
       :too_few_values(factor) => "{factor} needs at least two values"
+      :blank_value(factor) => "{factor} has a blank value"
       :duplicate_value(factor, value) => "{factor} has the value {value} twice"
+      :lookalike_values(factor, first, second) => "{factor} has the values \"{first}\" and \"{second}\", which differ only by white space at their ends"
       :not_applied(factor) => "{factor} isn't applied to any level"
       :unknown_level(factor, level) => "{factor} is applied to {level}, which isn't a level"
       :uneven_values(factor, values, level, count) => "{factor} has {values} values, so the count of {level} has to be a multiple of {values}, and not {count}"

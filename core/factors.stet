@@ -1,5 +1,6 @@
 // Ties each factor to its units, and refuses a design whose numbers can't be balanced.
 
+import unicode
 import ./counting {
   divisor_of_a_count, has_no_repeats, product, product_counts_units, same_counts_same_units,
 }
@@ -49,10 +50,7 @@ fn apply(structure: Structure, factor: Factor) -> Applied {
   if factor.values.size < 2 { fail Problem.too_few_values(factor.name) }
   if factor.applied_to.is_empty() { fail Problem.not_applied(factor.name) }
 
-  var seen = Set<Text>()
-  for value in factor.values {
-    if not seen.add(value) { fail Problem.duplicate_value(factor.name, value) }
-  }
+  check_values(factor)
 
   levels = structure.crossing(factor.applied_to.map(name => {
     find_level(structure.levels, name) else fail Problem.unknown_level(factor.name, name)
@@ -79,6 +77,22 @@ fn apply(structure: Structure, factor: Factor) -> Applied {
     values: factor.values,
     levels,
     is_hard_to_change: factor.is_hard_to_change,
+  }
+}
+
+// Checks that values can be told apart on a sheet, which doesn't show white space at their ends.
+fn check_values(factor: Factor) {
+  var seen = Map<Text, Text>()
+  for value in factor.values {
+    if value.is_blank() { fail Problem.blank_value(factor.name) }
+
+    shown = unicode.trim(value)
+    if seen.get(shown) is some(earlier) {
+      if earlier == value { fail Problem.duplicate_value(factor.name, value) }
+      fail Problem.lookalike_values(factor.name, earlier, value)
+    }
+
+    seen[shown] = value
   }
 }
 

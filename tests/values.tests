@@ -9,10 +9,13 @@ fn pots(values: [Text]) -> Design {
   design([level("pot", 2 * values.size)], [grain], 2)
 }
 
-test "a blank value is refused" { expect Plan.new(pots(["rye", each(" ", "")])) fails _ }
+test "a blank value is refused" {
+  expect refusal(["rye", each(" ", "", "\u{200b}")]) == "grain has a blank value"
+}
 
 test "so are two that differ only by white space at their ends" {
-  expect Plan.new(pots(["rye", "rye "])) fails _
+  expect refusal(["rye", "rye "])
+    == `grain has the values "rye" and "rye ", which differ only by white space at their ends`
 }
 
 test "other values are written exactly as they're given" {
