@@ -99,6 +99,8 @@ Proved, for every plan or sheet that's returned, in terms of the design as you w
 - Looking for a better layout never gets a design refused, and the first layout that's found is replaced only by one with a strictly lower score. That the score follows the measure above is only tested.
 - A stratum's effects and error add up to its degrees of freedom. Which effects fall in it, and so how much is left for error, is only tested.
 
+Also proved: a refusal with `:search_gave_up` gives the limit that the search ran out of, which is `max_dead_ends`, or 10,000 by default.
+
 Checked on every call: each treatment combination gets its stated number of runs. The check is proved to let no other sheet through, and `randomize` would panic rather than return one.
 
 Only tested:

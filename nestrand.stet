@@ -40,6 +40,8 @@ pub type Plan {
   units: Structure,
   factors: List<Applied>,
   layout: Layout,
+  // The limit that the search had, so that a test can see the default.
+  max_dead_ends: Int,
 }
   claim @units.levels == @request.levels
   claim are_applied(@request.levels, @request.factors, @factors)
@@ -61,6 +63,7 @@ pub type Plan {
 pub fn Plan.new(request: Design, max_dead_ends: Int = 10_000, max_runs: Int = 2_000_000) -> Plan
     fails Problem {
   claim if succeeds { observations(request.levels) <= max_runs }
+  claim if fails :search_gave_up(limit) { limit == max_dead_ends }
   claim if succeeds {
     result.request == request
       and result.run_count == observations(request.levels)
@@ -94,6 +97,7 @@ pub fn Plan.new(request: Design, max_dead_ends: Int = 10_000, max_runs: Int = 2_
     units,
     factors: applied,
     layout: balanced,
+    max_dead_ends,
   }
 }
 

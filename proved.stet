@@ -1,4 +1,4 @@
-// Rules that compare two plans.
+// Rules about calls of `Plan.new`.
 
 import ./nestrand { Design, Plan }
 import ./core/counting { same_counts_same_units }
@@ -25,6 +25,11 @@ pub proof fn more_trays_are_not_more_ovens(before: Design, after: Design, at: In
   }
 
   same_units_named(before.levels, after.levels, before.factors[at].applied_to)
+}
+
+// The default limit reaches the search unchanged, and `Search.complete` only gives up past it.
+pub proof fn default_allows_ten_thousand_dead_ends(request: Design) {
+  claim if Plan.new(request) fails :search_gave_up(limit) { limit == 10_000 }
 }
 
 spec fn have_same_nesting(a: [Level], b: [Level]) -> Bool {

@@ -40,12 +40,14 @@ pub proof fn has_named_units(levels: [Level], factor: Factor, applied: Applied) 
 
 pub fn apply_factors(structure: Structure, factors: [Factor]) -> List<Applied> {
   claim if succeeds { are_applied(structure.levels, factors, result) }
+  claim never (fails :search_gave_up(_))
 
   factors.map(factor => apply(structure, factor))
 }
 
 fn apply(structure: Structure, factor: Factor) -> Applied {
   claim if succeeds { is_applied(structure.levels, factor, result) }
+  claim never (fails :search_gave_up(_))
 
   if factor.values.size < 2 { fail Problem.too_few_values(factor.name) }
   if factor.applied_to.is_empty() { fail Problem.not_applied(factor.name) }

@@ -39,6 +39,8 @@ type Search {
 }
 
 pub fn find_key(structure: Structure, factors: [Applied], prime: Int, max_dead_ends: Int) -> Key {
+  claim if fails :search_gave_up(limit) { limit == max_dead_ends }
+
   var owners = List<Int>()
   for at, factor in factors {
     for _ in prime_factors(factor.values.size).filter(each => each == prime) { owners.push(at) }
@@ -69,6 +71,9 @@ pub fn prime_factors(n: Int) -> List<Int> {
 // Adds the remaining rows, trying the best first. Only a factor with several digits, on crossed
 // levels, can lead to a dead end.
 fn Search.complete(edit self, key: Key) -> Key? {
+  claim @max_dead_ends == old @max_dead_ends
+  claim if fails :search_gave_up(limit) { limit == @max_dead_ends and @dead_ends > limit }
+
   factor = @owners.get(key.rows.size) else return key
   later = @owners[key.rows.size + 1..].map(owner => @factors[owner].levels)
   reserved = try room.reserved(@structure, key.prime, key.rows.map(row => row.vector), later)

@@ -10,6 +10,8 @@ import ./structure { LevelSet, Structure, union }
 pub type Layout { keys: List<Key> }
 
 pub fn Layout.new(structure: Structure, factors: [Applied], max_dead_ends: Int) -> Layout {
+  claim if fails :search_gave_up(limit) { limit == max_dead_ends }
+
   // Looking for a better layout costs no design its plan, and no seed its sheet for nothing.
   claim if Layout.first_found(structure, factors, max_dead_ends) returns found {
     succeeds
@@ -27,6 +29,8 @@ pub fn Layout.new(structure: Structure, factors: [Applied], max_dead_ends: Int) 
 }
 
 fn Layout.first_found(structure: Structure, factors: [Applied], max_dead_ends: Int) -> Layout {
+  claim if fails :search_gave_up(limit) { limit == max_dead_ends }
+
   primes = union([], factors.flat_map(factor => prime_factors(factor.values.size)))
   Layout { keys: primes.map(prime => find_key(structure, factors, prime, max_dead_ends)) }
 }

@@ -33,6 +33,12 @@ test "a Graeco-Latin square doesn't meet its dead end again for each block" {
   expect Plan.new(design(levels, factors, 1), max_dead_ends: 1).run_count == 1_024
 }
 
+test "the default limits are enough for a Graeco-Latin square of size 128" {
+  set_time_limit(120s)
+  factors = [factor("a", 128, "row column"), factor("b", 128, "row column")]
+  expect Plan.new(design([level("row", 128), level("column", 128)], factors, 1)).run_count == 16_384
+}
+
 // Up to five levels whose counts are powers of a prime, and the name of each digit's level.
 fn random_levels(prime: Int, edit rng: random.Rng) -> (List<Level>, List<Text>) {
   var levels = List<Level>(), digits = List<Text>()
