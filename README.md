@@ -86,20 +86,21 @@ It builds full factorials in which every main effect is estimated wholly at its 
   - Beyond either limit, the search spares the simplest interactions first, but doesn't go back for a better layout. If the report gives up something that you need, listing the factors in another order may help.
   - Error isn't part of that measure. An interaction that's kept at a factor's own level takes its degrees of freedom from the error there, so check `flagged()`.
 - Layouts are regular, which means that they come from modular arithmetic. Some crossed designs only have irregular ones, and fail with `:no_layout`. Two examples are a pair of two-value factors on the cells of a 6 × 6 square, and a Graeco-Latin square of size 10.
-- A sheet is held in memory, so a design of more than 2,000,000 runs is refused with `:over_max_runs`. To raise or lower that limit, write `Plan.new(design, max_runs: n)`. A million runs take about a second, and planning a million combinations takes about three. A few large crossed designs take longer for their size, such as six seconds for a Graeco-Latin square of size 512.
+- A sheet is held in memory, so a design of more than 2,000,000 runs is refused with `:over_max_runs`. To raise or lower that limit, write `Plan.new(design, max_runs: n)`. Two million runs take one to four seconds, and 0.6 to 2 GB with their CSV. Planning a million combinations takes about three seconds. A few large crossed designs take longer for their size, such as six seconds for a Graeco-Latin square of size 512.
 
 ## What's proved and what's tested
 Proved, for every plan or sheet that's returned, in terms of the design as you wrote it:
-- A design with more runs than `max_runs` never gets a plan.
 - Every unit is on the sheet exactly once, and nothing else is. The sheet has your levels' and factors' names, in your order.
 - One oven, one temperature. Two runs have the same value of a factor if they have the same position at the levels in its `applied_to`, and at every level that those are `within`.
 - More trays never count as more ovens. A factor's `units_per_value` is the number of units that it's applied to, divided by its number of values, and its `error_df` is less than that number of units.
 - A factor's verdict is `:one_unit_per_value` exactly when it has fewer than two units for each value. Otherwise it's `:no_error_df` exactly when its own stratum's `error_df` is 0. `flagged()` lists just those factors.
 - The degrees of freedom add up to one less than the number of runs. The same goes for each level or crossing: its own and those of the larger units that it's in add up to one less than its number of units.
-- Looking for a better layout never gets a design refused, and the first layout that's found is replaced only by one with a strictly lower score. That the score follows the measure above is only tested.
 - A stratum's effects and error add up to its degrees of freedom. Which effects fall in it, and so how much is left for error, is only tested.
 
-Also proved: a refusal with `:search_gave_up` gives the limit that the search ran out of, which is `max_dead_ends`, or 10,000 by default.
+Proved of `Plan.new`:
+- A design with more runs than `max_runs` never gets a plan.
+- Looking for a better layout never gets a design refused, and the first layout that's found is replaced only by one with a strictly lower score. That the score follows the measure above is only tested.
+- A refusal with `:search_gave_up` gives the limit that the search ran out of, which is `max_dead_ends`, or 10,000 by default.
 
 Checked on every call: each treatment combination gets its stated number of runs. The check is proved to let no other sheet through, and `randomize` would panic rather than return one.
 
