@@ -1,29 +1,33 @@
 # Notes
 
 ## Open questions
-- **Should a layout that leaves some error beat one that gives up less?** Layouts are ranked by confounded degrees of freedom alone. So the best one can leave a factor flagged for having no error where a worse one wouldn't, and so, rarely, can one of two that tie.
-- **Should names be checked as values are?** Levels or factors called "oven" and "oven " are accepted together, though their headings look the same on a printed sheet.
+- **Does "a fraction with up to 64 runs" count repeats?** It's taken to, as "runs" does everywhere else. So 64 of 128 combinations, run twice each, are past the limit, and may not get the best layout.
 
 ## Rules that must always hold
 1. A factor never changes within a unit that it's applied to: one oven, one temperature.
-2. Every treatment combination gets the number of runs that I stated.
+2. Each combination that the plan says it runs gets the number of runs that I stated, and no other gets any. Without a fraction, it runs them all.
 3. The degrees of freedom add up to one less than the number of observations.
-4. A factor without true replication is flagged. More trays never count as more ovens.
+4. A factor without true replication is flagged. Pooling never moves degrees of freedom between levels, so more trays never count as more ovens.
 5. A factor is compared at its own level, and is never mixed up with a larger one: every oven gets each recipe equally often.
 6. The shuffle moves only whole units, among those that share the same enclosing units, and each such arrangement is equally likely, as far as 2⁶⁴ seeds allow.
-7. The same design and seed give the same run sheet, in every release.
-8. Up to 64 combinations and 256 runs, no regular layout gives up less than my plan does.
+7. The same design and seed give the same run sheet, in every release. Adding a list keeps that sheet, if there's no fraction and its layout already keeps my effects.
+8. Up to 64 combinations and 256 runs, and for a fraction with up to 64 runs drawn from up to 256 combinations, no regular layout that keeps my effects is better than my plan. Error is no part of that measure.
 9. The first layout that's found is kept unless another is strictly better, and no design is refused because a better one was looked for.
 10. A design with more runs than `max_runs` never gets a plan.
+11. An effect that matters is never confounded with larger units, or mixed up with another that matters.
+12. The search may give up, but never says falsely that there's no layout.
 
 ## Other rules
 - A design states one run count for all of its combinations. If the units don't give exactly that, it's refused, and nothing is rounded or left empty.
-- A factor is flagged if each of its values goes to just one unit. A factor with no error degrees of freedom is flagged too, as its own case, since some analysts would assume its interactions away. A flagged design still gets a run sheet.
+- A factor is flagged if each of its values goes to just one unit. A factor with no error degrees of freedom is flagged too, as its own case, and pooled ones count as error. A flagged design still gets a run sheet.
 - Incomplete blocks, such as four recipes on two trays an oven, are refused. So are designs with only irregular layouts.
 - A level with a count of 1 is the same thing as the unit around it. It has no stratum, and a factor that's applied to it is replicated by that larger unit.
-- Levels and factors share one set of names, which are compared exactly. None may be blank or "run order", the sheet's first heading.
+- Levels and factors share one set of names with "run order", the sheet's first heading. None may be blank, and no two may be the same apart from white space at their ends. `within`, `applied_to` and the list have to spell a name exactly.
 - A factor needs at least two values. None may be blank, and no two may be the same apart from white space at their ends, which is any that Unicode lists. Zero-width characters alone make a value blank, but otherwise count as a difference. Accepted values are written exactly as given.
 - A design may have no factors.
+- A refusal names an entry of the list as it was written. The tables name an effect or an alias with its factors in the design's order.
+- Past the limits of rule 8, the search gives up if it can't tell which entry is the first that can't be kept, even when it knows that the whole list can't be.
+- Without a list, nothing is pooled and no effect has an alias.
 - Positions on a sheet count from 1 again in each enclosing unit, so there's a tray 1 in every oven.
 - The sheet goes through the levels of hard-to-change factors first, starting with the factor that has the fewest units, or the first listed in a tie. That one is kept together, and so is each later one whose units lie inside those of all before it. `setups` shows what it costs the rest. That goes for three hard factors too, though one may then be split up for another that's split up anyway.
 - A setup is counted for each visit to a unit, even if the unit before had the same value.
