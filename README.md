@@ -62,7 +62,7 @@ A level's `count` is per enclosing unit. Levels cross unless one is `within` the
 | Latin square | row; column | `["row", "column"]` |
 | Subsampling | tank; fish within tank | tank |
 
-A factor's values go on the sheet exactly as you give them. A blank one is refused, and so are two that differ only by white space at their ends.
+Names and values go on the sheet exactly as you give them. A blank one is refused, and so are two that differ only by white space at their ends.
 
 An oven that's set afresh each day is `within` day. If it crosses day, it keeps one temperature throughout, and more days don't replicate that.
 

@@ -1,5 +1,7 @@
 // What a user says about an experiment, and the reasons why it may be refused.
 
+import unicode
+
 pub data Design {
   levels: List<Level>,
   factors: List<Factor>,
@@ -33,6 +35,7 @@ pub type Problem =
   | no_levels
   | blank_name
   | duplicate_name(Text)
+  | lookalike_names(first: Text, second: Text)
   | no_units(level: Text)
   | unknown_parent(level: Text, parent: Text)
   | over_max_runs(max_runs: Int)
@@ -55,6 +58,8 @@ Problem is Shown {
       :no_levels => "the design has no levels of units"
       :blank_name => "a name is blank"
       :duplicate_name(name) => "the name {name} is already in use"
+      :lookalike_names(first, second) =>
+        "the names \"{first}\" and \"{second}\" differ only by white space at their ends"
       :no_units(level) => "the count of {level} has to be at least 1"
       :unknown_parent(level, parent) =>
         "{level} is within {parent}, which isn't a level that's listed before it"
@@ -77,13 +82,17 @@ Problem is Shown {
   }
 }
 
-// Checks that names can be told apart.
+// Checks that names can be told apart on a sheet, which doesn't show white space at their ends.
 pub fn check_names(names: [Text]) {
   claim if succeeds { names.all_distinct(name => name) }
 
-  var seen = Set<Text>()
+  var seen = Set<Text>(), shown = Map<Text, Text>()
   for name in names {
     if name.is_blank() { fail Problem.blank_name }
     if not seen.add(name) { fail Problem.duplicate_name(name) }
+
+    trimmed = unicode.trim(name)
+    if shown.get(trimmed) is some(earlier) { fail Problem.lookalike_names(earlier, name) }
+    shown[trimmed] = name
   }
 }

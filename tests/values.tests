@@ -1,8 +1,8 @@
-// Whoever works from a sheet has to be able to tell a factor's values apart.
+// Whoever works from a sheet has to be able to tell its headings apart, and a factor's values.
 
-import nestrand { Design, Factor, Plan }
+import nestrand { Design, Factor, Plan, Problem }
 import random
-import ./helpers { design, level }
+import ./helpers { design, factor, level }
 
 fn pots(values: [Text]) -> Design {
   grain = Factor { name: "grain", values, applied_to: ["pot"] }
@@ -44,4 +44,22 @@ test "values are accepted exactly if each shows a word of its own" (seed: Int) {
 fn refusal(values: [Text]) -> Text {
   _ = Plan.new(pots(values)) catch problem { return "{problem}" }
   "accepted"
+}
+
+test "two names that differ only by white space at their ends are refused too" {
+  name = each("pot", "grain", "run order")
+  space = each(spaces.filter(it => not it.is_empty()))
+  padded = each("{name}{space}", "{space}{name}")
+  request = design([level("pot", 4)], [factor("grain", 2, "pot"), factor(padded, 2, "pot")], 1)
+  expect Plan.new(request) fails Problem.lookalike_names(name, padded)
+}
+
+test "the reason shows both names" {
+  expect "{Problem.lookalike_names("A", "A ")}"
+    == `the names "A" and "A " differ only by white space at their ends`
+}
+
+test "other names are written exactly as they're given" {
+  request = design([level("pot", 4)], [factor("Pot", 2, "pot"), factor(" grain ", 2, "pot")], 1)
+  expect Plan.new(request).randomize(1).factors == ["Pot", " grain "]
 }
