@@ -6,6 +6,8 @@ pub module
 import ./core/balance { gives_each, is_balanced }
 import ./core/design { check_names }
 import ./core/factors { Applied, apply_factors, are_applied, check_balance, has_named_units }
+import ./core/goal { goal_of }
+import ./core/keeping { layout_for }
 import ./core/layout { Layout }
 import ./core/meaning { observations }
 import ./core/order { run_order, setup_count }
@@ -40,6 +42,7 @@ pub type Plan {
   units: Structure,
   factors: List<Applied>,
   layout: Layout,
+  has_list: Bool,
   // The limit that the search had, so that a test can see the default.
   max_dead_ends: Int,
 }
@@ -77,9 +80,15 @@ pub fn Plan.new(request: Design, max_dead_ends: Int = 10_000, max_runs: Int = 2_
   )
   units = Structure.new(request.levels, max_runs)
   applied = apply_factors(units, request.factors)
+  goal = goal_of(request)
   check_balance(units, applied, request.runs_per_combination)
-  balanced = Layout.new(units, applied, max_dead_ends)
-  table = strata_of(units, applied, balanced)
+  balanced = if goal is some(listed) {
+    layout_for(units, applied, listed, max_dead_ends)
+  } else {
+    Layout.new(units, applied, max_dead_ends)
+  }
+
+  table = strata_of(units, applied, balanced, goal)
   judged = applied.map(factor => replication_of(factor, table))
   prove every at, factor in request.factors {
     counts_own_units(judged[at], request.levels, factor)
@@ -97,6 +106,7 @@ pub fn Plan.new(request: Design, max_dead_ends: Int = 10_000, max_runs: Int = 2_
     units,
     factors: applied,
     layout: balanced,
+    has_list: goal is not none,
     max_dead_ends,
   }
 }
@@ -110,7 +120,9 @@ pub fn Plan.flagged(self) -> List<Replication> {
 }
 
 // Returns the degrees of freedom and each factor's replication, as tables for printing.
-pub fn Plan.report(self) -> Text { "{strata_table(@strata)}\n{replication_table(@replication)}" }
+pub fn Plan.report(self) -> Text {
+  "{strata_table(@strata, @has_list)}\n{replication_table(@replication, @has_list)}"
+}
 
 // Returns how many times each factor has to be set, when a sheet is worked from the top. A unit
 // needs its own setup even if the one before had the same value, or the two aren't independent.

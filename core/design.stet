@@ -7,6 +7,9 @@ pub data Design {
   factors: List<Factor>,
   // How many observations each combination of the factors' values has to get.
   runs_per_combination: Int,
+  // The interactions that matter, each as the names of two or more factors. Main effects always
+  // do, so an empty list means those alone. With no list, the tables show every interaction.
+  interactions: List<List<Text>>? = none,
 }
 
 // A kind of unit, such as an oven or a tray. Two levels cross unless one is within the other.
@@ -47,6 +50,9 @@ pub type Problem =
   | not_applied(factor: Text)
   | unknown_level(factor: Text, level: Text)
   | uneven_values(factor: Text, values: Int, level: Text, count: Int)
+  | too_few_factors(entry: List<Text>)
+  | unknown_factor(entry: List<Text>, factor: Text)
+  | repeated_factor(entry: List<Text>, factor: Text)
   | uneven_combinations(factors: List<Text>, level: Text, units: Int)
   | wrong_run_count(stated: Int, available: Int)
   | no_layout(factors: List<Text>)
@@ -72,6 +78,11 @@ Problem is Shown {
       :not_applied(factor) => "{factor} isn't applied to any level"
       :unknown_level(factor, level) => "{factor} is applied to {level}, which isn't a level"
       :uneven_values(factor, values, level, count) => "{factor} has {values} values, so the count of {level} has to be a multiple of {values}, and not {count}"
+      :too_few_factors(entry) =>
+        "the interaction \"{entry.join(" × ")}\" needs at least two factors"
+      :unknown_factor(entry, factor) =>
+        "the interaction {entry.join(" × ")} has {factor}, which isn't a factor"
+      :repeated_factor(entry, factor) => "the interaction {entry.join(" × ")} has {factor} twice"
       :uneven_combinations(factors, level, units) => "the combinations of {factors.join(" × ")} can't be shared evenly among {units} units of {level}"
       :wrong_run_count(stated, available) =>
         "the units give each combination {available.with_noun("run", "runs")}, and not {stated}"

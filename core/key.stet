@@ -224,7 +224,7 @@ fn Key.with_row(self, row: Row) -> Key {
 }
 
 // Adds two numbers digit by digit, with no carries.
-fn add_digits(a: Int, b: Int, prime: Int) -> Int {
+pub fn add_digits(a: Int, b: Int, prime: Int) -> Int {
   var sum = 0, place = 1
   while place <= max(a, b) {
     sum += (a / place + b / place) % prime * place

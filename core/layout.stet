@@ -7,7 +7,7 @@ import ./structure { LevelSet, Structure, union }
 
 // It has a key for each prime that divides some factor's number of values. Digits in different
 // primes are independent of each other, by the Chinese remainder theorem.
-pub type Layout { keys: List<Key> }
+pub data Layout { keys: List<Key> }
 
 pub fn Layout.new(structure: Structure, factors: [Applied], max_dead_ends: Int) -> Layout {
   claim if fails :search_gave_up(limit) { limit == max_dead_ends }

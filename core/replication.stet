@@ -22,6 +22,8 @@ pub data Replication {
   units_per_value: Int,
   // The degrees of freedom of the error that the factor has to be tested against.
   error_df: Size,
+  // How many of those assume that unlisted interactions are zero.
+  pooled_df: Size = 0,
   verdict: Verdict,
 }
 
@@ -51,6 +53,7 @@ pub spec fn is_fair(replication: Replication, factor: Applied, stratum: Stratum)
     and replication.factor == factor.name
     and replication.stratum == stratum.name
     and replication.error_df == stratum.error_df
+    and replication.pooled_df == stratum.pooled_df
     and factor.values.size > 0
     and replication.units_per_value == stratum.units / factor.values.size
     and has_true_verdict(replication)
@@ -90,6 +93,7 @@ pub fn replication_of(factor: Applied, strata: [Stratum]) -> Replication {
     stratum: own.name,
     units_per_value,
     error_df: own.error_df,
+    pooled_df: own.pooled_df,
     verdict: verdict_for(units_per_value, own.error_df),
   }
 }

@@ -1,11 +1,12 @@
 // A plan's tables as text.
 
-import unicode { format_table }
+import unicode { Align, format_table }
 import ./replication { Replication }
 import ./strata { Stratum }
 
-pub fn strata_table(strata: [Stratum]) -> Text {
+pub fn strata_table(strata: [Stratum], has_list: Bool) -> Text {
   var rows: List<List<Text>> = [["source", "units", "df"]]
+  if has_list { rows[0].push("pooled") }
   for stratum in strata {
     rows.push([stratum.name, "{stratum.units}", "{stratum.df}"])
     for effect in stratum.effects {
@@ -13,17 +14,28 @@ pub fn strata_table(strata: [Stratum]) -> Text {
       rows.push(["  {effect.name()}{note}", "", "{effect.df}"])
     }
 
-    if not stratum.effects.is_empty() { rows.push(["  error", "", "{stratum.error_df}"]) }
+    if has_list {
+      rows.push(["  error", "", "{stratum.error_df}", "{stratum.pooled_df}"])
+    } else if not stratum.effects.is_empty() {
+      rows.push(["  error", "", "{stratum.error_df}"])
+    }
   }
 
   rows.push(["total", "", "{strata.sum(stratum => stratum.df)}"])
-  format_table(rows, [:left, :right, :right])
+  format_table(rows, [:left, :right, :right, :right])
 }
 
-pub fn replication_table(replication: [Replication]) -> Text {
+pub fn replication_table(replication: [Replication], has_list: Bool) -> Text {
   var rows: List<List<Text>> = [["factor", "replicated by", "units per value", "error df"]]
+  var alignments: List<Align> = [:left, :left, :right, :right]
+  if has_list {
+    rows[0].push("pooled")
+    alignments.push(:right)
+  }
+
   for each in replication {
     var row: List<Text> = [each.factor, each.stratum, "{each.units_per_value}", "{each.error_df}"]
+    if has_list { row.push("{each.pooled_df}") }
     match each.verdict {
       :replicated => {}
       :one_unit_per_value => row.push("NO TRUE REPLICATION: one unit per value")
@@ -33,5 +45,5 @@ pub fn replication_table(replication: [Replication]) -> Text {
     rows.push(row)
   }
 
-  format_table(rows, [:left, :left, :right, :right])
+  format_table(rows, alignments)
 }

@@ -4,7 +4,8 @@ import ./counting { product }
 import ./design { Level }
 import ./factors { Applied }
 import ./freedom { freedom_inside, is_inside, is_kind_of_unit, names_give_a_kind_of_unit }
-import ./layout { Layout }
+import ./goal { Goal, effect_df, own_levels }
+import ./layout { Layout, Term }
 import ./meaning { levels_named, units_in, units_named }
 import ./structure { LevelSet, Structure }
 
@@ -21,6 +22,9 @@ pub data Stratum {
   effects: List<Effect>,
   // What the effects leave of `df`. It measures the error that they're tested against.
   error_df: Size,
+  // How many of those compare different combinations, and so assume that unlisted interactions are
+  // zero. The rest compare runs of the same combination.
+  pooled_df: Size = 0,
 }
 
 // A main effect or an interaction. One that's split over several strata is listed in each.
@@ -50,14 +54,24 @@ pub spec fn df_inside(strata: [Stratum], whole: [Int]) -> Int {
 }
 
 // Lists the strata, with each one after those of the units that enclose it.
-pub fn strata_of(structure: Structure, factors: [Applied], layout: Layout) -> List<Stratum> {
+pub fn strata_of(
+  structure: Structure,
+  factors: [Applied],
+  layout: Layout,
+  goal: Goal?,
+) -> List<Stratum> {
   claim result.sum(stratum => stratum.df) == structure.run_count - 1
   claim every stratum in result { adds_up(stratum) }
   claim every stratum in result { stratum.units == product(structure.levels, stratum.levels) }
   claim every stratum in result { stratum.error_df <= stratum.df }
   claim fit_their_units(result, structure.levels)
 
-  effects = effects_by_stratum(structure, factors, layout)
+  terms = layout.terms(structure)
+  compared = df_by_stratum(terms)
+  effects = effects_by_stratum(
+    factors,
+    if goal is some(listed) { kept_terms(structure, factors, listed) } else { terms },
+  )
   var entries = structure.degrees_of_freedom().entry_list()
   entries.sort_by(entry => (entry.key.size, entry.key[..]))
 
@@ -68,7 +82,8 @@ pub fn strata_of(structure: Structure, factors: [Applied], layout: Layout) -> Li
       df_inside(strata, whole) == freedom_inside(entries[..at], whole)
     }
 
-    strata.push(stratum_of(structure, entry.key, entry.value, effects.get(entry.key) else []))
+    here = effects.get(entry.key) else []
+    strata.push(stratum_of(structure, entry.key, entry.value, compared.get(entry.key) else 0, here))
   }
 
   prove every whole: List<Int> {
@@ -87,35 +102,58 @@ pub fn strata_of(structure: Structure, factors: [Applied], layout: Layout) -> Li
   strata
 }
 
+// `compared` is how many of the degrees of freedom compare different combinations.
 fn stratum_of(
   structure: Structure,
   levels: LevelSet,
   df: Int,
+  compared: Int,
   take effects: List<Effect>,
 ) -> Stratum {
   claim result.df == df and adds_up(result)
   claim result.levels == levels and result.units == product(structure.levels, levels)
 
+  shown = effects.sum(effect => effect.df)
   Stratum {
     name: structure.name_of(levels),
     levels,
     units: structure.unit_count(levels),
     df,
-    error_df: df - effects.sum(effect => effect.df),
+    error_df: df - shown,
+    pooled_df: compared - shown,
     effects,
   }
 }
 
+fn df_by_stratum(terms: Map<Term, Int>) -> Map<LevelSet, Int> {
+  var totals = Map<LevelSet, Int>()
+  for term, df in terms { totals.get_or_insert(term.levels, 0) += df }
+  totals
+}
+
+// In a layout that meets its goal, each effect that matters is one whole term.
+fn kept_terms(structure: Structure, factors: [Applied], goal: Goal) -> Map<Term, Int> {
+  claim every _, df in result { df >= 0 }
+
+  var terms = Map<Term, Int>()
+  for effect in goal.effects(structure, factors) else panic("the effects of a layout fit in it") {
+    terms[Term { levels: own_levels(factors, effect), factors: effect }] =
+      effect_df(factors, effect)
+  }
+
+  terms
+}
+
 fn effects_by_stratum(
-  structure: Structure,
   factors: [Applied],
-  layout: Layout,
+  take shown: Map<Term, Int>,
 ) -> Map<LevelSet, List<Effect>> {
+  proved require every _, df in shown { df >= 0 }
   claim every _, listed in result {
     every effect in listed { effect.df >= 0 }
   }
 
-  var terms = layout.terms(structure).into_list()
+  var terms = shown.into_list()
   terms.sort_by(((term, _)) => (term.factors.size, term.factors[..]))
 
   var effects = Map<LevelSet, List<Effect>>()

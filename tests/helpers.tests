@@ -1,6 +1,6 @@
 // Short ways to write designs.
 
-import nestrand { Design, Factor, Level }
+import nestrand { Design, Factor, Level, Plan }
 
 pub fn level(name: Str, count: Int, within: Str = "") -> Level {
   Level { name, count, within: words(within) }
@@ -26,6 +26,29 @@ pub fn baking(ovens: Int, trays: Int = 3) -> Design {
     [factor("heat", 2, "oven"), factor("recipe", 3, "tray")],
     ovens * trays / 6,
   )
+}
+
+// A factor of this many values for each of the names.
+pub fn factors_named(names: Str, applied_to: Str, values: Size = 2) -> List<Factor> {
+  words(names).map(name => factor(name, values, applied_to))
+}
+
+// Adds a list of interactions, which is written as in "A*B A*C".
+pub fn listing(request: Design, entries: Str) -> Design {
+  Design { ..request, interactions: words(entries).map(entry => words(entry.replace("*", " "))) }
+}
+
+// Writes each stratum as in "tray: recipe 2, error 6 (2 pooled)".
+pub fn summary(plan: Plan) -> List<Text> {
+  plan.strata.map(stratum => {
+    effects = stratum.effects.map(effect => "{effect.factors.join("*")} {effect.df}, ")
+    "{stratum.name}: {effects.join("")}error {stratum.error_df} ({stratum.pooled_df} pooled)"
+  })
+}
+
+pub fn refusal_of(request: Design) -> Text {
+  _ = Plan.new(request) catch problem { return "{problem}" }
+  "accepted"
 }
 
 fn words(text: Str) -> List<Text> { text.words().map(word => "{word}") }

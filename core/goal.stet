@@ -1,0 +1,68 @@
+// The effects that matter, which a layout has to keep.
+
+import ./design { Design, Problem }
+import ./factors { Applied }
+import ./structure { LevelSet, Structure, union }
+
+// The indexes of the factors in a main effect or an interaction, in ascending order.
+pub type FactorSet = List<Int>
+
+// What a design with a list asks for. Each entry has its factors in the order that was written.
+pub data Goal { entries: List<List<Int>> }
+
+// Returns none if the design has no list.
+pub fn goal_of(request: Design) -> Goal? {
+  claim never (fails :search_gave_up(_))
+
+  listed = try request.interactions
+  Goal { entries: listed.map(entry => read_entry(request, entry)) }
+}
+
+fn read_entry(request: Design, entry: [Text]) -> List<Int> {
+  claim never (fails :search_gave_up(_))
+
+  if entry.size < 2 { fail Problem.too_few_factors(entry) }
+
+  var indexes = List<Int>()
+  for name in entry {
+    at = request.factors.find_where(factor => factor.name == name)
+      else fail Problem.unknown_factor(entry, name)
+
+    if indexes.has(at) { fail Problem.repeated_factor(entry, name) }
+    indexes.push(at)
+  }
+
+  indexes
+}
+
+// Returns the main effects, the entries and the interactions within those. A short list can stand
+// for billions of them, so this stops and returns none once they need more runs than there are.
+pub fn Goal.effects(self, structure: Structure, factors: [Applied]) -> Set<FactorSet>? {
+  var effects = Set<FactorSet>(), df = 0
+  for entry in List.filled_by(factors.size, at => List.filled(1, at)) + @entries {
+    whole = entry.sorted()
+    if effects.has(whole) { continue }
+
+    var within: List<FactorSet> = [[]]
+    for factor in whole {
+      for larger in within.map(effect => effect + [factor]) {
+        if effects.add(larger) { df += effect_df(factors, larger) }
+        if df >= structure.run_count { return none }
+        within.push(larger)
+      }
+    }
+  }
+
+  effects
+}
+
+pub fn effect_df(factors: [Applied], effect: [Int]) -> Size {
+  var df = 1
+  for at in effect { df *= factors[at].values.size - 1 }
+  df
+}
+
+// Returns the set that identifies the units that an effect calls for.
+pub fn own_levels(factors: [Applied], effect: [Int]) -> LevelSet {
+  union([], effect.flat_map(at => factors[at].levels))
+}

@@ -1,0 +1,69 @@
+// A design may list the interactions that matter.
+
+import nestrand { Design, Plan, Verdict }
+import ./helpers { baking, design, factors_named, level, listing, refusal_of, summary }
+
+fn in_blocks() -> Design {
+  design([level("block", 4), level("plot", 4, "block")], factors_named("A B C D", "plot"), 1)
+}
+
+fn expect_same_sheets(request: Design, entries: Str) {
+  (plain, listed) = (Plan.new(request), Plan.new(listing(request, entries)))
+  for seed in 0..20 { expect listed.randomize(seed) == plain.randomize(seed) }
+}
+
+test "unlisted interactions go to error at their own level" {
+  plan = Plan.new(listing(baking(4), ""))
+  expect summary(plan) == ["oven: heat 1, error 2 (0 pooled)", "tray: recipe 2, error 6 (2 pooled)"]
+  expect plan.replication.map(it => (it.error_df, it.pooled_df)) == [(2, 0), (6, 2)]
+}
+
+test "pooled error counts, but one unit per value is flagged as ever" {
+  plan = Plan.new(listing(baking(2), ""))
+  expect plan.replication.map(it => (it.error_df, it.pooled_df)) == [(0, 0), (2, 2)]
+  expect plan.replication.map(it => it.verdict) == [Verdict.one_unit_per_value, :replicated]
+}
+
+test "with no list, nothing is pooled" {
+  plan = Plan.new(in_blocks())
+  expect plan.strata.all(it => it.pooled_df == 0) and plan.flagged().size == 4
+}
+
+test "a list that the usual layout keeps doesn't change the sheets" {
+  expect_same_sheets(baking(4), each("", "recipe*heat"))
+  expect_same_sheets(in_blocks(), "A*B")
+}
+
+test "an entry lists the interactions within it, in any order and however often" {
+  pots = design([level("pot", 16)], factors_named("A B C D", "pot"), 1)
+  expect summary(Plan.new(listing(pots, each("A*B*C", "C*A*B", "B*A C*B*A A*B*C A*B"))))
+    == ["pot: A 1, B 1, C 1, D 1, A*B 1, A*C 1, B*C 1, A*B*C 1, error 7 (7 pooled)"]
+}
+
+test "an entry needs two or more factors, each once" {
+  expect refusal_of(listing(in_blocks(), "A*B A"))
+    == `the interaction "A" needs at least two factors`
+  expect Plan.new(listing(in_blocks(), "*")) fails :too_few_factors([])
+  expect refusal_of(listing(in_blocks(), "A*B*A")) == "the interaction A × B × A has A twice"
+  expect refusal_of(listing(in_blocks(), "A*plot"))
+    == "the interaction A × plot has plot, which isn't a factor"
+}
+
+test "the report says how much of each error is pooled" {
+  request = design([level("day", 2), level("oven", 2, "day")], factors_named("A B", "oven"), 1)
+  expect Plan.new(listing(request, "")).report() == """
+    source   units  df  pooled
+    day          2   1
+      error          1       1
+    oven         4   2
+      A              1
+      B              1
+      error          0       0
+    total            3
+
+    factor  replicated by  units per value  error df  pooled
+    A       oven                         2         0       0  NO TRUE REPLICATION: nothing left for error
+    B       oven                         2         0       0  NO TRUE REPLICATION: nothing left for error
+
+    """
+}
