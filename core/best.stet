@@ -6,8 +6,8 @@
 // empty word is missed by every level.
 
 import ./factors { Applied, combination_count }
-import ./goal { own_levels }
-import ./key { Key }
+import ./goal { FactorSet, own_levels }
+import ./key { Key, primes_of }
 import ./structure { Structure }
 import ./words { WordSet, Words, blind_sets, max_words }
 
@@ -45,13 +45,13 @@ type Search {
   best_loss: Loss = Int.max_value(),
 }
 
-// Returns a key for each of the primes. The design has to have some layout.
-pub fn best_keys(structure: Structure, factors: [Applied], primes: [Int]) -> List<Key> {
+// Returns a key for each prime, or none if no layout keeps the main effects and those in `kept`.
+pub fn best_keys(structure: Structure, factors: [Applied], kept: Set<FactorSet>) -> List<Key>? {
   require can_try_all(structure, factors)
 
   words = Words.new(factors)
   all = words.of(_ => true)
-  main_effects = words.of(effect => effect.size == 1)
+  vital = words.of(effect => effect.size == 1 or kept.has(effect))
   var steps = List<Step>()
   for at, level in reverse structure.levels {
     if level.count == 1 { continue }
@@ -60,15 +60,15 @@ pub fn best_keys(structure: Structure, factors: [Applied], primes: [Int]) -> Lis
     at_risk = words.of(effect => structure.innermost(own_levels(factors, effect)).has(at))
     choices = blind_sets(all, columns, level.count)
       .map(blind => Choice { blind, confounded: blind.both(at_risk) })
-      .filter(choice => not choice.confounded.has_any(main_effects))
+      .filter(choice => not choice.confounded.has_any(vital))
     steps.push(Step { level: at, count: level.count, choices })
   }
 
   var search = Search { groups: groups_of(words, factors) }
   search.complete(steps, WordSet {}, all)
-  path = search.best_path else panic("a design that has a layout has a best one")
+  path = try search.best_path
 
-  primes.map(prime => {
+  primes_of(factors).map(prime => {
     var rows = words.rows(prime, structure.levels.size)
     for (level, blind) in path { words.fill(edit rows, prime, level, blind) }
     Key.of(structure, prime, rows)

@@ -56,6 +56,7 @@ pub type Problem =
   | uneven_combinations(factors: List<Text>, level: Text, units: Int)
   | wrong_run_count(stated: Int, available: Int)
   | no_layout(factors: List<Text>)
+  | cannot_keep(entry: List<Text>)
   | search_gave_up(max_dead_ends: Int)
 
 Problem is Shown {
@@ -88,6 +89,7 @@ Problem is Shown {
         "the units give each combination {available.with_noun("run", "runs")}, and not {stated}"
       :no_layout(factors) =>
         "no regular layout balances {factors.join(" × ")} over these crossed units"
+      :cannot_keep(entry) => "no regular layout keeps {entry.join(" × ")} along with the main effects and the interactions before it"
       :search_gave_up(limit) => "no layout was found within max_dead_ends, which is {limit}"
     }
   }

@@ -35,6 +35,9 @@ fn read_entry(request: Design, entry: [Text]) -> List<Int> {
   indexes
 }
 
+// Returns the goal of a list that stops after this many entries.
+pub fn Goal.cut_to(self, count: Int) -> Goal { Goal { entries: @entries[..count] } }
+
 // Returns the main effects, the entries and the interactions within those. A short list can stand
 // for billions of them, so this stops and returns none once they need more runs than there are.
 pub fn Goal.effects(self, structure: Structure, factors: [Applied]) -> Set<FactorSet>? {

@@ -1,5 +1,6 @@
 // Finds a layout for a design that lists the interactions that matter.
 
+import ./best { best_keys, can_try_all }
 import ./contrasts { Contrasts }
 import ./design { Problem }
 import ./factors { Applied }
@@ -16,9 +17,48 @@ pub fn layout_for(
   claim if succeeds { meets(structure, factors, goal, result) }
   claim if fails :search_gave_up(limit) { limit == max_dead_ends }
 
+  // Adding a list costs no seed its sheet for nothing.
   usual = Layout.new(structure, factors, max_dead_ends)
   if meets(structure, factors, goal, usual) { return usual }
-  fail Problem.search_gave_up(max_dead_ends)
+
+  layout = search(structure, factors, goal, max_dead_ends)
+    else fail reason(structure, factors, goal, max_dead_ends)
+
+  if not meets(structure, factors, goal, layout) {
+    panic("the layout loses an effect that matters")
+  }
+
+  layout
+}
+
+// Returns none only if there's no such layout.
+fn search(structure: Structure, factors: [Applied], goal: Goal, max_dead_ends: Int) -> Layout? {
+  claim if fails :search_gave_up(limit) { limit == max_dead_ends }
+
+  effects = try goal.effects(structure, factors)
+  if not can_try_all(structure, factors) { fail Problem.search_gave_up(max_dead_ends) }
+  Layout { keys: try best_keys(structure, factors, effects) }
+}
+
+// Says why a goal that has no layout is refused.
+fn reason(structure: Structure, factors: [Applied], goal: Goal, max_dead_ends: Int) -> Problem {
+  claim if succeeds { result is not :search_gave_up(_) }
+  claim if fails :search_gave_up(limit) { limit == max_dead_ends }
+
+  // The first `kept` entries have a layout, and the first `lost` have none.
+  var kept = 0, lost = goal.entries.size
+  while lost - kept > 1 {
+    decreases lost - kept
+
+    middle = (kept + lost) / 2
+    if search(structure, factors, goal.cut_to(middle), max_dead_ends) is none {
+      lost = middle
+    } else {
+      kept = middle
+    }
+  }
+
+  :cannot_keep(goal.entries[kept].map(at => factors[at].name))
 }
 
 fn meets(structure: Structure, factors: [Applied], goal: Goal, layout: Layout) -> Bool {

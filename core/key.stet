@@ -55,6 +55,11 @@ pub fn find_key(structure: Structure, factors: [Applied], prime: Int, max_dead_e
   )
 }
 
+// Returns the primes that divide some factor's number of values, in ascending order.
+pub fn primes_of(factors: [Applied]) -> List<Int> {
+  union([], factors.flat_map(factor => prime_factors(factor.values.size)))
+}
+
 // Returns the primes whose product is n, in ascending order and with repeats.
 pub fn prime_factors(n: Int) -> List<Int> {
   var primes = List<Int>(), rest = n

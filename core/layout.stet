@@ -2,7 +2,7 @@
 
 import ./best { Loss, best_keys, can_try_all, weight }
 import ./factors { Applied }
-import ./key { Key, find_key, levels_used, prime_factors }
+import ./key { Key, find_key, levels_used, primes_of }
 import ./structure { LevelSet, Structure, union }
 
 // It has a key for each prime that divides some factor's number of values. Digits in different
@@ -24,15 +24,17 @@ pub fn Layout.new(structure: Structure, factors: [Applied], max_dead_ends: Int) 
   loss = first.loss(structure, factors)
   if loss == 0 { return first }
 
-  other = Layout { keys: best_keys(structure, factors, first.keys.map(key => key.prime)) }
+  keys = best_keys(structure, factors, Set()) else panic("a design with a layout has a best one")
+  other = Layout { keys }
   if other.loss(structure, factors) < loss { other } else { first }
 }
 
 fn Layout.first_found(structure: Structure, factors: [Applied], max_dead_ends: Int) -> Layout {
   claim if fails :search_gave_up(limit) { limit == max_dead_ends }
 
-  primes = union([], factors.flat_map(factor => prime_factors(factor.values.size)))
-  Layout { keys: primes.map(prime => find_key(structure, factors, prime, max_dead_ends)) }
+  Layout {
+    keys: primes_of(factors).map(prime => find_key(structure, factors, prime, max_dead_ends)),
+  }
 }
 
 fn Layout.loss(self, structure: Structure, factors: [Applied]) -> Loss {

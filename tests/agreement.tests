@@ -3,8 +3,8 @@
 import csv
 import nestrand { Design, Plan, Run, RunSheet }
 import random
-import ./designs { crowded_design, improvable, random_units, with_random_factor }
-import ./model { Subset, count_units, is_inside, larger_kinds, levels_of, members, unit_of }
+import ./designs { crowded_design, improvable, random_units, with_random_factor, with_random_list }
+import ./model { count_units, is_inside, larger_kinds, levels_of, matters, members, unit_of }
 
 // A design that has a layout, with as many as four factors.
 fn random_design(seed: Int) -> Design {
@@ -55,18 +55,19 @@ fn expect_table(request: Design, plan: Plan, runs: [Run]) {
     stratum = plan.strata.first_where(it => it.levels == varying) else panic("a stratum is missing")
     expect stratum.df == df and stratum.units == count_units(runs, levels)
 
-    here = effects.filter((key, share) => key.0 == levels and share != 0)
+    compared = effects.filter((key, share) => key.0 == levels and share != 0)
+    here = compared.filter((key, _) => request.interactions is none or matters(request, key.1))
+    expect stratum.pooled_df == compared.values().sum() - here.values().sum()
     expect stratum.effects.size == here.size and stratum.error_df == df - here.values().sum()
     for (_, subset), share in here {
       factors = members(subset, request.factors.size).map(at => request.factors[at])
       effect = stratum.effects.first_where(it => it.factors == factors.map(each => each.name))
         else panic("an effect is missing")
 
-      var needed: Subset = 0
-      for each_factor in factors { needed = needed | levels_of(request, each_factor) }
+      needed = model.levels_needed(request, subset)
       expect effect.df == share
       expect effect.is_confounded == (stratum.units < count_units(runs, needed))
-      expect factors.size > 1 or not effect.is_confounded
+      expect not matters(request, subset) or not effect.is_confounded
     }
   }
 }
@@ -85,6 +86,7 @@ fn expect_replication(request: Design, plan: Plan, runs: [Run]) {
     reported = plan.replication[at]
     expect reported.units_per_value == replicates
     expect reported.stratum == home.name and reported.error_df == home.error_df
+    expect reported.pooled_df == home.pooled_df
     expect plan.flagged().has(reported) == (replicates == 1 or home.error_df == 0)
   }
 }
@@ -142,4 +144,14 @@ test "a plan says what's true of its sheet" (design_seed: Int, seed: Int) {
 test "so does one whose first layout was replaced by a better one" {
   set_time_limit(120s)
   for number in improvable { expect_true_plan(crowded_design(number), number) }
+}
+
+test "so does one with a list" (seed: Int) {
+  set_time_limit(120s)
+  var rng = random.new(seed)
+  request = with_random_list(crowded_design(seed, max_runs: 64), edit rng)
+
+  // Whether a refusal is right is tested in sparing.tests.
+  _ = Plan.new(request) catch :cannot_keep(_) { return }
+  expect_true_plan(request, seed)
 }

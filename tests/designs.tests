@@ -67,6 +67,14 @@ pub fn crowded_design(seed: Int, max_runs: Int = 256) -> Design {
   request
 }
 
+// Adds a list of up to six entries, mostly of two factors.
+pub fn with_random_list(request: Design, edit rng: random.Rng) -> Design {
+  names = request.factors.map(it => it.name)
+  entries =
+    List.filled_by(rng.below(7), _ => rng.sample(names, if rng.chance(0.85) { 2 } else { 3 }))
+  Design { ..request, interactions: entries.filter(entry => entry.size >= 2) }
+}
+
 // Of the first 300 crowded designs, those whose first layout gives up more than it has to.
 pub const improvable: List<Int> = [
   3, 7, 17, 35, 49, 67, 70, 114, 132, 158, 174, 187, 203, 206, 209, 222, 246, 247, 258, 274,

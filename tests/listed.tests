@@ -67,3 +67,26 @@ test "the report says how much of each error is pooled" {
 
     """
 }
+
+test "a listed interaction is no longer lost to blocks" {
+  expect Plan.new(in_blocks()).strata[0].effects.any(it => it.factors == ["A", "D"])
+
+  plan = Plan.new(listing(in_blocks(), "D*A"))
+  expect summary(plan)
+    == ["block: error 3 (3 pooled)", "plot: A 1, B 1, C 1, D 1, A*D 1, error 7 (7 pooled)"]
+  expect plan.flagged().is_empty()
+}
+
+test "a refusal names the first entry that can't be kept with those before it" {
+  five = "A*B A*C A*D B*C B*D"
+  expect Plan.new(listing(in_blocks(), five)).strata[1].error_df == 3
+  expect Plan.new(listing(in_blocks(), "{five} C*D")) fails :cannot_keep(["C", "D"])
+  expect Plan.new(listing(in_blocks(), "{five} A*B D*C A*B*C*D")) fails :cannot_keep(["D", "C"])
+  expect refusal_of(listing(in_blocks(), "A*B*C"))
+    == "no regular layout keeps A × B × C along with the main effects and the interactions before it"
+}
+
+test "if main effects alone can't be kept, no entry is blamed" {
+  square = design([level("row", 2), level("column", 2)], factors_named("A B", "row column"), 1)
+  expect Plan.new(listing(square, "A*B")) fails :no_layout(["A", "B"])
+}

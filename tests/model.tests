@@ -37,6 +37,21 @@ pub fn levels_of(request: Design, factor: Factor) -> Subset {
   with_parents(request, named(request, factor.applied_to))
 }
 
+pub fn factors_in(request: Design, names: [Text]) -> Subset {
+  var factors = 0
+  for at, factor in request.factors {
+    if names.has(factor.name) { factors += 1 << at }
+  }
+
+  factors
+}
+
+// Whether these factors are a main effect, or are all in one entry of the list.
+pub fn matters(request: Design, factors: Subset) -> Bool {
+  entries = (request.interactions else []).map(entry => factors_in(request, entry))
+  factors.count_ones() == 1 or (factors != 0 and entries.any(entry => is_inside(factors, entry)))
+}
+
 // Every kind of unit, from the whole experiment to one observation.
 pub fn kinds_of_unit(request: Design) -> List<Subset> {
   List
@@ -85,6 +100,27 @@ pub fn effect_df(request: Design, runs: [Run]) -> Map<(Subset, Subset), Int> {
   }
 
   df
+}
+
+// What a sheet confounds with larger units, for each number of factors from 0 up.
+pub fn confounded_df(request: Design, runs: [Run]) -> List<Int> {
+  var loss = List.filled(request.factors.size + 1, 0)
+  for (levels, factors), df in effect_df(request, runs) {
+    if df != 0 and count_units(runs, levels) < count_units(runs, levels_needed(request, factors)) {
+      loss[factors.count_ones()] += df
+    }
+  }
+
+  loss
+}
+
+pub fn levels_needed(request: Design, factors: Subset) -> Subset {
+  var needed: Subset = 0
+  for at in members(factors, request.factors.size) {
+    needed = needed | levels_of(request, request.factors[at])
+  }
+
+  needed
 }
 
 // The trace of averaging by treatment and then by unit. In an orthogonal design it's a whole

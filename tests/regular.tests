@@ -2,7 +2,7 @@
 // with the package, and chooses a formula for one digit of a factor's value at a time.
 
 import nestrand { Design }
-import ./model { Subset, has, levels_of, with_parents }
+import ./model { Subset, has, levels_of, matters, with_parents }
 
 // The degrees of freedom that are confounded, for each number of factors from 0 up. The lesser of
 // two is the better.
@@ -23,6 +23,8 @@ type Search {
   kinds: List<Subset>,
   // For each subset of the factors, the levels that their interaction calls for.
   needs: List<Subset>,
+  // For each subset of the factors, whether their interaction has to be kept.
+  vital: List<Bool>,
   least: Loss? = none,
 }
 
@@ -35,7 +37,8 @@ pub fn least_loss(request: Design) -> Loss? {
   }
 
   kinds = List.filled_by(1 << request.levels.size, it => with_parents(request, it) & varying)
-  var search = Search { places, kinds, needs }
+  vital = List.filled_by(needs.size, factors => matters(request, factors))
+  var search = Search { places, kinds, needs, vital }
 
   // The order doesn't change the answer, and this one meets dead ends soonest.
   digits = digits_of(request.factors.map(factor => factor.values.size))
@@ -70,7 +73,7 @@ fn Search.choose(edit self, digits: [Digit], contrasts: [Contrast], loss: Loss) 
   for formula in @formulas(digit, contrasts) {
     if contrasts.any(it => it.formula == formula) { continue }
 
-    var added = List<Contrast>(), larger = copy loss
+    var added = List<Contrast>(), larger = copy loss, is_kept = true
     for contrast in contrasts {
       for times in 1..digit.prime {
         product = Contrast {
@@ -82,14 +85,14 @@ fn Search.choose(edit self, digits: [Digit], contrasts: [Contrast], loss: Loss) 
 
         if @stratum_of(product.formula) != @needs[product.factors] {
           larger[product.factors.count_ones()] += 1
+          if @vital[product.factors] { is_kept = false }
         }
 
         added.push(product)
       }
     }
 
-    // No main effect may be confounded.
-    if larger[1] == 0 { @choose(digits[1..], contrasts + added, larger) }
+    if is_kept { @choose(digits[1..], contrasts + added, larger) }
   }
 }
 

@@ -1,9 +1,10 @@
 // A small design gives up no more than it has to.
 
-import nestrand { Design, Factor, Plan }
+import nestrand { Design, Factor, Plan, Problem }
 import random
-import ./designs { crowded_design }
+import ./designs { crowded_design, with_random_list }
 import ./helpers { design, factor, level }
+import ./model
 import ./regular { Loss, least_loss }
 
 // A, B and C have two values, and D has four.
@@ -82,6 +83,44 @@ test "and at the limit of 64 combinations and 256 runs" {
   set_time_limit(120s)
   factors = List.filled_by(6, at => factor("f{at}", 2, "plot"))
   expect_least_loss(design([level("block", 16), level("plot", 16, "block")], factors, 4), 0)
+}
+
+// The plan is the best that keeps the list, or else the refusal blames the right entry.
+fn expect_best_answer(request: Design) {
+  if least_loss(request) is some(least) {
+    expect model.confounded_df(request, Plan.new(request).randomize(0).runs) == least
+    return
+  }
+
+  entries = request.interactions else panic("it has a list")
+  for at, entry in entries {
+    if least_loss(Design { ..request, interactions: copy entries[..at + 1] }) is none {
+      expect Plan.new(request) fails Problem.cannot_keep(entry)
+      return
+    }
+  }
+}
+
+test "no regular layout that keeps a list gives up less than the plan" (seed: Int) {
+  set_time_limit(120s)
+  var rng = random.new(seed)
+  expect_best_answer(with_random_list(crowded_design(seed, max_runs: 64), edit rng))
+}
+
+test "a list changes the sheets only if their layout loses something on it" (seed: Int) {
+  set_time_limit(120s)
+  var rng = random.new(seed)
+  plain = crowded_design(seed)
+  request = with_random_list(plain, edit rng)
+  usual = Plan.new(plain)
+  is_kept = usual.strata.flat_map(stratum => stratum.effects).all(effect => {
+    not effect.is_confounded
+      or not model.matters(request, model.factors_in(request, effect.factors))
+  })
+
+  if is_kept {
+    expect Plan.new(request).randomize(seed) == usual.randomize(seed)
+  }
 }
 
 fn loss_of(request: Design) -> Loss {
