@@ -5,7 +5,9 @@ import ./contrasts { Contrasts }
 import ./design { Problem }
 import ./factors { Applied }
 import ./goal { Goal }
+import ./key { Key, primes_of }
 import ./layout { Layout }
+import ./stepwise { keeping_key }
 import ./structure { Structure }
 
 pub fn layout_for(
@@ -36,8 +38,16 @@ fn search(structure: Structure, factors: [Applied], goal: Goal, max_dead_ends: I
   claim if fails :search_gave_up(limit) { limit == max_dead_ends }
 
   effects = try goal.effects(structure, factors)
-  if not can_try_all(structure, factors) { fail Problem.search_gave_up(max_dead_ends) }
-  Layout { keys: try best_keys(structure, factors, effects) }
+  if can_try_all(structure, factors) {
+    return Layout { keys: try best_keys(structure, factors, effects) }
+  }
+
+  var keys = List<Key>()
+  for prime in primes_of(factors) {
+    keys.push(try keeping_key(structure, factors, effects, prime, max_dead_ends))
+  }
+
+  Layout { keys }
 }
 
 // Says why a goal that has no layout is refused.

@@ -230,6 +230,8 @@ fn Key.with_row(self, row: Row) -> Key {
 
 // Adds two numbers digit by digit, with no carries.
 pub fn add_digits(a: Int, b: Int, prime: Int) -> Int {
+  if prime == 2 { return a ^ b }
+
   var sum = 0, place = 1
   while place <= max(a, b) {
     sum += (a / place + b / place) % prime * place

@@ -120,7 +120,7 @@ fn Span.remainder(self, direction: Direction) -> Direction {
 }
 
 // Returns how many times a prime divides a count.
-fn digit_count(count: Int, prime: Int) -> Int {
+pub fn digit_count(count: Int, prime: Int) -> Int {
   var digits = 0, rest = count
   while rest % prime == 0 {
     digits += 1

@@ -90,3 +90,23 @@ test "if main effects alone can't be kept, no entry is blamed" {
   square = design([level("row", 2), level("column", 2)], factors_named("A B", "row column"), 1)
   expect Plan.new(listing(square, "A*B")) fails :no_layout(["A", "B"])
 }
+
+fn in_many_blocks(plots: Int) -> Design {
+  levels = [level("block", 512 / plots), level("plot", plots, "block")]
+  design(levels, factors_named("A B C D E F G H I", "plot"), 1)
+}
+
+test "a large design keeps its list too" {
+  request = listing(in_many_blocks(4), "A*D B*E C*F A*I H*G")
+  expect Plan.new(in_many_blocks(4)).strata[0].effects.any(it => it.factors == ["A", "D"])
+  expect summary(Plan.new(request))[0] == "block: error 127 (127 pooled)"
+  expect Plan.new(request).strata[1].error_df == 384 - 9 - 5
+}
+
+test "or is refused for the right entry" {
+  request = listing(in_many_blocks(4), "A*B F*G F*H F*I G*H G*I H*I A*C")
+  expect Plan.new(request) fails :cannot_keep(["H", "I"])
+
+  // A search that's cut short doesn't say that there's no layout.
+  expect Plan.new(request, max_dead_ends: 0) fails :search_gave_up(0)
+}

@@ -1,0 +1,170 @@
+// Searches for a key that keeps the effects that matter, when there are too many keys to compare.
+//
+// Like key.stet, it takes one prime and one row at a time, and tries the least harmful row first.
+// It only skips rows that can't work or that relabel another, so if it runs out, there's no key.
+
+import ./design { Problem }
+import ./draft { Draft, Packed, Simplest, Space }
+import ./factors { Applied }
+import ./goal { FactorSet, own_levels }
+import ./key { Key, Row }
+import ./room { digit_count }
+import ./structure { LevelSet, Structure }
+
+type Search {
+  structure: read Structure,
+  factors: [Applied],
+  effects: read Set<FactorSet>,
+  space: Space,
+  // The factor that each row is for.
+  owners: List<Int>,
+  // How often each factor has been left without a row.
+  blame: List<Int>,
+  dead_ends: Int = 0,
+}
+
+// The search has met more dead ends than this attempt allows.
+type CutShort {}
+
+// Returns none only if there's no such key.
+pub fn keeping_key(
+  structure: Structure,
+  factors: [Applied],
+  effects: Set<FactorSet>,
+  prime: Int,
+  max_dead_ends: Int,
+) -> Key? {
+  claim if fails :search_gave_up(limit) { limit == max_dead_ends }
+
+  var owners = List<Int>(), mentions = List.filled(factors.size, 0)
+  for at, factor in factors { owners.grow_by(digit_count(factor.values.size, prime), at) }
+  for effect in effects {
+    for at in effect { mentions[at] += 1 }
+  }
+
+  space = Space.new(structure, prime)
+  blame = List.filled(factors.size, 0)
+  var search = Search { structure, factors, effects, space, owners, blame }
+  if not search.has_room() { return none }
+
+  // Going back a row at a time is slow to undo an early mistake. So the search starts again now and
+  // then, with the factors that got stuck at the front, and a larger share of the dead ends.
+  loop {
+    decreases max_dead_ends - search.dead_ends
+
+    search.owners = search.owners.sorted_by(at => {
+      (-search.blame[at], factors[at].levels.size, -mentions[at], at)
+    })
+
+    limit = min(search.dead_ends + search.dead_ends / 2 + 20, max_dead_ends)
+    rows = search.complete(Draft.new(search.space), limit) catch CutShort {
+      if search.dead_ends > max_dead_ends { fail Problem.search_gave_up(max_dead_ends) }
+      continue
+    }
+
+    return Key.of(structure, prime, try rows)
+  }
+}
+
+// Whether each stratum has as many vectors as its effects need. The search would only find that it
+// hasn't by trying every way to hand them out.
+fn Search.has_room(self) -> Bool {
+  var needed = Map<LevelSet, Int>()
+  for effect in @effects {
+    var words = 1
+    for at in effect {
+      words *= @space.prime.pow(@owners.count(owner => owner == at)) - 1
+    }
+
+    needed.get_or_insert(own_levels(@factors, effect), 0) += words
+  }
+
+  needed.all((levels, words) => {
+    innermost = @structure.innermost(levels)
+    var vectors = 1
+    for level in levels {
+      vectors *= @space.sizes[level] - if innermost.has(level) { 1 } else { 0 }
+    }
+
+    words <= vectors
+  })
+}
+
+// Adds the remaining rows, trying the best first.
+fn Search.complete(edit self, draft: Draft, limit: Int) -> List<Row>? fails CutShort {
+  factor = @owners.get(draft.rows.size) else return draft.rows
+  later = @owners[draft.rows.size + 1..].map(owner => @factors[owner].levels)
+  taken = draft.rows.map(row => row.vector)
+  reserved = try room.reserved(@structure, @space.prime, taken, later)
+  partners = draft.partners(factor, @effects)
+
+  var hopeless = Set<Packed>()
+  for vector in @ranked(draft, factor, @candidates(draft, factor, partners)) {
+    if hopeless.has(vector) or reserved.has(@space.unpacked(vector)) { continue }
+
+    var next = draft.with_row(@space, factor, vector, partners)
+    if @owners.get(next.rows.size) != factor { next.close_factor() }
+
+    // allow(may-not-terminate): each call adds a row, and a design has fewer than 128 of those.
+    if @complete(next, limit) is some(found) { return found }
+
+    // Any other vector of the factor's own would only renumber its values.
+    hopeless.extend(next.kept[[factor]])
+    @dead_ends += 1
+    if @dead_ends > limit { fail CutShort {} }
+  }
+
+  if hopeless.is_empty() { @blame[factor] += 1 }
+  none
+}
+
+// Lists the vectors that keep a factor's effects at their own levels. Those that only relabel units
+// are left out, as they are in key.stet.
+fn Search.candidates(
+  self,
+  draft: Draft,
+  factor: Int,
+  partners: Map<FactorSet, List<Packed>>,
+) -> List<Packed> {
+  // A partner that matches the row at one of an effect's innermost levels would cancel it there.
+  var cancelled = List.filled(@space.sizes.size, Set<Int>())
+  for effect, starts in partners {
+    for level in @structure.innermost(own_levels(@factors, effect)) {
+      for start in starts { cancelled[level].add(@space.part(start, level)) }
+    }
+  }
+
+  levels = @factors[factor].levels
+  var vectors: List<Packed> = [0]
+  for _, level in reverse levels {
+    inner = levels.filter(other => @structure.enclosing(other).has(level))
+    choices = List
+      .filled_by(min(draft.unused[level] + 1, @space.sizes[level]), part => part)
+      .filter(part => not cancelled[level].has(part))
+
+    vectors = vectors.flat_map(vector => {
+      if inner.any(other => @space.part(vector, other) == draft.unused[other]) { return [vector] }
+      choices.map(part => vector + part * @space.places[level])
+    })
+  }
+
+  vectors.filter(vector => not draft.span.has(vector))
+}
+
+// Sorts vectors by the interactions that they would push out to larger units.
+fn Search.ranked(self, draft: Draft, factor: Int, vectors: [Packed]) -> List<Packed> {
+  var confounded = List.filled(vectors.size, Simplest {})
+  for level in @structure.innermost(@factors[factor].levels) {
+    var matching = List.filled(draft.unused[level] + 1, Simplest {})
+    for vector, sharers in draft.span {
+      part = @space.part(vector, level)
+      matching[part] = matching[part].merged(sharers.all)
+    }
+
+    for at, vector in vectors {
+      confounded[at] = confounded[at].merged(matching[@space.part(vector, level)])
+    }
+  }
+
+  List.filled_by(vectors.size, at => (confounded[at].harm(), vectors[at])).sorted().map(it => it.1)
+}

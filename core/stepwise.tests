@@ -1,0 +1,29 @@
+import random
+import ./best { best_keys }
+import ./contrasts { Contrasts }
+import ./design as description { Design }
+import ./factors { apply_factors }
+import ./goal { goal_of }
+import ./key { primes_of }
+import ../tests/designs { crowded_design, with_random_list }
+
+// Users only reach this search with large designs, where nothing else can say what's right.
+fn expect_same_verdict(request: Design) {
+  structure = Structure.new(request.levels, Int.max_value())
+  factors = apply_factors(structure, request.factors)
+  goal = goal_of(request) else panic("it has a list")
+  effects = goal.effects(structure, factors) else return
+
+  primes = primes_of(factors)
+  keys = primes.filter_map(prime => keeping_key(structure, factors, effects, prime, 10_000))
+  expect (keys.size == primes.size) == (best_keys(structure, factors, effects) is not none)
+  if keys.size == primes.size {
+    expect Contrasts.new(structure, factors, keys).keep(structure, factors, effects)
+  }
+}
+
+test "it finds keys just when the search of every layout does" (seed: Int) {
+  set_time_limit(120s)
+  var rng = random.new(seed)
+  expect_same_verdict(with_random_list(crowded_design(seed), edit rng))
+}
