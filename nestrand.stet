@@ -3,7 +3,7 @@
 
 pub module
 
-import ./core/balance { gives_each, is_balanced }
+import ./core/balance { all_combinations, combinations_in, gives_each, gives_just, is_balanced }
 import ./core/design { check_names }
 import ./core/factors { Applied, apply_factors, are_applied, check_balance, has_named_units }
 import ./core/goal { goal_of }
@@ -33,6 +33,8 @@ pub type Plan {
   // The number of observations.
   pub readonly run_count: Int,
   pub readonly runs_per_combination: Int,
+  // One in this many of the combinations is run.
+  pub readonly fraction: Int,
   // The degrees of freedom at each level, from the largest units to the smallest.
   pub readonly strata: List<Stratum>,
   // What each factor's evidence rests on, in the design's order.
@@ -60,8 +62,9 @@ pub type Plan {
     counts_own_units(@replication[at], @request.levels, factor)
   }
 
-// Finds a balanced layout. The search only meets dead ends where levels cross and a factor's number
-// of values has a repeated prime, as 8 does. It gives up after `max_dead_ends` for any one prime.
+// Finds a balanced layout. Without a list, the search only meets dead ends where levels cross and a
+// factor's number of values has a repeated prime, as 8 does. Each search, which is for one prime,
+// gives up after `max_dead_ends`.
 // A sheet is held in memory, so a design of more than `max_runs` runs is refused.
 pub fn Plan.new(request: Design, max_dead_ends: Int = 10_000, max_runs: Int = 2_000_000) -> Plan
     fails Problem {
@@ -71,6 +74,7 @@ pub fn Plan.new(request: Design, max_dead_ends: Int = 10_000, max_runs: Int = 2_
     result.request == request
       and result.run_count == observations(request.levels)
       and result.runs_per_combination == request.runs_per_combination
+      and result.fraction == request.fraction
   }
 
   check_names(
@@ -81,7 +85,7 @@ pub fn Plan.new(request: Design, max_dead_ends: Int = 10_000, max_runs: Int = 2_
   units = Structure.new(request.levels, max_runs)
   applied = apply_factors(units, request.factors)
   goal = goal_of(request)
-  check_balance(units, applied, request.runs_per_combination)
+  check_balance(units, applied, request.fraction, request.runs_per_combination)
   balanced = if goal is some(listed) {
     layout_for(units, applied, listed, max_dead_ends)
   } else {
@@ -100,6 +104,7 @@ pub fn Plan.new(request: Design, max_dead_ends: Int = 10_000, max_runs: Int = 2_
   Plan {
     run_count: units.run_count,
     runs_per_combination: request.runs_per_combination,
+    fraction: request.fraction,
     strata: table,
     replication: judged,
     request: proof_only(request),
@@ -117,6 +122,15 @@ pub fn Plan.flagged(self) -> List<Replication> {
   claim result == @replication.filter(each => each.verdict != :replicated)
 
   @replication.filter(each => each.is_flagged())
+}
+
+// Returns the combinations that are run, whatever the seed. Each has a value for every factor.
+pub fn Plan.combinations(self) -> List<List<Text>> {
+  if @fraction == 1 {
+    all_combinations(@factors)
+  } else {
+    combinations_in(@units, @factors, @layout)
+  }
 }
 
 // Returns the degrees of freedom and each factor's replication, as tables for printing.
@@ -139,10 +153,11 @@ pub fn Plan.randomize(self, seed: Int) -> RunSheet {
   claim result.factors == @request.factors.map(factor => factor.name)
   claim lists_each_once(result.runs, @request.levels)
   claim keeps_units_whole(result.runs, @request)
-  claim gives_each(result.runs, @factors, @runs_per_combination)
+  claim gives_just(result.runs, @combinations(), @runs_per_combination)
+  claim if @fraction == 1 { gives_each(result.runs, @factors, @runs_per_combination) }
 
   shuffled = sheet_of(@units, @factors, @layout, seed)
-  if not is_balanced(shuffled.runs, @factors, @runs_per_combination) {
+  if not is_balanced(shuffled.runs, @combinations(), @runs_per_combination) {
     panic("the layout isn't balanced")
   }
 

@@ -2,7 +2,9 @@
 // that isn't proved here, so no sheet is returned until it has passed this check.
 
 import ./factors { Applied }
+import ./layout { Layout }
 import ./sheet { Run }
+import ./structure { Structure }
 
 // Whether a list has one of each factor's values.
 pub spec fn is_combination(values: [Text], factors: [Applied]) -> Bool {
@@ -15,11 +17,29 @@ pub spec fn gives_each(runs: [Run], factors: [Applied], stated: Int) -> Bool {
   }
 }
 
-pub fn is_balanced(runs: [Run], factors: [Applied], stated: Int) -> Bool {
-  claim if result { gives_each(runs, factors, stated) }
+// Each of the chosen combinations gets the stated number of runs, and no other gets any.
+pub spec fn gives_just(runs: [Run], chosen: [List<Text>], stated: Int) -> Bool {
+  every values: List<Text> {
+    runs.count(run => run.values == values) == if chosen.has(values) { stated } else { 0 }
+  }
+}
 
-  counts = tally(runs)
-  combinations(factors).all(values => (counts.get(values) else 0) == stated)
+pub fn is_balanced(runs: [Run], chosen: [List<Text>], stated: Int) -> Bool {
+  claim if result { gives_just(runs, chosen, stated) }
+
+  var left = tally(runs)
+  for at, combination in chosen {
+    invariant every values: List<Text> {
+      runs.count(run => run.values == values)
+        == if chosen[..at].has(values) { stated } else { left.get(values) else 0 }
+    }
+
+    invariant every done in chosen[..at] { not left.has(done) }
+
+    if left.swap_remove(combination) != stated { return false }
+  }
+
+  left.is_empty()
 }
 
 fn tally(runs: [Run]) -> Map<List<Text>, Int> {
@@ -32,7 +52,25 @@ fn tally(runs: [Run]) -> Map<List<Text>, Int> {
   counts
 }
 
-fn combinations(factors: [Applied]) -> List<List<Text>> {
+// Lists the combinations that a layout has before it's shuffled, in the order of their values.
+pub fn combinations_in(
+  structure: Structure,
+  factors: [Applied],
+  layout: Layout,
+) -> List<List<Text>> {
+  all_levels = List.filled_by(structure.levels.size, level => level)
+  var found = Set<List<Int>>()
+  for run in 0..structure.run_count {
+    positions = structure.positions_of(all_levels, run)
+    found.put(List.filled_by(factors.size, at => layout.value_at(at, positions)))
+  }
+
+  found.into_list().sorted().map(indexes => {
+    List.filled_by(factors.size, at => factors[at].values[indexes[at]])
+  })
+}
+
+pub fn all_combinations(factors: [Applied]) -> List<List<Text>> {
   claim every values: List<Text> {
     if is_combination(values, factors) { result.has(values) }
   }

@@ -5,11 +5,13 @@ import unicode
 pub data Design {
   levels: List<Level>,
   factors: List<Factor>,
-  // How many observations each combination of the factors' values has to get.
+  // How many observations each combination of the factors' values has to get, if it's run.
   runs_per_combination: Int,
   // The interactions that matter, each as the names of two or more factors. Main effects always
   // do, so an empty list means those alone. With no list, the tables show every interaction.
   interactions: List<List<Text>>? = none,
+  // One in this many of the combinations is run. It takes a list to run fewer than all of them.
+  fraction: Int = 1,
 }
 
 // A kind of unit, such as an oven or a tray. Two levels cross unless one is within the other.
@@ -53,9 +55,14 @@ pub type Problem =
   | too_few_factors(entry: List<Text>)
   | unknown_factor(entry: List<Text>, factor: Text)
   | repeated_factor(entry: List<Text>, factor: Text)
+  | fraction_below_one(fraction: Int)
+  | fraction_without_list(fraction: Int)
+  | uneven_fraction(fraction: Int)
+  | uneven_runs(fraction: Int, runs: Int)
   | uneven_combinations(factors: List<Text>, level: Text, units: Int)
   | wrong_run_count(stated: Int, available: Int)
   | no_layout(factors: List<Text>)
+  | no_fraction(fraction: Int)
   | cannot_keep(entry: List<Text>)
   | search_gave_up(max_dead_ends: Int)
 
@@ -84,11 +91,19 @@ Problem is Shown {
       :unknown_factor(entry, factor) =>
         "the interaction {entry.join(" × ")} has {factor}, which isn't a factor"
       :repeated_factor(entry, factor) => "the interaction {entry.join(" × ")} has {factor} twice"
+      :fraction_below_one(fraction) => "the fraction has to be at least 1, and not {fraction}"
+      :fraction_without_list(fraction) =>
+        "a fraction of {fraction} needs a list of the interactions that matter, which may be empty"
+      :uneven_fraction(fraction) =>
+        "a fraction of {fraction} doesn't divide the number of combinations"
+      :uneven_runs(fraction, runs) => "one in {fraction} of the combinations can't be shared evenly among {runs.with_noun("run", "runs")}"
       :uneven_combinations(factors, level, units) => "the combinations of {factors.join(" × ")} can't be shared evenly among {units} units of {level}"
       :wrong_run_count(stated, available) =>
         "the units give each combination {available.with_noun("run", "runs")}, and not {stated}"
       :no_layout(factors) =>
         "no regular layout balances {factors.join(" × ")} over these crossed units"
+      :no_fraction(fraction) =>
+        "no regular layout of one in {fraction} of the combinations keeps every main effect"
       :cannot_keep(entry) => "no regular layout keeps {entry.join(" × ")} along with the main effects and the interactions before it"
       :search_gave_up(limit) => "no layout was found within max_dead_ends, which is {limit}"
     }

@@ -60,6 +60,8 @@ pub data Sharers {
   all: Simplest = Simplest {},
   // Those that don't have that factor.
   earlier: Simplest = Simplest {},
+  // Whether one of them is the empty word, or is in an effect that matters.
+  is_taken: Bool = false,
 }
 
 pub type Draft {
@@ -77,7 +79,7 @@ pub fn Draft.new(space: Space) -> Draft {
   Draft {
     rows: [],
     unused: List.filled(space.sizes.size, 1),
-    span: Map.of_pairs([(0, Sharers { all: empty, earlier: empty })]),
+    span: Map.of_pairs([(0, Sharers { all: empty, earlier: empty, is_taken: true })]),
     kept: Map.of_pairs([(List<Int>(), List.filled(1, 0))]),
   }
 }
@@ -94,6 +96,18 @@ pub fn Draft.partners(self, factor: Int, effects: Set<FactorSet>) -> Map<FactorS
   partners
 }
 
+// Whether a row would give two effects that matter the same vector.
+pub fn Draft.would_mix(
+  self,
+  space: Space,
+  vector: Packed,
+  partners: Map<FactorSet, List<Packed>>,
+) -> Bool {
+  @span.has(vector) and partners.any((_, starts) => {
+    starts.any(start => @span[add_digits(start, vector, space.prime)].is_taken)
+  })
+}
+
 pub fn Draft.with_row(
   self,
   space: Space,
@@ -102,13 +116,9 @@ pub fn Draft.with_row(
   partners: Map<FactorSet, List<Packed>>,
 ) -> Draft {
   row = Row { factor, vector: space.unpacked(vector) }
-  var unused = @unused, kept = @kept
+  var unused = @unused
   for level, part in row.vector {
     if part == unused[level] { unused[level] *= space.prime }
-  }
-
-  for effect, starts in partners {
-    kept.get_or_insert(effect, []).append(starts.flat_map(start => space.steps_from(start, vector)))
   }
 
   // Vectors that differ by a multiple of the row now have the same words, apart from its factor.
@@ -120,7 +130,14 @@ pub fn Draft.with_row(
     line.push(start)
     known = line.map(it => @span.get(it) else Sharers {})
     for sharers in known { all = all.merged(sharers.all) }
-    for at, sharers in known { span[line[at]] = Sharers { all, earlier: sharers.earlier } }
+    for at, sharers in known { span[line[at]] = Sharers { ..sharers, all } }
+  }
+
+  var kept = @kept
+  for effect, starts in partners {
+    added = starts.flat_map(start => space.steps_from(start, vector))
+    for word in added { span[word].is_taken = true }
+    kept.get_or_insert(effect, []).append(added)
   }
 
   Draft { rows: @rows + [row], unused, span, kept }
@@ -130,6 +147,6 @@ pub fn Draft.with_row(
 pub fn Draft.close_factor(edit self) {
   for _, edit sharers in @span {
     all = sharers.earlier.merged(Simplest { ..sharers.all, order: sharers.all.order + 1 })
-    sharers = Sharers { all, earlier: all }
+    sharers = Sharers { ..sharers, all, earlier: all }
   }
 }

@@ -8,14 +8,18 @@ import ./structure { LevelSet, Structure, union }
 pub type FactorSet = List<Int>
 
 // What a design with a list asks for. Each entry has its factors in the order that was written.
-pub data Goal { entries: List<List<Int>> }
+pub data Goal { entries: List<List<Int>>, fraction: Int }
 
 // Returns none if the design has no list.
 pub fn goal_of(request: Design) -> Goal? {
   claim never (fails :search_gave_up(_))
 
+  fraction = request.fraction
+  if fraction < 1 { fail Problem.fraction_below_one(fraction) }
+  if fraction > 1 and request.interactions is none { fail Problem.fraction_without_list(fraction) }
+
   listed = try request.interactions
-  Goal { entries: listed.map(entry => read_entry(request, entry)) }
+  Goal { entries: listed.map(entry => read_entry(request, entry)), fraction }
 }
 
 fn read_entry(request: Design, entry: [Text]) -> List<Int> {
@@ -36,7 +40,7 @@ fn read_entry(request: Design, entry: [Text]) -> List<Int> {
 }
 
 // Returns the goal of a list that stops after this many entries.
-pub fn Goal.cut_to(self, count: Int) -> Goal { Goal { entries: @entries[..count] } }
+pub fn Goal.cut_to(self, count: Int) -> Goal { Goal { ..self, entries: @entries[..count] } }
 
 // Returns the main effects, the entries and the interactions within those. A short list can stand
 // for billions of them, so this stops and returns none once they need more runs than there are.

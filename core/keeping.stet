@@ -20,8 +20,10 @@ pub fn layout_for(
   claim if fails :search_gave_up(limit) { limit == max_dead_ends }
 
   // Adding a list costs no seed its sheet for nothing.
-  usual = Layout.new(structure, factors, max_dead_ends)
-  if meets(structure, factors, goal, usual) { return usual }
+  if goal.fraction == 1 {
+    usual = Layout.new(structure, factors, max_dead_ends)
+    if meets(structure, factors, goal, usual) { return usual }
+  }
 
   layout = search(structure, factors, goal, max_dead_ends)
     else fail reason(structure, factors, goal, max_dead_ends)
@@ -38,13 +40,13 @@ fn search(structure: Structure, factors: [Applied], goal: Goal, max_dead_ends: I
   claim if fails :search_gave_up(limit) { limit == max_dead_ends }
 
   effects = try goal.effects(structure, factors)
-  if can_try_all(structure, factors) {
+  if goal.fraction == 1 and can_try_all(structure, factors) {
     return Layout { keys: try best_keys(structure, factors, effects) }
   }
 
   var keys = List<Key>()
   for prime in primes_of(factors) {
-    keys.push(try keeping_key(structure, factors, effects, prime, max_dead_ends))
+    keys.push(try keeping_key(structure, factors, effects, goal.fraction, prime, max_dead_ends))
   }
 
   Layout { keys }
@@ -55,8 +57,9 @@ fn reason(structure: Structure, factors: [Applied], goal: Goal, max_dead_ends: I
   claim if succeeds { result is not :search_gave_up(_) }
   claim if fails :search_gave_up(limit) { limit == max_dead_ends }
 
-  // The first `kept` entries have a layout, and the first `lost` have none.
-  var kept = 0, lost = goal.entries.size
+  // The first `kept` entries have a layout, and the first `lost` have none. Without a fraction, the
+  // usual layout has shown that main effects alone can be kept.
+  var kept = if goal.fraction == 1 { 0 } else { -1 }, lost = goal.entries.size
   while lost - kept > 1 {
     decreases lost - kept
 
@@ -68,7 +71,8 @@ fn reason(structure: Structure, factors: [Applied], goal: Goal, max_dead_ends: I
     }
   }
 
-  :cannot_keep(goal.entries[kept].map(at => factors[at].name))
+  if lost == 0 { return :no_fraction(goal.fraction) }
+  :cannot_keep(goal.entries[lost - 1].map(at => factors[at].name))
 }
 
 fn meets(structure: Structure, factors: [Applied], goal: Goal, layout: Layout) -> Bool {

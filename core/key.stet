@@ -2,7 +2,8 @@
 //
 // A position at a level, and a factor's value, are each split into digits whose bases are primes.
 // A key makes each digit of a value a linear combination of position digits, modulo their prime.
-// If those combinations are independent, every treatment combination occurs equally often.
+// If those combinations are independent, every treatment combination occurs equally often. In a
+// fraction, some depend on the others.
 
 import ./design { Problem }
 import ./factors { Applied }
@@ -23,7 +24,8 @@ pub data Word { factors: List<Int>, vector: Vector }
 pub type Key {
   pub readonly prime: Int,
   pub readonly rows: List<Row>,
-  // Every combination of the rows, including the empty one.
+  // Every combination of the rows, including the empty one. A row that depends on the earlier ones
+  // is left out of these, so each vector has just one word.
   pub readonly words: List<Word>,
   // For each level, the place value of the first digit that no row uses.
   unused: List<Int>,
@@ -202,7 +204,14 @@ pub fn Key.of(structure: Structure, prime: Int, rows: [Row]) -> Key {
     unused: List.filled(structure.levels.size, 1),
   }
 
-  for row in rows { key = key.with_row(row) }
+  for row in rows {
+    if key.words.any(word => word.vector == row.vector) {
+      key.rows.push(row)
+    } else {
+      key = key.with_row(row)
+    }
+  }
+
   key
 }
 

@@ -65,7 +65,8 @@ pub fn Term.is_confounded(self, factors: [Applied]) -> Bool {
   @factors.any(at => factors[at].levels.any(level => not @levels.has(level)))
 }
 
-// Returns the degrees of freedom of each term. One of them is a choice of a word from every key.
+// Returns the degrees of freedom of each term. One of them is a choice of a word from every key. In
+// a fraction, many interactions share each, and it's counted for just one of them.
 pub fn Layout.terms(self, structure: Structure) -> Map<Term, Int> {
   claim every _, df in result { df >= 0 }
 

@@ -2,7 +2,8 @@
 //
 // Each row has to be independent of the others, and can only point in the directions that its
 // factor's units allow. By Rado's theorem (1942), such rows exist exactly if each group of them has
-// as many free directions as rows. If a group has none to spare, those directions are reserved.
+// as many free directions as rows. If a group has none to spare, those directions are reserved. In
+// a fraction, some `spare` rows may depend on the others, and each group may be that many short.
 //
 // That settles the matter for factors of one digit. The digits of a larger factor also constrain
 // each other, which isn't seen here, so the search may still meet a dead end.
@@ -27,7 +28,13 @@ data Need { rows: Int, directions: List<Direction> }
 
 // Returns the vectors that the next row mustn't be, because they're taken or the later rows need
 // them. `later` has the levels of each of those. It's none if they can't fit whatever comes next.
-pub fn reserved(structure: Structure, prime: Int, taken: [Vector], later: [LevelSet]) -> Span? {
+pub fn reserved(
+  structure: Structure,
+  prime: Int,
+  taken: [Vector],
+  later: [LevelSet],
+  spare: Int = 0,
+) -> Span? {
   widths = structure.levels.map(level => digit_count(level.count, prime))
   var span = Span { prime, widths }
   for vector in taken { span.add(span.direction_of(vector)) }
@@ -37,7 +44,7 @@ pub fn reserved(structure: Structure, prime: Int, taken: [Vector], later: [Level
     needs.push(Need { rows: rows.size, directions: span.directions_for(structure, levels) })
   }
 
-  largest_full_span(span, taken.size, needs)
+  largest_full_span(span, taken.size - spare, needs)
 }
 
 pub fn Span.has(self, vector: Vector) -> Bool {
@@ -49,7 +56,8 @@ pub fn Span.has(self, vector: Vector) -> Bool {
 // none if one has too many rows.
 fn largest_full_span(span: Span, rows: Int, needs: [Need]) -> Span? {
   if rows > span.basis.size { return none }
-  need = needs.last() else return if rows == span.basis.size { copy span } else { span.emptied() }
+  if rows + needs.sum(need => need.rows) < span.basis.size { return span.emptied() }
+  need = needs.last() else return copy span
 
   var wider = copy span
   for direction in need.directions { wider.add(direction) }

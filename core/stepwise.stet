@@ -18,6 +18,8 @@ type Search {
   space: Space,
   // The factor that each row is for.
   owners: List<Int>,
+  // How many of the rows have to depend on the others, to give the fraction.
+  spare: Int,
   // How often each factor has been left without a row.
   blame: List<Int>,
   dead_ends: Int = 0,
@@ -31,6 +33,7 @@ pub fn keeping_key(
   structure: Structure,
   factors: [Applied],
   effects: Set<FactorSet>,
+  fraction: Int,
   prime: Int,
   max_dead_ends: Int,
 ) -> Key? {
@@ -43,8 +46,9 @@ pub fn keeping_key(
   }
 
   space = Space.new(structure, prime)
+  spare = digit_count(fraction, prime)
   blame = List.filled(factors.size, 0)
-  var search = Search { structure, factors, effects, space, owners, blame }
+  var search = Search { structure, factors, effects, space, owners, spare, blame }
   if not search.has_room() { return none }
 
   // Going back a row at a time is slow to undo an early mistake. So the search starts again now and
@@ -66,8 +70,11 @@ pub fn keeping_key(
   }
 }
 
-// Whether each stratum has as many vectors as its effects need. The search would only find that it
-// hasn't by trying every way to hand them out.
+// How many combinations the finished rows have.
+fn Search.span_size(self) -> Int { @space.prime.pow(@owners.size - @spare) }
+
+// Whether the key and each stratum have as many vectors as the effects need. The search would only
+// find that they haven't by trying every way to hand them out.
 fn Search.has_room(self) -> Bool {
   var needed = Map<LevelSet, Int>()
   for effect in @effects {
@@ -79,6 +86,7 @@ fn Search.has_room(self) -> Bool {
     needed.get_or_insert(own_levels(@factors, effect), 0) += words
   }
 
+  if needed.values().sum() >= @span_size() { return false }
   needed.all((levels, words) => {
     innermost = @structure.innermost(levels)
     var vectors = 1
@@ -95,12 +103,13 @@ fn Search.complete(edit self, draft: Draft, limit: Int) -> List<Row>? fails CutS
   factor = @owners.get(draft.rows.size) else return draft.rows
   later = @owners[draft.rows.size + 1..].map(owner => @factors[owner].levels)
   taken = draft.rows.map(row => row.vector)
-  reserved = try room.reserved(@structure, @space.prime, taken, later)
+  reserved = try room.reserved(@structure, @space.prime, taken, later, @spare)
   partners = draft.partners(factor, @effects)
 
   var hopeless = Set<Packed>()
   for vector in @ranked(draft, factor, @candidates(draft, factor, partners)) {
-    if hopeless.has(vector) or reserved.has(@space.unpacked(vector)) { continue }
+    if hopeless.has(vector) or draft.would_mix(@space, vector, partners) { continue }
+    if reserved.has(@space.unpacked(vector)) { continue }
 
     var next = draft.with_row(@space, factor, vector, partners)
     if @owners.get(next.rows.size) != factor { next.close_factor() }
@@ -148,10 +157,12 @@ fn Search.candidates(
     })
   }
 
-  vectors.filter(vector => not draft.span.has(vector))
+  if draft.span.size == @span_size() { vectors.retain(vector => draft.span.has(vector)) }
+  vectors
 }
 
-// Sorts vectors by the interactions that they would push out to larger units.
+// Sorts vectors by the interactions that they would make constant, and then by those that they
+// would push out to larger units.
 fn Search.ranked(self, draft: Draft, factor: Int, vectors: [Packed]) -> List<Packed> {
   var confounded = List.filled(vectors.size, Simplest {})
   for level in @structure.innermost(@factors[factor].levels) {
@@ -166,5 +177,10 @@ fn Search.ranked(self, draft: Draft, factor: Int, vectors: [Packed]) -> List<Pac
     }
   }
 
-  List.filled_by(vectors.size, at => (confounded[at].harm(), vectors[at])).sorted().map(it => it.1)
+  scored = List.filled_by(vectors.size, at => {
+    constant = draft.span.get(vectors[at])?.all else Simplest {}
+    (constant.harm(), confounded[at].harm(), vectors[at])
+  })
+
+  scored.sorted().map(it => it.2)
 }

@@ -15,7 +15,9 @@ fn expect_same_verdict(request: Design) {
   effects = goal.effects(structure, factors) else return
 
   primes = primes_of(factors)
-  keys = primes.filter_map(prime => keeping_key(structure, factors, effects, prime, 10_000))
+  keys = primes.filter_map(
+    prime => keeping_key(structure, factors, effects, goal.fraction, prime, 10_000)
+  )
   expect (keys.size == primes.size) == (best_keys(structure, factors, effects) is not none)
   if keys.size == primes.size {
     expect Contrasts.new(structure, factors, keys).keep(structure, factors, effects)

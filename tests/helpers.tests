@@ -34,8 +34,9 @@ pub fn factors_named(names: Str, applied_to: Str, values: Size = 2) -> List<Fact
 }
 
 // Adds a list of interactions, which is written as in "A*B A*C".
-pub fn listing(request: Design, entries: Str) -> Design {
-  Design { ..request, interactions: words(entries).map(entry => words(entry.replace("*", " "))) }
+pub fn listing(request: Design, entries: Str, fraction: Int = 1) -> Design {
+  interactions = words(entries).map(entry => words(entry.replace("*", " ")))
+  Design { ..request, interactions, fraction }
 }
 
 // Writes each stratum as in "tray: recipe 2, error 6 (2 pooled)".

@@ -1,0 +1,129 @@
+// A design with a list may run only a fraction of its combinations.
+
+import nestrand { Design, Factor, Plan, Problem, Verdict }
+import ./helpers { design, factor, factors_named, level, listing, refusal_of, summary }
+
+fn pots(count: Int, names: Str, runs: Int = 1) -> Design {
+  design([level("pot", count)], factors_named(names, "pot"), runs)
+}
+
+fn numbered(count: Size, applied_to: Str) -> List<Factor> {
+  List.filled_by(count, at => factor("f{at}", 2, applied_to))
+}
+
+fn is_short_of_error(plan: Plan) -> Bool {
+  plan.replication.all(it => it.verdict == Verdict.no_error_df)
+}
+
+test "half of five factors' combinations are the even ones or the odd ones" {
+  plan = Plan.new(listing(pots(16, "A B C D E"), "", fraction: 2))
+  run = plan.randomize(each(1, 2, 3)).runs.map(it => it.values)
+  expect Set.of(run).size == 16 and run.sorted() == plan.combinations()
+  expect Set.of(run.map(values => values.count(value => value.ends_with("2")) % 2)).size == 1
+  expect summary(plan) == ["pot: A 1, B 1, C 1, D 1, E 1, error 10 (10 pooled)"]
+}
+
+test "they can keep all ten pairs, which leave no error" {
+  pairs = "A*B A*C A*D A*E B*C B*D B*E C*D C*E D*E"
+  plan = Plan.new(listing(pots(16, "A B C D E"), pairs, fraction: 2))
+  expect plan.strata[0].effects.size == 15 and is_short_of_error(plan)
+}
+
+test "repeats of a fraction give error that isn't pooled" {
+  levels = [level("block", 2), level("pot", 16, "block")]
+  plan = Plan.new(listing(design(levels, factors_named("A B C D E", "pot"), 2), "", fraction: 2))
+  expect summary(plan)
+    == ["block: error 1 (0 pooled)", "pot: A 1, B 1, C 1, D 1, E 1, error 25 (10 pooled)"]
+  for block in plan.randomize(1).runs.chunks(16) {
+    expect block.map(it => it.values).sorted() == plan.combinations()
+  }
+}
+
+fn small_ovens(entries: Str) -> Design {
+  levels = [level("oven", 4), level("tray", 2, "oven")]
+  factors = factors_named("A B C", "oven") + factors_named("D", "tray")
+  listing(design(levels, factors, 1), entries, fraction: 2)
+}
+
+test "factors on larger units may be fractioned too" {
+  plan = Plan.new(small_ovens("A*D"))
+  expect summary(plan)
+    == ["oven: A 1, B 1, C 1, error 0 (0 pooled)", "tray: D 1, A*D 1, error 2 (2 pooled)"]
+  expect plan.flagged().map(it => (it.factor, it.verdict))
+    == [("A", :no_error_df), ("B", :no_error_df), ("C", :no_error_df)]
+  expect Plan.new(small_ovens("A*D A*B")) fails :cannot_keep(["A", "B"])
+}
+
+fn saturated(digits: Int) -> Design {
+  count = (1 << digits) - 1
+  listing(design([level("pot", count + 1)], numbered(count, "pot"), 1), "", 1 << (count - digits))
+}
+
+test "every comparison can go to a factor, however many combinations that leaves out" {
+  plan = Plan.new(saturated(each(4, 5, 6)))
+  expect is_short_of_error(plan)
+  expect plan.randomize(1).runs.map(it => it.values).sorted() == plan.combinations()
+}
+
+test "there may be more combinations than an Int can count" {
+  request = design([level("pot", 128)], numbered(69, "pot"), 1)
+  expect Plan.new(listing(request, "f0*f1", fraction: 1 << 62)).combinations().size == 128
+  expect Plan.new(listing(request, "", fraction: 2)) fails :uneven_runs(2, 128)
+
+  everything = request.factors.map(it => it.name)
+  expect Plan.new(
+    listing(request, "f0*f1 {everything.join("*")}", fraction: 1 << 62)
+  ) fails Problem.cannot_keep(everything)
+}
+
+test "without a fraction, every combination is run" {
+  expect Plan.new(pots(8, "A B", runs: 2)).combinations()
+    == [["A1", "B1"], ["A1", "B2"], ["A2", "B1"], ["A2", "B2"]]
+}
+
+test "a fraction has to fit the combinations and the units" {
+  eight = pots(8, "A B C D")
+  expect refusal_of(listing(eight, "", 2)) == "accepted"
+  expect refusal_of(listing(eight, "", 0)) == "the fraction has to be at least 1, and not 0"
+  expect Plan.new(Design {
+    ..eight,
+    fraction: each(0, -2, Int.min_value()),
+  }) fails :fraction_below_one(_)
+
+  expect refusal_of(listing(eight, "", 3))
+    == "a fraction of 3 doesn't divide the number of combinations"
+  expect Plan.new(listing(eight, "", each(32, Int.max_value()))) fails :uneven_fraction(_)
+  expect Plan.new(listing(eight, "", 1)) fails :uneven_combinations(_, "pot", 8)
+  expect refusal_of(Design { ..eight, fraction: 2 })
+    == "a fraction of 2 needs a list of the interactions that matter, which may be empty"
+  expect Plan.new(listing(pots(8, "A B C D", runs: 2), "", 2)) fails :wrong_run_count(2, 1)
+  expect refusal_of(listing(pots(12, "A B C D"), "", 2))
+    == "one in 2 of the combinations can't be shared evenly among 12 runs"
+}
+
+test "its list and its names are checked as any others are" {
+  eight = pots(8, "A B C D")
+  expect Plan.new(listing(eight, "A", 2)) fails :too_few_factors(["A"])
+  expect Plan.new(listing(eight, "A*A", 2)) fails :repeated_factor(_, "A")
+  expect Plan.new(listing(eight, "A*Z", 2)) fails :unknown_factor(_, "Z")
+
+  var padded = listing(eight, "", 2)
+  padded.factors[3].name = "A "
+  expect Plan.new(padded) fails :lookalike_names("A", "A ")
+}
+
+test "a fraction that's too small for the main effects is refused, and no entry is blamed" {
+  entries = each("", "A*B")
+  expect refusal_of(listing(pots(4, "A B C D"), entries, 4))
+    == "no regular layout of one in 4 of the combinations keeps every main effect"
+  expect Plan.new(listing(pots(4, "A B", runs: 4), entries, 4)) fails :no_fraction(4)
+}
+
+test "that's seen without trying every way to crowd the ovens" {
+  levels = [level("oven", 16), level("tray", 8, "oven")]
+  factors = numbered(16, "oven") + factors_named("A B C", "tray")
+  expect Plan.new(
+    listing(design(levels, factors, 1), "", 1 << 12),
+    max_dead_ends: 0,
+  ) fails :no_fraction(_)
+}
