@@ -12,7 +12,7 @@ import ./core/layout { Layout }
 import ./core/meaning { observations }
 import ./core/order { run_order, setup_count }
 import ./core/replication { counts_own_units, error_fits_units, is_fair, replication_of }
-import ./core/report { replication_table, strata_table }
+import ./core/report { alias_table, replication_table, strata_table }
 import ./core/sheet { keeps_units_whole, lists_each_once, order_heading, sheet_of }
 import ./core/strata { fit_their_units, strata_of }
 import ./core/structure { Structure }
@@ -133,9 +133,11 @@ pub fn Plan.combinations(self) -> List<List<Text>> {
   }
 }
 
-// Returns the degrees of freedom and each factor's replication, as tables for printing.
+// Returns the degrees of freedom and each factor's replication, as tables for printing. If the
+// design has a list, a third table has the aliases.
 pub fn Plan.report(self) -> Text {
-  "{strata_table(@strata, @has_list)}\n{replication_table(@replication, @has_list)}"
+  tables = "{strata_table(@strata, @has_list)}\n{replication_table(@replication, @has_list)}"
+  if @has_list { "{tables}\n{alias_table(@strata)}" } else { tables }
 }
 
 // Returns how many times each factor has to be set, when a sheet is worked from the top. A unit

@@ -1,7 +1,7 @@
 // Follows a few effects through a finished layout, without listing all of its interactions.
 
 import ./factors { Applied }
-import ./goal { FactorSet, own_levels }
+import ./goal { FactorSet, own_levels, unlisted_pairs }
 import ./key { Key, add_digits }
 import ./structure { Structure }
 
@@ -52,6 +52,23 @@ pub fn Contrasts.keep(
   }
 
   true
+}
+
+// Returns the unlisted two-factor interactions that share a contrast with each effect that's kept.
+pub fn Contrasts.aliases(self, effects: Set<FactorSet>) -> Map<FactorSet, List<FactorSet>> {
+  var owners = Map<Contrast, Int>()
+  for at in 0..effects.size {
+    for contrast in @of_effect(effects.key_at(at)) { owners[contrast] = at }
+  }
+
+  var aliases = Map<FactorSet, List<FactorSet>>()
+  for pair in unlisted_pairs(@main.size, effects) {
+    for at in Set.of(@of_effect(pair).filter_map(contrast => owners.get(contrast))) {
+      aliases.get_or_insert(effects.key_at(at), []).push(pair)
+    }
+  }
+
+  aliases
 }
 
 fn Contrasts.of_effect(self, effect: [Int]) -> List<Contrast> {

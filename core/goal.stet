@@ -63,6 +63,16 @@ pub fn Goal.effects(self, structure: Structure, factors: [Applied]) -> Set<Facto
   effects
 }
 
+// Lists the two-factor interactions that don't matter, in the design's order.
+pub fn unlisted_pairs(factor_count: Int, effects: Set<FactorSet>) -> List<FactorSet> {
+  var pairs = List<FactorSet>()
+  for first in 0..factor_count {
+    for second in first + 1..factor_count { pairs.push([first, second]) }
+  }
+
+  pairs.filter(pair => not effects.has(pair))
+}
+
 pub fn effect_df(factors: [Applied], effect: [Int]) -> Size {
   var df = 1
   for at in effect { df *= factors[at].values.size - 1 }

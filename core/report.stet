@@ -47,3 +47,15 @@ pub fn replication_table(replication: [Replication], has_list: Bool) -> Text {
 
   format_table(rows, alignments)
 }
+
+pub fn alias_table(strata: [Stratum]) -> Text {
+  var rows: List<List<Text>> = [["effect", "aliases"]]
+  for stratum in strata {
+    for effect in stratum.effects {
+      names = effect.aliases.map(pair => pair.join(" × "))
+      rows.push([effect.name(), if names.is_empty() { "none" } else { names.join(", ") }])
+    }
+  }
+
+  format_table(rows, [])
+}

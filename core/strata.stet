@@ -1,10 +1,11 @@
 // The table of degrees of freedom.
 
+import ./contrasts { Contrasts }
 import ./counting { product }
 import ./design { Level }
 import ./factors { Applied }
 import ./freedom { freedom_inside, is_inside, is_kind_of_unit, names_give_a_kind_of_unit }
-import ./goal { Goal, effect_df, own_levels }
+import ./goal { FactorSet, Goal, effect_df, own_levels }
 import ./layout { Layout, Term }
 import ./meaning { levels_named, units_in, units_named }
 import ./structure { LevelSet, Structure }
@@ -33,6 +34,8 @@ pub data Effect {
   df: Int,
   // Whether it's estimated among larger units than its factors call for, and so less precisely.
   is_confounded: Bool,
+  // The unlisted two-factor interactions that a fraction mixes it up with, wholly or partly.
+  aliases: List<List<Text>> = [],
 }
 
 pub fn Effect.name(self) -> Text { @factors.join(" × ") }
@@ -68,10 +71,12 @@ pub fn strata_of(
 
   terms = layout.terms(structure)
   compared = df_by_stratum(terms)
-  effects = effects_by_stratum(
-    factors,
-    if goal is some(listed) { kept_terms(structure, factors, listed) } else { terms },
-  )
+  effects = if goal is some(listed) {
+    kept_by_stratum(structure, factors, layout, listed)
+  } else {
+    effects_by_stratum(factors, terms, Map())
+  }
+
   var entries = structure.degrees_of_freedom().entry_list()
   entries.sort_by(entry => (entry.key.size, entry.key[..]))
 
@@ -132,21 +137,35 @@ fn df_by_stratum(terms: Map<Term, Int>) -> Map<LevelSet, Int> {
 }
 
 // In a layout that meets its goal, each effect that matters is one whole term.
-fn kept_terms(structure: Structure, factors: [Applied], goal: Goal) -> Map<Term, Int> {
-  claim every _, df in result { df >= 0 }
-
-  var terms = Map<Term, Int>()
-  for effect in goal.effects(structure, factors) else panic("the effects of a layout fit in it") {
-    terms[Term { levels: own_levels(factors, effect), factors: effect }] =
-      effect_df(factors, effect)
+fn kept_by_stratum(
+  structure: Structure,
+  factors: [Applied],
+  layout: Layout,
+  goal: Goal,
+) -> Map<LevelSet, List<Effect>> {
+  claim every _, listed in result {
+    every effect in listed { effect.df >= 0 }
   }
 
-  terms
+  effects = goal.effects(structure, factors) else panic("the effects of a layout fit in it")
+  var terms = Map<Term, Int>()
+  for effect in effects {
+    term = Term { levels: own_levels(factors, effect), factors: effect }
+    terms[term] = effect_df(factors, effect)
+  }
+
+  var aliases = Map<FactorSet, List<FactorSet>>()
+  if goal.fraction > 1 {
+    aliases = Contrasts.new(structure, factors, layout.keys).aliases(effects)
+  }
+
+  effects_by_stratum(factors, terms, aliases)
 }
 
 fn effects_by_stratum(
   factors: [Applied],
   take shown: Map<Term, Int>,
+  aliases: Map<FactorSet, List<FactorSet>>,
 ) -> Map<LevelSet, List<Effect>> {
   proved require every _, df in shown { df >= 0 }
   claim every _, listed in result {
@@ -162,6 +181,7 @@ fn effects_by_stratum(
       factors: term.factors.map(at => factors[at].name),
       df,
       is_confounded: term.is_confounded(factors),
+      aliases: (aliases.get(term.factors) else []).map(pair => pair.map(at => factors[at].name)),
     })
   }
 

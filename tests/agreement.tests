@@ -3,7 +3,9 @@
 import csv
 import nestrand { Design, Plan, Run, RunSheet }
 import random
-import ./designs { crowded_design, improvable, random_units, with_random_factor, with_random_list }
+import ./designs {
+  crowded_design, improvable, random_fraction, random_units, with_random_factor, with_random_list,
+}
 import ./model { count_units, is_inside, larger_kinds, levels_of, matters, members, unit_of }
 
 // A design that has a layout, with as many as four factors.
@@ -20,7 +22,7 @@ fn random_design(seed: Int) -> Design {
   request
 }
 
-fn expect_balance(request: Design, runs: [Run]) {
+fn expect_balance(request: Design, plan: Plan, runs: [Run]) {
   var observations = 1, combinations = 1
   for level in request.levels { observations *= level.count }
   for each_factor in request.factors { combinations *= each_factor.values.size }
@@ -28,7 +30,8 @@ fn expect_balance(request: Design, runs: [Run]) {
   for at, level in request.levels { expect runs.all(run => 1 <= run.units[at] <= level.count) }
 
   groups = runs.group_by(run => run.values)
-  expect groups.size == combinations
+  expect groups.size * request.fraction == combinations
+  expect groups.keys().sorted() == plan.combinations().sorted()
   expect groups.all((_, group) => group.size == request.runs_per_combination)
 }
 
@@ -47,6 +50,7 @@ fn expect_even_spread(request: Design, runs: [Run]) {
 
 fn expect_table(request: Design, plan: Plan, runs: [Run]) {
   effects = model.effect_df(request, runs)
+  compared = model.treatment_df(request, runs)
   strata = model.stratum_df(request, runs).filter((levels, df) => levels != 0 and df > 0)
   expect plan.strata.size == strata.size
   expect plan.strata.map(stratum => (stratum.levels.size, stratum.levels)).is_sorted()
@@ -55,9 +59,11 @@ fn expect_table(request: Design, plan: Plan, runs: [Run]) {
     stratum = plan.strata.first_where(it => it.levels == varying) else panic("a stratum is missing")
     expect stratum.df == df and stratum.units == count_units(runs, levels)
 
-    compared = effects.filter((key, share) => key.0 == levels and share != 0)
-    here = compared.filter((key, _) => request.interactions is none or matters(request, key.1))
-    expect stratum.pooled_df == compared.values().sum() - here.values().sum()
+    here = effects.filter((key, share) => {
+      key.0 == levels and share != 0 and (request.interactions is none or matters(request, key.1))
+    })
+
+    expect stratum.pooled_df == compared[levels] - here.values().sum()
     expect stratum.effects.size == here.size and stratum.error_df == df - here.values().sum()
     for (_, subset), share in here {
       factors = members(subset, request.factors.size).map(at => request.factors[at])
@@ -69,6 +75,27 @@ fn expect_table(request: Design, plan: Plan, runs: [Run]) {
       expect effect.is_confounded == (stratum.units < count_units(runs, needed))
       expect not matters(request, subset) or not effect.is_confounded
     }
+  }
+}
+
+// Each effect that matters is whole and stands alone, and has the aliases that the plan gives it.
+fn expect_kept_effects(request: Design, plan: Plan, runs: [Run]) {
+  listed = model.effects_that_matter(request)
+  for effect in plan.strata.flat_map(stratum => stratum.effects) {
+    if request.interactions is none {
+      expect effect.aliases.is_empty()
+      continue
+    }
+
+    own = model.factors_in(request, effect.factors)
+    expect model.count_treatments(runs, own) == model.combination_count(request, own)
+    expect listed.filter(other => model.are_mixed(runs, own, other)) == [own]
+    expect effect.aliases.map(pair => model.factors_in(request, pair)).sorted()
+      == model.aliases(request, runs, own)
+  }
+
+  if request.interactions is not none {
+    expect plan.strata.sum(stratum => stratum.effects.size) == listed.size
   }
 }
 
@@ -127,9 +154,10 @@ fn expect_true_plan(request: Design, seed: Int) {
   plan = Plan.new(request)
   sheet = plan.randomize(seed)
   runs = sheet.runs
-  expect_balance(request, runs)
+  expect_balance(request, plan, runs)
   expect_even_spread(request, runs)
   expect_table(request, plan, runs)
+  expect_kept_effects(request, plan, runs)
   expect_replication(request, plan, runs)
   expect_setups(request, plan, runs)
   expect_order(request, runs)
@@ -154,4 +182,23 @@ test "so does one with a list" (seed: Int) {
   // Whether a refusal is right is tested in sparing.tests.
   _ = Plan.new(request) catch :cannot_keep(_) { return }
   expect_true_plan(request, seed)
+}
+
+// A fraction gets a plan for the longest start of its list that can be kept.
+fn expect_true_fraction(take request: Design, seed: Int) {
+  loop {
+    _ = Plan.new(request) catch problem {
+      if problem is :no_fraction(_) { return }
+      expect problem is :cannot_keep(_)
+      if edit request.interactions is some(entries) { _ = entries.pop() }
+      continue
+    }
+
+    return expect_true_plan(request, seed)
+  }
+}
+
+test "so does a fraction" (seed: Int) {
+  set_time_limit(120s)
+  expect_true_fraction(random_fraction(seed, max_runs: 48, max_combinations: 144), seed)
 }

@@ -75,6 +75,51 @@ pub fn with_random_list(request: Design, edit rng: random.Rng) -> Design {
   Design { ..request, interactions: entries.filter(entry => entry.size >= 2) }
 }
 
+// A fraction with a list, whose numbers fit. It may have no layout.
+pub fn random_fraction(seed: Int, max_runs: Int, max_combinations: Int) -> Design {
+  var rng = random.new(seed)
+  loop {
+    var levels = List<Level>(), runs = 1
+    counts = if rng.chance(0.7) {
+      [1, 2, 2, 4, 4, 4, 8, 8, 16]
+    } else {
+      [2, 3, 3, 4, 6, 9, 9, 12, 25]
+    }
+
+    for at in 0..rng.between(1, 3) {
+      count = rng.choice(counts.filter(n => n * runs <= max_runs)) else 1
+      within = levels.filter(_ => rng.chance(0.6)).map(it => it.name)
+      levels.push(Level { name: "level{at}", count, within })
+      runs *= count
+    }
+
+    var factors = List<Factor>(), combinations = 1
+    usual = levels.filter(it => it.count > 1)
+    for at in 0..rng.between(3, 12) {
+      places = if rng.chance(0.35) { rng.sample(usual, rng.between(1, 2)) } else { usual }
+      innermost = places.filter(it => not places.any(other => other.within.has(it.name)))
+      sizes = [2, 2, 2, 2, 2, 2, 3, 3, 3, 4, 5, 6].filter(n => {
+        n * combinations <= max_combinations and innermost.all(it => it.count % n == 0)
+      })
+
+      values = rng.choice(sizes) else continue
+      factors.push(factor("f{at}", values, places.map(it => it.name).join(" ")))
+      combinations *= values
+    }
+
+    // Most runs go to different combinations, or few main effects would fit.
+    repeats = runs / runs.gcd(combinations) * if rng.chance(0.25) { 2 } else { 1 }
+    if runs % repeats != 0 or runs / repeats == combinations { continue }
+    if factors.sum(it => it.values.size - 1) >= runs / repeats { continue }
+
+    fraction = combinations / (runs / repeats)
+    return with_random_list(
+      Design { levels, factors, runs_per_combination: repeats, fraction },
+      edit rng,
+    )
+  }
+}
+
 // Of the first 300 crowded designs, those whose first layout gives up more than it has to.
 pub const improvable: List<Int> = [
   3, 7, 17, 35, 49, 67, 70, 114, 132, 158, 174, 187, 203, 206, 209, 222, 246, 247, 258, 274,

@@ -1,7 +1,7 @@
 // A design with a list may run only a fraction of its combinations.
 
 import nestrand { Design, Factor, Plan, Problem, Verdict }
-import ./helpers { design, factor, factors_named, level, listing, refusal_of, summary }
+import ./helpers { aliases_of, design, factor, factors_named, level, listing, refusal_of, summary }
 
 fn pots(count: Int, names: Str, runs: Int = 1) -> Design {
   design([level("pot", count)], factors_named(names, "pot"), runs)
@@ -21,6 +21,7 @@ test "half of five factors' combinations are the even ones or the odd ones" {
   expect Set.of(run).size == 16 and run.sorted() == plan.combinations()
   expect Set.of(run.map(values => values.count(value => value.ends_with("2")) % 2)).size == 1
   expect summary(plan) == ["pot: A 1, B 1, C 1, D 1, E 1, error 10 (10 pooled)"]
+  expect aliases_of(plan).is_empty()
 }
 
 test "they can keep all ten pairs, which leave no error" {
@@ -54,13 +55,37 @@ test "factors on larger units may be fractioned too" {
   expect Plan.new(small_ovens("A*D A*B")) fails :cannot_keep(["A", "B"])
 }
 
+test "the plan and its report give each effect's aliases" {
+  plan = Plan.new(small_ovens("A*D"))
+  expect aliases_of(plan) == ["A: B*C", "B: A*C", "C: A*B"]
+  expect plan.report().ends_with("""
+
+    effect  aliases
+    A       B × C
+    B       A × C
+    C       A × B
+    D       none
+    A × D   none
+
+    """)
+}
+
+test "an alias may share just a part of an effect" {
+  request = design([level("pot", 8)], [factor("A", 4, "pot")] + factors_named("B C", "pot"), 1)
+  plan = Plan.new(listing(request, "", fraction: 2))
+  expect aliases_of(plan) == ["A: B*C", "B: A*C", "C: A*B"]
+  expect plan.report().contains("A       B × C\n")
+}
+
 fn saturated(digits: Int) -> Design {
   count = (1 << digits) - 1
   listing(design([level("pot", count + 1)], numbered(count, "pot"), 1), "", 1 << (count - digits))
 }
 
 test "every comparison can go to a factor, however many combinations that leaves out" {
-  plan = Plan.new(saturated(each(4, 5, 6)))
+  (digits, aliases) = each((4, 7), (5, 15), (6, 31))
+  plan = Plan.new(saturated(digits))
+  expect plan.strata[0].effects.all(it => it.aliases.size == aliases)
   expect is_short_of_error(plan)
   expect plan.randomize(1).runs.map(it => it.values).sorted() == plan.combinations()
 }

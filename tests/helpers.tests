@@ -47,6 +47,12 @@ pub fn summary(plan: Plan) -> List<Text> {
   })
 }
 
+// Writes each effect that has aliases as in "A: B*C D*E".
+pub fn aliases_of(plan: Plan) -> List<Text> {
+  effects = plan.strata.flat_map(stratum => stratum.effects).filter(it => not it.aliases.is_empty())
+  effects.map(it => "{it.factors.join("*")}: {it.aliases.map(pair => pair.join("*")).join(" ")}")
+}
+
 pub fn refusal_of(request: Design) -> Text {
   _ = Plan.new(request) catch problem { return "{problem}" }
   "accepted"

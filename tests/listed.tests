@@ -65,6 +65,10 @@ test "the report says how much of each error is pooled" {
     A       oven                         2         0       0  NO TRUE REPLICATION: nothing left for error
     B       oven                         2         0       0  NO TRUE REPLICATION: nothing left for error
 
+    effect  aliases
+    A       none
+    B       none
+
     """
 }
 

@@ -89,17 +89,71 @@ pub fn stratum_df(request: Design, runs: [Run]) -> Map<Subset, Int> {
   df
 }
 
-// The same subtraction over both units and factors gives each effect's share of each stratum.
+// The same subtraction over both units and factors gives each effect's share of each stratum. In a
+// fraction, several effects may have the same share, and some are constant over the whole sheet.
 pub fn effect_df(request: Design, runs: [Run]) -> Map<(Subset, Subset), Int> {
   var df = Map<(Subset, Subset), Int>()
   for levels in kinds_of_unit(request) {
     for factors in 0..1 << request.factors.size {
       simpler = df.filter((other, _) => is_inside(other.0, levels) and is_inside(other.1, factors))
-      df[(levels, factors)] = shared_df(runs, levels, factors) - simpler.values().sum()
+      repeats = combination_count(request, factors) / count_treatments(runs, factors)
+      df[(levels, factors)] = shared_df(runs, levels, factors) * repeats - simpler.values().sum()
     }
   }
 
   df
+}
+
+pub fn combination_count(request: Design, factors: Subset) -> Int {
+  var combinations = 1
+  for at in members(factors, request.factors.size) {
+    combinations *= request.factors[at].values.size
+  }
+
+  combinations
+}
+
+pub fn count_treatments(runs: [Run], factors: Subset) -> Int {
+  Set.of(runs.map(run => treatment_of(run, factors))).size
+}
+
+// How many of each stratum's degrees of freedom compare different combinations.
+pub fn treatment_df(request: Design, runs: [Run]) -> Map<Subset, Int> {
+  var df = Map<Subset, Int>()
+  for levels in kinds_of_unit(request) {
+    larger = df.filter((other, _) => is_inside(other, levels)).values().sum()
+    df[levels] = shared_df(runs, levels, (1 << request.factors.size) - 1) - larger
+  }
+
+  df
+}
+
+// Whether two effects have any comparison in common, by the same subtraction again.
+pub fn are_mixed(runs: [Run], a: Subset, b: Subset) -> Bool {
+  var df = 0
+  for left in parts_of(a) {
+    for right in parts_of(b) {
+      sign = if ((a - left).count_ones() + (b - right).count_ones()) % 2 == 0 { 1 } else { -1 }
+      df += sign * overlap(runs.map(run => (treatment_of(run, left), treatment_of(run, right))))
+    }
+  }
+
+  df != 0
+}
+
+fn parts_of(whole: Subset) -> List<Subset> {
+  List.filled_by(whole + 1, part => part).filter(part => is_inside(part, whole))
+}
+
+// The unlisted pairs of factors that an effect is mixed up with.
+pub fn aliases(request: Design, runs: [Run], effect: Subset) -> List<Subset> {
+  parts_of((1 << request.factors.size) - 1).filter(pair => {
+    pair.count_ones() == 2 and not matters(request, pair) and are_mixed(runs, effect, pair)
+  })
+}
+
+pub fn effects_that_matter(request: Design) -> List<Subset> {
+  parts_of((1 << request.factors.size) - 1).filter(factors => matters(request, factors))
 }
 
 // What a sheet confounds with larger units, for each number of factors from 0 up.
@@ -123,16 +177,18 @@ pub fn levels_needed(request: Design, factors: Subset) -> Subset {
   needed
 }
 
-// The trace of averaging by treatment and then by unit. In an orthogonal design it's a whole
-// number, which is the dimension of what the two groupings have in common.
 fn shared_df(runs: [Run], levels: Subset, factors: Subset) -> Int {
-  var cells = Map<(List<Int>, List<Text>), Int>()
-  for run in runs {
-    cells.increment((unit_of(run, levels), treatment_of(run, factors)))
-  }
+  overlap(runs.map(run => (unit_of(run, levels), treatment_of(run, factors))))
+}
 
-  treatments = Set.of(runs.map(run => treatment_of(run, factors))).size
-  scaled = cells.values().sum(n => n * n) * count_units(runs, levels) * treatments
-  if scaled % (runs.size * runs.size) != 0 { panic("the design isn't orthogonal") }
-  scaled / (runs.size * runs.size)
+// The trace of averaging by one grouping of the runs and then by another. In an orthogonal design
+// it's a whole number, which is the dimension of what the two groupings have in common.
+fn overlap<T: Copy + Key + Owned>(groups: [(List<T>, List<Text>)]) -> Int {
+  var cells = Map<(List<T>, List<Text>), Int>()
+  for cell in groups { cells.increment(cell) }
+
+  sizes = Set.of(groups.map(it => it.0)).size * Set.of(groups.map(it => it.1)).size
+  scaled = cells.values().sum(n => n * n) * sizes
+  if scaled % (groups.size * groups.size) != 0 { panic("the design isn't orthogonal") }
+  scaled / (groups.size * groups.size)
 }
