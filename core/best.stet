@@ -3,20 +3,28 @@
 // key.stet builds a key a row at a time, and this builds it a level at a time. All that matters
 // about a level is which words it's blind to, which are those whose vectors are 0 there. A word is
 // confounded if one of its innermost levels is blind to it, and a layout is balanced if only the
-// empty word is missed by every level.
+// empty word is missed by every level. In a fraction, every level misses just the constant words.
 
 import ./factors { Applied, combination_count }
+import ./fractions { ranked_fractions }
 import ./goal { FactorSet, own_levels }
 import ./key { Key, primes_of }
 import ./structure { Structure }
-import ./words { WordSet, Words, blind_sets, max_words }
+import ./words { Column, WordSet, Words, blind_sets, max_words }
 
-// Changing either limit would change users' sheets.
+// Changing any of these limits would change users' sheets.
 const max_combinations = 64
 const max_run_count = 256
 
-pub fn can_try_all(structure: Structure, factors: [Applied]) -> Bool {
-  structure.run_count <= max_run_count and combination_count(factors) <= max_combinations
+// A fraction that has no more runs than this may be drawn from `max_words` combinations.
+const max_fraction_runs = 64
+
+pub fn can_try_all(structure: Structure, factors: [Applied], fraction: Int = 1) -> Bool {
+  if structure.run_count > max_run_count or fraction > max_words { return false }
+
+  // Without a fraction, there are never more combinations than runs.
+  limit = if structure.run_count <= max_fraction_runs { max_words } else { max_combinations }
+  combination_count(factors) <= limit
 }
 
 // What's given up, as a number that's lower for the better of two layouts.
@@ -25,6 +33,9 @@ pub type Loss = Int
 // The loss of one degree of freedom in an interaction of `order` factors. It outweighs all those of
 // more factors together.
 pub fn weight(order: Int, factors: [Applied]) -> Loss { max_words.pow(factors.size - order) }
+
+// A level, what it may be filled in with, and the words that have it as an innermost level.
+data Slot { level: Int, count: Int, columns: List<Column>, at_risk: WordSet }
 
 // One way to fill in a level's part of every row.
 data Choice { blind: WordSet, confounded: WordSet }
@@ -37,6 +48,7 @@ data Group { limb: Int, words: u64, weight: Loss }
 
 type Search {
   groups: List<Group>,
+  fraction: Int,
   // How many steps were left, what was confounded and what every level so far was blind to.
   tried: Set<(Int, WordSet, WordSet)> = Set(),
   // Each level so far, and what it's blind to.
@@ -46,33 +58,56 @@ type Search {
 }
 
 // Returns a key for each prime, or none if no layout keeps the main effects and those in `kept`.
-pub fn best_keys(structure: Structure, factors: [Applied], kept: Set<FactorSet>) -> List<Key>? {
-  require can_try_all(structure, factors)
+pub fn best_keys(
+  structure: Structure,
+  factors: [Applied],
+  kept: Set<FactorSet>,
+  fraction: Int = 1,
+) -> List<Key>? {
+  require can_try_all(structure, factors, fraction)
 
   words = Words.new(factors)
   all = words.of(_ => true)
   vital = words.of(effect => effect.size == 1 or kept.has(effect))
-  var steps = List<Step>()
+  var slots = List<Slot>()
   for at, level in reverse structure.levels {
     if level.count == 1 { continue }
-
-    columns = words.columns(factor => factors[factor].levels.has(at))
-    at_risk = words.of(effect => structure.innermost(own_levels(factors, effect)).has(at))
-    choices = blind_sets(all, columns, level.count)
-      .map(blind => Choice { blind, confounded: blind.both(at_risk) })
-      .filter(choice => not choice.confounded.has_any(vital))
-    steps.push(Step { level: at, count: level.count, choices })
+    slots.push(Slot {
+      level: at,
+      count: level.count,
+      columns: words.columns(factor => factors[factor].levels.has(at)),
+      at_risk: words.of(effect => structure.innermost(own_levels(factors, effect)).has(at)),
+    })
   }
 
-  var search = Search { groups: groups_of(words, factors) }
-  search.complete(steps, WordSet {}, all)
-  path = try search.best_path
+  // What's confounded only decides among fractions that are otherwise equally good.
+  var search = Search { groups: groups_of(words, factors), fraction }
+  for equals in ranked_fractions(words, factors, kept, fraction) {
+    for constant in equals {
+      search.tried.clear()
+      search.complete(slots.map(slot => slot.step(all, constant, vital)), constant, all)
+    }
 
+    if search.best_path is not none { break }
+  }
+
+  path = try search.best_path
   primes_of(factors).map(prime => {
     var rows = words.rows(prime, structure.levels.size)
     for (level, blind) in path { words.fill(edit rows, prime, level, blind) }
     Key.of(structure, prime, rows)
   })
+}
+
+// Lists the ways to fill in a level that miss the constant words, and confound no vital one.
+fn Slot.step(self, all: WordSet, constant: WordSet, vital: WordSet) -> Step {
+  columns = @columns.filter(column => column.blind.has_all(constant))
+  choices = blind_sets(all, columns, @count).filter_map(blind => {
+    confounded = blind.both(@at_risk)
+    if confounded.has_any(vital) { none } else { Choice { blind, confounded } }
+  })
+
+  Step { level: @level, count: @count, choices }
 }
 
 fn groups_of(words: Words, factors: [Applied]) -> List<Group> {
@@ -93,7 +128,9 @@ fn Search.complete(edit self, steps: [Step], confounded: WordSet, blind: WordSet
   // The remaining levels can't tell apart more words than they have positions.
   var positions = 1
   for step in steps { positions *= step.count }
-  if blind.count() > positions or not @tried.add((steps.size, confounded, blind)) { return }
+  if blind.count() > positions * @fraction or not @tried.add((steps.size, confounded, blind)) {
+    return
+  }
 
   // Without looking ahead, a late level that has few choices can keep the search busy for seconds.
   for later in steps {

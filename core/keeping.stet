@@ -40,8 +40,8 @@ fn search(structure: Structure, factors: [Applied], goal: Goal, max_dead_ends: I
   claim if fails :search_gave_up(limit) { limit == max_dead_ends }
 
   effects = try goal.effects(structure, factors)
-  if goal.fraction == 1 and can_try_all(structure, factors) {
-    return Layout { keys: try best_keys(structure, factors, effects) }
+  if can_try_all(structure, factors, goal.fraction) {
+    return Layout { keys: try best_keys(structure, factors, effects, goal.fraction) }
   }
 
   var keys = List<Key>()

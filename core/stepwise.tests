@@ -5,7 +5,7 @@ import ./design as description { Design }
 import ./factors { apply_factors }
 import ./goal { goal_of }
 import ./key { primes_of }
-import ../tests/designs { crowded_design, with_random_list }
+import ../tests/designs { crowded_design, random_fraction, with_random_list }
 
 // Users only reach this search with large designs, where nothing else can say what's right.
 fn expect_same_verdict(request: Design) {
@@ -18,7 +18,8 @@ fn expect_same_verdict(request: Design) {
   keys = primes.filter_map(
     prime => keeping_key(structure, factors, effects, goal.fraction, prime, 10_000)
   )
-  expect (keys.size == primes.size) == (best_keys(structure, factors, effects) is not none)
+  expect (keys.size == primes.size)
+    == (best_keys(structure, factors, effects, goal.fraction) is not none)
   if keys.size == primes.size {
     expect Contrasts.new(structure, factors, keys).keep(structure, factors, effects)
   }
@@ -28,4 +29,9 @@ test "it finds keys just when the search of every layout does" (seed: Int) {
   set_time_limit(120s)
   var rng = random.new(seed)
   expect_same_verdict(with_random_list(crowded_design(seed), edit rng))
+}
+
+test "and for a fraction" (seed: Int) {
+  set_time_limit(120s)
+  expect_same_verdict(random_fraction(seed, max_runs: 32, max_combinations: 256))
 }

@@ -84,6 +84,28 @@ pub fn Words.of(self, is_wanted: fn(FactorSet) -> Bool) -> WordSet {
   set
 }
 
+// Returns each word of `left` less each word of `right`.
+pub fn Words.differences(self, left: WordSet, right: WordSet) -> WordSet {
+  var set = WordSet {}
+  subtracted = @members(right)
+  for a in @members(left) {
+    for b in subtracted {
+      var index = 0
+      for at, digit in @digits {
+        index = index * digit.prime + (@all[a][at] - @all[b][at]).floor_mod(digit.prime)
+      }
+
+      set.add(index)
+    }
+  }
+
+  set
+}
+
+fn Words.members(self, set: WordSet) -> List<Int> {
+  List.filled_by(@all.size, at => at).filter(at => ((set.limbs[at / 64] >> (at % 64)) & 1) == 1)
+}
+
 // Lists the columns for the factors that are allowed, in ascending order. A position digit can only
 // go into digits of its own prime.
 pub fn Words.columns(self, is_allowed: fn(Int) -> Bool) -> List<Column> {

@@ -2,6 +2,7 @@
 
 import nestrand { Design, Factor, Plan, Problem, Verdict }
 import ./helpers { aliases_of, design, factor, factors_named, level, listing, refusal_of, summary }
+import ./model
 
 fn pots(count: Int, names: Str, runs: Int = 1) -> Design {
   design([level("pot", count)], factors_named(names, "pot"), runs)
@@ -38,6 +39,42 @@ test "repeats of a fraction give error that isn't pooled" {
   for block in plan.randomize(1).runs.chunks(16) {
     expect block.map(it => it.values).sorted() == plan.combinations()
   }
+}
+
+fn constant_df(request: Design) -> List<Int> {
+  model.constant_df(request, Plan.new(request).randomize(1).runs)
+}
+
+test "two oven settings and five dough factors take 32 runs" {
+  levels = [level("oven", 8), level("tray", 4, "oven")]
+  factors = factors_named("A B", "oven") + factors_named("C D E F G", "tray")
+  entries = "A*B A*C A*D A*E A*F A*G B*C B*D B*E B*F B*G"
+  request = listing(design(levels, factors, 1), entries, fraction: 4)
+  plan = Plan.new(request)
+  expect summary(plan) == [
+    "oven: A 1, B 1, A*B 1, error 4 (4 pooled)",
+    "tray: C 1, D 1, E 1, F 1, G 1, A*C 1, A*D 1, A*E 1, A*F 1, A*G 1, B*C 1, B*D 1, B*E 1, B*F 1, B*G 1, error 9 (9 pooled)",
+  ]
+  expect plan.flagged().is_empty() and aliases_of(plan).is_empty()
+  expect plan.replication.map(it => it.units_per_value) == [4, 4, 16, 16, 16, 16, 16]
+  expect constant_df(request) == [0, 0, 0, 0, 1, 2, 0, 0]
+}
+
+test "factors of three values can be fractioned in blocks" {
+  levels = [level("block", 3), level("plot", 9, "block")]
+  request = design(levels, factors_named("A B C D", "plot", values: 3), 1)
+  plan = Plan.new(listing(request, "A*B", fraction: 3))
+  expect summary(plan)
+    == ["block: error 2 (2 pooled)", "plot: A 2, B 2, C 2, D 2, A*B 4, error 12 (12 pooled)"]
+  expect aliases_of(plan) == ["A*B: C*D"]
+}
+
+test "eight factors get the textbook's fractions of least aberration" {
+  set_time_limit(120s)
+  names = "A B C D E F G H"
+  expect constant_df(listing(pots(16, names), "", 16)) == [0, 0, 0, 0, 14, 0, 0, 0, 1]
+  expect constant_df(listing(pots(32, names), "", 8)) == [0, 0, 0, 0, 3, 4, 0, 0, 0]
+  expect constant_df(listing(pots(64, names), "", 4)) == [0, 0, 0, 0, 0, 2, 1, 0, 0]
 }
 
 fn small_ovens(entries: Str) -> Design {

@@ -168,6 +168,25 @@ pub fn confounded_df(request: Design, runs: [Run]) -> List<Int> {
   loss
 }
 
+// What's constant over the whole sheet, for each number of factors from 0 up.
+pub fn constant_df(request: Design, runs: [Run]) -> List<Int> {
+  var df = Map<Subset, Int>(), totals = List.filled(request.factors.size + 1, 0)
+  for factors in 1..1 << request.factors.size {
+    repeats = combination_count(request, factors) / count_treatments(runs, factors)
+    simpler = df.filter((other, _) => is_inside(other, factors)).values().sum()
+    df[factors] = repeats - 1 - simpler
+    totals[factors.count_ones()] += df[factors]
+  }
+
+  totals
+}
+
+// How good a sheet is, as regular.tests measures it.
+pub fn score(request: Design, runs: [Run]) -> List<Int> {
+  alias_count = effects_that_matter(request).sum(effect => aliases(request, runs, effect).size)
+  constant_df(request, runs) + [alias_count] + confounded_df(request, runs)
+}
+
 pub fn levels_needed(request: Design, factors: Subset) -> Subset {
   var needed: Subset = 0
   for at in members(factors, request.factors.size) {

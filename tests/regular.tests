@@ -8,6 +8,9 @@ import ./model { Subset, has, levels_of, matters, with_parents }
 // two is the better.
 pub type Loss = List<Int>
 
+// The same for those that are constant, then the number of aliases, and then the loss.
+pub type Score = List<Int>
+
 // A digit, whose base is a prime, of a position at a level or of a factor's value.
 data Digit { owner: Int, prime: Int }
 
@@ -25,10 +28,17 @@ type Search {
   needs: List<Subset>,
   // For each subset of the factors, whether their interaction has to be kept.
   vital: List<Bool>,
-  least: Loss? = none,
+  factor_count: Int,
+  fraction: Int,
+  least: Score? = none,
 }
 
 pub fn least_loss(request: Design) -> Loss? {
+  score = try least_score(request)
+  copy score[request.factors.size + 2..]
+}
+
+pub fn least_score(request: Design) -> Score? {
   places = digits_of(request.levels.map(level => level.count))
   var varying: Subset = 0, needs: List<Subset> = [0]
   for place in places { varying = varying | (1 << place.owner) }
@@ -38,13 +48,20 @@ pub fn least_loss(request: Design) -> Loss? {
 
   kinds = List.filled_by(1 << request.levels.size, it => with_parents(request, it) & varying)
   vital = List.filled_by(needs.size, factors => matters(request, factors))
-  var search = Search { places, kinds, needs, vital }
+  var search = Search {
+    places,
+    kinds,
+    needs,
+    vital,
+    factor_count: request.factors.size,
+    fraction: request.fraction,
+  }
 
   // The order doesn't change the answer, and this one meets dead ends soonest.
   digits = digits_of(request.factors.map(factor => factor.values.size))
     .sorted_by(digit => needs[1 << digit.owner].count_ones())
   mean = Contrast { factors: 0, formula: List.filled(places.size, 0) }
-  search.choose(digits, [mean], List.filled(request.factors.size + 1, 0))
+  search.choose(digits, [mean], List.filled(2 * request.factors.size + 3, 0))
   search.least
 }
 
@@ -63,17 +80,26 @@ fn digits_of(counts: [Int]) -> List<Digit> {
   digits
 }
 
-fn Search.choose(edit self, digits: [Digit], contrasts: [Contrast], loss: Loss) {
-  if @least is some(least) and loss >= least { return }
+// No part of a score can fall as digits are added, so a bad start is dropped.
+fn Search.choose(edit self, digits: [Digit], contrasts: [Contrast], score: Score) {
+  if @least is some(least) and score >= least { return }
+
+  // One in n of the combinations is run if n contrasts, counting the mean, are constant.
+  constant = score[..@factor_count + 1].sum() + 1
+  var most = constant
+  for digit in digits { most *= digit.prime }
+  if @fraction % constant != 0 or most % @fraction != 0 { return }
+
   digit = digits.first() else {
-    @least = loss
+    @least = score
     return
   }
 
   for formula in @formulas(digit, contrasts) {
-    if contrasts.any(it => it.formula == formula) { continue }
+    is_taken = contrasts.any(it => it.formula == formula)
+    if is_taken and constant == @fraction { continue }
 
-    var added = List<Contrast>(), larger = copy loss, is_kept = true
+    var added = List<Contrast>(), larger = copy score, is_kept = true
     for contrast in contrasts {
       for times in 1..digit.prime {
         product = Contrast {
@@ -83,8 +109,10 @@ fn Search.choose(edit self, digits: [Digit], contrasts: [Contrast], loss: Loss) 
           }),
         }
 
-        if @stratum_of(product.formula) != @needs[product.factors] {
-          larger[product.factors.count_ones()] += 1
+        stratum = @stratum_of(product.formula)
+        if stratum == 0 { larger[product.factors.count_ones()] += 1 }
+        if stratum != @needs[product.factors] {
+          larger[@factor_count + 2 + product.factors.count_ones()] += 1
           if @vital[product.factors] { is_kept = false }
         }
 
@@ -92,8 +120,27 @@ fn Search.choose(edit self, digits: [Digit], contrasts: [Contrast], loss: Loss) 
       }
     }
 
-    if is_kept { @choose(digits[1..], contrasts + added, larger) }
+    if not is_kept { continue }
+    all = contrasts + added
+    if is_taken or constant > 1 { larger[@factor_count + 1] = @alias_count(all) else continue }
+    @choose(digits[1..], all, larger)
   }
+}
+
+// It's none if two effects that matter are mixed up.
+fn Search.alias_count(self, contrasts: [Contrast]) -> Int? {
+  var owners = Map<Formula, Subset>(), aliases = Set<(Subset, Subset)>()
+  for contrast in contrasts {
+    if not @vital[contrast.factors] { continue }
+    if owners.put(contrast.formula, contrast.factors) is not none { return none }
+  }
+
+  for contrast in contrasts {
+    if contrast.factors.count_ones() != 2 or @vital[contrast.factors] { continue }
+    if owners.get(contrast.formula) is some(owner) { aliases.add((owner, contrast.factors)) }
+  }
+
+  aliases.size
 }
 
 fn Search.stratum_of(self, formula: Formula) -> Subset {

@@ -2,10 +2,10 @@
 
 import nestrand { Design, Factor, Plan, Problem }
 import random
-import ./designs { crowded_design, with_random_list }
+import ./designs { crowded_design, random_fraction, with_random_list }
 import ./helpers { design, factor, level }
 import ./model
-import ./regular { Loss, least_loss }
+import ./regular { Loss, least_loss, least_score }
 
 // A, B and C have two values, and D has four.
 fn listed(names: Str, applied_to: Str) -> List<Factor> {
@@ -87,14 +87,19 @@ test "and at the limit of 64 combinations and 256 runs" {
 
 // The plan is the best that keeps the list, or else the refusal blames the right entry.
 fn expect_best_answer(request: Design) {
-  if least_loss(request) is some(least) {
-    expect model.confounded_df(request, Plan.new(request).randomize(0).runs) == least
+  if least_score(request) is some(least) {
+    expect model.score(request, Plan.new(request).randomize(0).runs) == least
+    return
+  }
+
+  if least_score(Design { ..request, interactions: [] }) is none {
+    expect Plan.new(request) fails Problem.no_fraction(request.fraction)
     return
   }
 
   entries = request.interactions else panic("it has a list")
   for at, entry in entries {
-    if least_loss(Design { ..request, interactions: copy entries[..at + 1] }) is none {
+    if least_score(Design { ..request, interactions: copy entries[..at + 1] }) is none {
       expect Plan.new(request) fails Problem.cannot_keep(entry)
       return
     }
@@ -105,6 +110,19 @@ test "no regular layout that keeps a list gives up less than the plan" (seed: In
   set_time_limit(120s)
   var rng = random.new(seed)
   expect_best_answer(with_random_list(crowded_design(seed, max_runs: 64), edit rng))
+}
+
+test "nor is any regular fraction better than the plan" (seed: Int) {
+  set_time_limit(120s)
+  expect_best_answer(random_fraction(seed, max_runs: 18, max_combinations: 108))
+}
+
+// A few designs of this size take the plain search minutes, so they aren't drawn afresh.
+test "that holds for larger fractions" {
+  set_time_limit(120s)
+  for number in 0..60 {
+    expect_best_answer(random_fraction(number, max_runs: 36, max_combinations: 128))
+  }
 }
 
 test "a list changes the sheets only if their layout loses something on it" (seed: Int) {
