@@ -41,7 +41,7 @@ data Slot { level: Int, count: Int, columns: List<Column>, at_risk: WordSet }
 data Choice { blind: WordSet, confounded: WordSet }
 
 // A level, and all the ways to fill it in.
-data Step { level: Int, count: Int, choices: List<Choice> }
+data Step { level: Int, count: Int, can_confound: Bool, choices: List<Choice> }
 
 // The words of some number of factors that are in one limb of a set, and the weight of each.
 data Group { limb: Int, words: u64, weight: Loss }
@@ -84,8 +84,10 @@ pub fn best_keys(
   var search = Search { groups: groups_of(words, factors), fraction }
   for equals in ranked_fractions(words, factors, kept, fraction) {
     for constant in equals {
+      var steps = steps_for(slots, all, constant, vital) else continue
+      if fraction > 1 { steps.sort_by(step => step.turn()) }
       search.tried.clear()
-      search.complete(slots.map(slot => slot.step(all, constant, vital)), constant, all)
+      search.complete(steps, constant, all)
     }
 
     if search.best_path is not none { break }
@@ -99,15 +101,34 @@ pub fn best_keys(
   })
 }
 
-// Lists the ways to fill in a level that miss the constant words, and confound no vital one.
-fn Slot.step(self, all: WordSet, constant: WordSet, vital: WordSet) -> Step {
-  columns = @columns.filter(column => column.blind.has_all(constant))
-  choices = blind_sets(all, columns, @count).filter_map(blind => {
-    confounded = blind.both(@at_risk)
-    if confounded.has_any(vital) { none } else { Choice { blind, confounded } }
+// Lists the ways to fill in each level that miss the constant words, and confound no vital one.
+// It's none if a level has no such way, which is likeliest, and soonest seen, for a small one.
+fn steps_for(slots: [Slot], all: WordSet, constant: WordSet, vital: WordSet) -> List<Step>? {
+  var steps = slots.map(slot => Step {
+    level: slot.level,
+    count: slot.count,
+    can_confound: slot.at_risk.count() > 0,
+    choices: [],
   })
 
-  Step { level: @level, count: @count, choices }
+  for at in List.filled_by(slots.size, at => at).sorted_by(at => slots[at].count) {
+    slot = slots[at]
+    columns = slot.columns.filter(column => column.blind.has_all(constant))
+    for blind in blind_sets(all, columns, slot.count) {
+      confounded = blind.both(slot.at_risk)
+      if not confounded.has_any(vital) { steps[at].choices.push(Choice { blind, confounded }) }
+    }
+
+    if steps[at].choices.is_empty() { return none }
+  }
+
+  steps
+}
+
+// There may be thousands of fractions to rule out, so the level with the fewest choices goes first.
+// Those that can't confound anything go last.
+fn Step.turn(self) -> Int {
+  if @can_confound { @choices.size } else { Int.max_value() }
 }
 
 fn groups_of(words: Words, factors: [Applied]) -> List<Group> {
@@ -125,16 +146,16 @@ fn groups_of(words: Words, factors: [Applied]) -> List<Group> {
 
 // Settles the remaining levels, and records each layout that's better than the best so far.
 fn Search.complete(edit self, steps: [Step], confounded: WordSet, blind: WordSet) {
-  // The remaining levels can't tell apart more words than they have positions.
+  if not @tried.add((steps.size, confounded, blind)) { return }
+
+  // The other levels that remain can't tell apart more words than they have positions.
   var positions = 1
   for step in steps { positions *= step.count }
-  if blind.count() > positions * @fraction or not @tried.add((steps.size, confounded, blind)) {
-    return
-  }
 
   // Without looking ahead, a late level that has few choices can keep the search busy for seconds.
   for later in steps {
-    if later.choices.all(it => @loss(confounded.either(it.confounded)) >= @best_loss) { return }
+    most_blind = positions / later.count * @fraction
+    if not later.choices.any(it => @is_promising(it, confounded, blind, most_blind)) { return }
   }
 
   step = steps.first() else {
@@ -146,9 +167,11 @@ fn Search.complete(edit self, steps: [Step], confounded: WordSet, blind: WordSet
   // Inner levels come first. So the tie goes to a choice that sees what those inside it missed, and
   // an interaction isn't pushed out to still larger units for nothing.
   var ranked = List<(Loss, Loss, Int)>()
+  most_blind = positions / step.count * @fraction
   for at, choice in step.choices {
+    if not @is_promising(choice, confounded, blind, most_blind) { continue }
     loss = @loss(confounded.either(choice.confounded))
-    if loss < @best_loss { ranked.push((loss, @loss(blind.both(choice.blind)), at)) }
+    ranked.push((loss, @loss(blind.both(choice.blind)), at))
   }
 
   ranked.sort()
@@ -163,6 +186,27 @@ fn Search.complete(edit self, steps: [Step], confounded: WordSet, blind: WordSet
   }
 }
 
-fn Search.loss(self, words: WordSet) -> Loss {
-  @groups.sum(group => (words.limbs[group.limb] & group.words).count_ones() * group.weight)
+// Whether a choice leaves few enough words unseen, and might still beat the best layout so far.
+fn Search.is_promising(
+  self,
+  choice: Choice,
+  confounded: WordSet,
+  blind: WordSet,
+  most_blind: Int,
+) -> Bool {
+  if blind.both(choice.blind).count() > most_blind { return false }
+
+  // The heaviest groups come first, and usually settle it.
+  words = confounded.either(choice.confounded)
+  var loss = 0
+  for group in @groups {
+    loss += group.loss(words)
+    if loss >= @best_loss { return false }
+  }
+
+  true
 }
+
+fn Group.loss(self, words: WordSet) -> Loss { (words.limbs[@limb] & @words).count_ones() * @weight }
+
+fn Search.loss(self, words: WordSet) -> Loss { @groups.sum(group => group.loss(words)) }

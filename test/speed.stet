@@ -47,7 +47,7 @@ fn time_to_write() -> Duration {
 // Finding that there's no layout has to be as quick as finding one.
 fn time_to_plan(request: Design) -> Duration {
   start = Clock.monotonic()
-  _ = Plan.new(request) catch :no_layout(_) {}
+  _ = Plan.new(request) catch :no_layout(_) | :no_fraction(_) | :cannot_keep(_) {}
   Clock.monotonic() - start
 }
 
@@ -69,8 +69,31 @@ fn hardest_to_improve() -> List<Design> {
   requests
 }
 
+// The slowest that we know of with 64 runs and 256 combinations, with a plan or without one.
+fn hardest_fractions() -> List<Design> {
+  crossed: List<List<Int>> = [[8, 8], [4, 4, 4], [2, 4, 8], [2, 2, 4, 4], [2, 2, 2, 8]]
+  var units = crossed.map(counts => {
+    List.filled_by(counts.size, at => Level { name: "level{at}", count: counts[at] })
+  })
+
+  units.push(units[3][..3] + [Level { name: "level3", count: 4, within: ["level2"] }])
+
+  lists: List<List<List<Text>>> = [[], [["f0", "f1"]], [["f0", "f1"], ["f2", "f3"], ["f3", "f4"]]]
+  units.flat_map(levels => {
+    like = filled(levels, 2).factors[0]
+    factors = List.filled_by(8, at => Factor { ..like, name: "f{at}" })
+    lists.map(list => Design {
+      levels,
+      factors,
+      runs_per_combination: 1,
+      interactions: list,
+      fraction: 4,
+    })
+  })
+}
+
 fn main() -> u8 {
-  var requests = hardest_to_improve()
+  var requests = hardest_to_improve() + hardest_fractions()
   for (a, c, values) in [(2, 2, 2), (8_192, 2, 2), (32, 32, 2), (8, 8, 8), (32, 32, 32)] {
     requests += structures(a, run_count / a / c, c).map(levels => filled(levels, values))
   }
