@@ -72,6 +72,8 @@ pub type Draft {
   pub readonly span: Map<Packed, Sharers>,
   // The vectors of each effect that matters, and of the empty word.
   pub readonly kept: Map<FactorSet, List<Packed>>,
+  // The fewest factors in any interaction that's constant over the whole sheet.
+  pub readonly resolution: Int? = none,
 }
 
 pub fn Draft.new(space: Space) -> Draft {
@@ -140,7 +142,13 @@ pub fn Draft.with_row(
     kept.get_or_insert(effect, []).append(added)
   }
 
-  Draft { rows: @rows + [row], unused, span, kept }
+  var resolution = @resolution
+  if @span.get(vector) is some(sharers) {
+    order = sharers.all.order + 1
+    resolution = min(order, resolution else order)
+  }
+
+  Draft { rows: @rows + [row], unused, span, kept, resolution }
 }
 
 // Starts to count the last row's factor, once it has all of its rows.

@@ -7,7 +7,7 @@ import ./design { Problem }
 import ./draft { Draft, Packed, Simplest, Space }
 import ./factors { Applied }
 import ./goal { FactorSet, own_levels }
-import ./key { Key, Row }
+import ./key { Key }
 import ./room { digit_count }
 import ./structure { LevelSet, Structure }
 
@@ -23,7 +23,12 @@ type Search {
   // How often each factor has been left without a row.
   blame: List<Int>,
   dead_ends: Int = 0,
+  // Whether to avoid making an interaction of an odd number of factors constant, at any other cost.
+  is_folding: Bool = false,
 }
+
+// The dead ends that an attempt may meet, before any that it earns from earlier ones.
+const patience = 20
 
 // The search has met more dead ends than this attempt allows.
 type CutShort {}
@@ -60,13 +65,29 @@ pub fn keeping_key(
       (-search.blame[at], factors[at].levels.size, -mentions[at], at)
     })
 
-    limit = min(search.dead_ends + search.dead_ends / 2 + 20, max_dead_ends)
-    rows = search.complete(Draft.new(search.space), limit) catch CutShort {
+    limit = min(search.dead_ends + search.dead_ends / 2 + patience, max_dead_ends)
+    found = search.complete(Draft.new(search.space), limit) catch CutShort {
       if search.dead_ends > max_dead_ends { fail Problem.search_gave_up(max_dead_ends) }
       continue
     }
 
-    return Key.of(structure, prime, try rows)
+    return Key.of(structure, prime, search.improved(try found).rows)
+  }
+}
+
+// Taking the best row each time can lead into a corner. It would mix up main effects with pairs for
+// 18 factors in 64 runs, where a foldover has room for 32. So this tries one, which makes only
+// interactions of even numbers of factors constant, and keeps it if its resolution is higher.
+fn Search.improved(edit self, take first: Draft) -> Draft {
+  resolution = first.resolution else return first
+  if @space.prime != 2 or resolution % 2 == 0 { return first }
+
+  @is_folding = true
+  found = @complete(Draft.new(@space), @dead_ends + patience) catch CutShort { return first }
+  if found is some(folded) and folded.resolution is some(higher) and higher > resolution {
+    folded
+  } else {
+    first
   }
 }
 
@@ -99,8 +120,8 @@ fn Search.has_room(self) -> Bool {
 }
 
 // Adds the remaining rows, trying the best first.
-fn Search.complete(edit self, draft: Draft, limit: Int) -> List<Row>? fails CutShort {
-  factor = @owners.get(draft.rows.size) else return draft.rows
+fn Search.complete(edit self, draft: Draft, limit: Int) -> Draft? fails CutShort {
+  factor = @owners.get(draft.rows.size) else return draft
   later = @owners[draft.rows.size + 1..].map(owner => @factors[owner].levels)
   taken = draft.rows.map(row => row.vector)
   reserved = try room.reserved(@structure, @space.prime, taken, later, @spare)
@@ -179,8 +200,9 @@ fn Search.ranked(self, draft: Draft, factor: Int, vectors: [Packed]) -> List<Pac
 
   scored = List.filled_by(vectors.size, at => {
     constant = draft.span.get(vectors[at])?.all else Simplest {}
-    (constant.harm(), confounded[at].harm(), vectors[at])
+    spoils_fold = @is_folding and constant.count > 0 and constant.order % 2 == 0
+    (spoils_fold, constant.harm(), confounded[at].harm(), vectors[at])
   })
 
-  scored.sorted().map(it => it.2)
+  scored.sorted().map(it => it.3)
 }

@@ -127,6 +127,19 @@ test "every comparison can go to a factor, however many combinations that leaves
   expect plan.randomize(1).runs.map(it => it.values).sorted() == plan.combinations()
 }
 
+test "main effects have no aliases while there are two runs for each factor" {
+  set_time_limit(120s)
+  (digits, count) = each((5, 9), (5, 16), (6, 12), (6, 18), (6, 32), (7, 30), (7, 64))
+  request = design([level("pot", 1 << digits)], numbered(count, "pot"), 1)
+  expect aliases_of(Plan.new(listing(request, "", 1 << (count - digits)))).is_empty()
+}
+
+test "a large half fraction gives up only the interaction of all its factors" {
+  plan = Plan.new(listing(design([level("pot", 512)], numbered(10, "pot"), 1), "", 2))
+  expect Set.of(plan.combinations().map(values => values.count(it => it.ends_with("2")) % 2)).size
+    == 1
+}
+
 test "there may be more combinations than an Int can count" {
   request = design([level("pot", 128)], numbered(69, "pot"), 1)
   expect Plan.new(listing(request, "f0*f1", fraction: 1 << 62)).combinations().size == 128
