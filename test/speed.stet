@@ -92,8 +92,15 @@ fn hardest_fractions() -> List<Design> {
   })
 }
 
+// It runs one in 2⁶² of its combinations.
+fn smallest_fraction() -> Design {
+  request = filled([Level { name: "pot", count: 1_024 }], 2)
+  factors = List.filled_by(72, at => Factor { ..request.factors[0], name: "f{at}" })
+  Design { ..request, factors, interactions: [["f0", "f1"]], fraction: 1 << 62 }
+}
+
 fn main() -> u8 {
-  var requests = hardest_to_improve() + hardest_fractions()
+  var requests = hardest_to_improve() + hardest_fractions() + [smallest_fraction()]
   for (a, c, values) in [(2, 2, 2), (8_192, 2, 2), (32, 32, 2), (8, 8, 8), (32, 32, 32)] {
     requests += structures(a, run_count / a / c, c).map(levels => filled(levels, values))
   }

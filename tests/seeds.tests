@@ -6,7 +6,7 @@ import nestrand { Design, Factor, Level, Plan }
 import random
 import sha256 { Sha256 }
 import ./designs { crowded_design, improvable }
-import ./helpers { baking, design, factor, level }
+import ./helpers { baking, design, factor, level, listing }
 
 fn lines(request: Design, seed: Int) -> List<Text> {
   Plan.new(request).randomize(seed).runs.map(run => "{run.units} {run.values.join(" ")}")
@@ -156,4 +156,45 @@ test "so do designs of just over 64 combinations or 256 runs" {
     design([level("block", 4), level("plot", 32, "block")], pairs, 1),
     design([level("block", 20), level("plot", 16, "block")], pairs[..6], 5),
   ]) == "426eeeded9b71f91"
+}
+
+// Of these, the designs that get a plan.
+fn digest_of_accepted(requests: [Design]) -> Text {
+  digest_of(requests.filter(request => {
+    _ = Plan.new(request, max_dead_ends: 100) catch _ { return false }
+    true
+  }))
+}
+
+test "so do designs with a list" {
+  set_time_limit(120s)
+  requests = List.filled_by(200, number => {
+    request = crowded_design(number)
+    names = request.factors.map(it => it.name)
+    listing(request, names.last_items(2).join("*"))
+  })
+
+  expect digest_of_accepted(requests) == "ed049a6a94adda1d"
+}
+
+test "so do fractions, on both sides of their limits" {
+  set_time_limit(120s)
+  var requests = List<Design>()
+  for (values, blocks, plots) in [
+    (2, 1, 16),
+    (2, 4, 8),
+    (2, 8, 8),
+    (2, 2, 64),
+    (3, 3, 9),
+    (4, 4, 16),
+  ] {
+    for count in [4, 5, 7, 9, 12, 20] {
+      levels = [level("block", blocks), level("plot", plots, "block")]
+      factors = List.filled_by(count, at => factor("f{at}", values, "plot"))
+      fraction = values.pow(count) / (blocks * plots)
+      requests.push(listing(design(levels, factors, 1), "f0*f1", fraction))
+    }
+  }
+
+  expect digest_of_accepted(requests) == "6a70f4164bc586fd"
 }
