@@ -69,6 +69,10 @@ pub type Plan {
 pub fn Plan.new(request: Design, max_dead_ends: Int = 10_000, max_runs: Int = 2_000_000) -> Plan
     fails Problem {
   claim if succeeds { observations(request.levels) <= max_runs }
+  claim if succeeds {
+    request.fraction == 1 or (request.fraction > 1 and request.interactions is not none)
+  }
+
   claim if fails :search_gave_up(limit) { limit == max_dead_ends }
   claim if succeeds {
     result.request == request

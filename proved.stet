@@ -4,6 +4,7 @@ import ./nestrand { Design, Plan }
 import ./core/counting { same_counts_same_units }
 import ./core/design { Level }
 import ./core/meaning { identifies, levels_named, lies_in, units_named }
+import ./core/strata { df_inside }
 
 // More trays never count as more ovens. Whatever happens to the other factors, and to the counts of
 // the levels that don't pick out a factor's units, it has as many units for each value as before.
@@ -25,6 +26,19 @@ pub proof fn more_trays_are_not_more_ovens(before: Design, after: Design, at: In
   }
 
   same_units_named(before.levels, after.levels, before.factors[at].applied_to)
+}
+
+// Pooling never moves degrees of freedom between levels. Whatever two designs with the same units
+// list or leave out, any level or crossing has as many in one as in the other.
+pub proof fn pooling_moves_no_df(before: Design, after: Design, names: List<Text>) {
+  require before.levels == after.levels
+
+  claim if Plan.new(before) returns first {
+    if Plan.new(after) returns second {
+      df_inside(first.strata, levels_named(before.levels, names))
+        == df_inside(second.strata, levels_named(after.levels, names))
+    }
+  }
 }
 
 // The default limit reaches the search unchanged, and `Search.complete` only gives up past it.

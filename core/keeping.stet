@@ -20,6 +20,12 @@ pub fn layout_for(
   claim if fails :search_gave_up(limit) { limit == max_dead_ends }
 
   // Adding a list costs no seed its sheet for nothing.
+  claim if Layout.new(structure, factors, max_dead_ends) returns plain {
+    if goal.fraction == 1 and meets(structure, factors, goal, plain) {
+      succeeds and result == plain
+    }
+  }
+
   if goal.fraction == 1 {
     usual = Layout.new(structure, factors, max_dead_ends)
     if meets(structure, factors, goal, usual) { return usual }
