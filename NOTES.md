@@ -27,10 +27,10 @@
 - A design may have no factors.
 - A refusal names an entry of the list as it was written. The tables name an effect or an alias with its factors in the design's order.
 - Past the limits of rule 8, the search gives up if it can't tell which entry is the first that can't be kept, even when it knows that the whole list can't be.
-- Without a list, nothing is pooled and no effect has an alias.
+- Without a list, nothing is pooled and no effect has an alias. With one, the report has an error line for every level, even one with no effects.
 - Positions on a sheet count from 1 again in each enclosing unit, so there's a tray 1 in every oven.
 - The sheet goes through the levels of hard-to-change factors first, starting with the factor that has the fewest units, or the first listed in a tie. That one is kept together, and so is each later one whose units lie inside those of all before it. `setups` shows what it costs the rest. That goes for three hard factors too, though one may then be split up for another that's split up anyway.
 - A setup is counted for each visit to a unit, even if the unit before had the same value.
 - An interaction that's split over several strata is listed in each, with its share.
 - CSV cells are written exactly, with nothing added to stop a spreadsheet from reading one as a formula.
-- The search fails with `:search_gave_up` after `max_dead_ends` dead ends, which is 10,000 unless the caller of `Plan.new` says otherwise. Looking for a better layout uses none of them.
+- The search fails with `:search_gave_up` after `max_dead_ends` dead ends, which is 10,000 unless the caller of `Plan.new` says otherwise. That's for each prime, and for each start of the list that's tried to find the entry at fault. Looking for a better layout uses none of them.

@@ -71,19 +71,80 @@ The sheet goes through the levels in the order listed. Where levels cross, give 
 | Call | What it gives |
 |-|-|
 | `Plan.new(design)` | A plan, or a `Problem` that says why there isn't one |
-| `plan.strata` | For each level or crossing, its `df`, its `effects` and its `error_df` |
-| `plan.replication` | For each factor, its `stratum`, `units_per_value`, `error_df` and `verdict` |
+| `plan.strata` | For each level or crossing, its `df`, `effects`, `error_df` and `pooled_df`. Each effect has its `aliases` |
+| `plan.replication` | For each factor, its `stratum`, `units_per_value`, `error_df`, `pooled_df` and `verdict` |
 | `plan.flagged()` | Those whose verdict is `:one_unit_per_value` or `:no_error_df` |
+| `plan.combinations()` | The combinations that are run, whatever the seed |
 | `plan.setups()` | How many times each factor has to be set |
 | `plan.report()` | The tables above |
 | `plan.randomize(seed)` | A `RunSheet`, with `runs` as data, and `table()` and `csv()` as text |
 
+## The interactions that matter, and fractions
+List the `interactions` that matter, and the others go to error. Main effects always matter, so an empty list means those alone, and an entry also lists the interactions within it. With a list, a `fraction` of n runs one in n of the combinations.
+
+```stet
+fn two_values(name: Str, level: Str) -> Factor {
+  Factor { name, values: ["low", "high"], applied_to: [level] }
+}
+
+fn screening() -> Plan {
+  Plan.new(Design {
+    levels: [
+      Level { name: "oven", count: 4 },
+      Level { name: "tray", count: 4, within: ["oven"] },
+    ],
+    factors: [
+      two_values("heat", "oven"),
+      two_values("steam", "oven"),
+      two_values("salt", "tray"),
+      two_values("yeast", "tray"),
+      two_values("water", "tray"),
+      two_values("fat", "tray"),
+    ],
+    runs_per_combination: 1,
+    interactions: [["heat", "yeast"]],
+    fraction: 4,  // Run 16 of the 64 combinations.
+  })
+}
+```
+```text
+source          units  df  pooled
+oven                4   3
+  heat                  1
+  steam                 1
+  error                 1       1
+tray               16  12
+  salt                  1
+  yeast                 1
+  water                 1
+  fat                   1
+  heat × yeast          1
+  error                 7       7
+total                  15
+
+factor  replicated by  units per value  error df  pooled
+heat    oven                         2         1       1
+…
+
+effect        aliases
+heat          none
+…
+heat × yeast  steam × salt
+```
+- Each effect that matters keeps all its degrees of freedom at its own level, and is independent of every other. If no regular layout allows that, `:cannot_keep` names the first entry that can't be kept with those before it. If a fraction can't keep even the main effects, the reason is `:no_fraction`.
+- **Pooled** degrees of freedom are the part of an error that compares different combinations. They assume that the unlisted interactions are zero, and they count in deciding whether a factor is flagged.
+- An effect's **aliases** are the unlisted two-factor interactions that it's wholly or partly mixed up with. Here, what looks like heat × yeast could be steam × salt.
+- Adding a list doesn't change your sheets, if there's no fraction and their layout already keeps your effects.
+
 ## What it can lay out
-It builds full factorials in which every main effect is estimated wholly at its own level.
-- A factor's number of values has to divide the count of the level that it's applied to, or of each level in a crossing. So there are no incomplete blocks for a single factor, and no fractions.
-- If a unit is too small for every combination, some interactions are confounded with larger units, and are marked so. The better of two layouts confounds fewer degrees of freedom in two-factor interactions, or in a tie fewer in three-factor ones, and so on.
-  - **Up to 64 combinations and 256 runs,** the plan is as good as the best regular layout, however you list the factors. Finding it takes under a second. The order can still decide which of several equally good layouts you get.
-  - Beyond either limit, the search spares the simplest interactions first, but doesn't go back for a better layout. If the report gives up something that you need, listing the factors in another order may help.
+It builds factorials in which every main effect is estimated wholly at its own level.
+- A factor's number of values has to divide the count of the level that it's applied to, or of each level in a crossing. So there are no incomplete blocks for a single factor.
+- If a unit is too small for every combination, some interactions are confounded with larger units. Without a list, the tables mark them so.
+- Of two layouts that keep your effects, the better has fewer degrees of freedom of three-factor interactions that are constant over the whole sheet, or in a tie fewer of four-factor ones, and so on. If that ties, it has fewer aliases in all. After that, or if there's no fraction, it confounds fewer degrees of freedom in two-factor interactions, listed or not, or in a tie fewer in three-factor ones, and so on.
+  - **Up to 64 combinations and 256 runs, and for a fraction with up to 64 runs drawn from up to 256 combinations,** the plan is as good as the best regular layout, however you order things. The combinations are counted before the fraction is taken, and the runs include repeats. Finding the plan, or that there's none, takes up to a second or two. The order can still decide which of several equally good layouts you get.
+  - Beyond those limits, the search spares the simplest interactions first, but doesn't compare every layout, or count aliases. If the report gives up something that you need, list it, or try the factors in another order.
+  - There, a list that barely fits or barely doesn't can make the search fail with `:search_gave_up`, after 10,000 dead ends. That takes under a second with 128 runs, and 17 seconds with 4,096 runs and 60 factors. It never says falsely that there's no layout. To change that limit, write `Plan.new(design, max_dead_ends: n)`.
+  - The time for a fraction goes by its runs and factors, and not by what it leaves out. 72 factors in 1,024 runs take under a tenth of a second, and 82 in a million runs take a minute. A fraction has to fit in an Int, so the largest for factors of two values is 2⁶².
   - Error isn't part of that measure. An interaction that's kept at a factor's own level takes its degrees of freedom from the error there, so check `flagged()`.
 - Layouts are regular, which means that they come from modular arithmetic. Some crossed designs only have irregular ones, and fail with `:no_layout`. Two examples are a pair of two-value factors on the cells of a 6 × 6 square, and a Graeco-Latin square of size 10.
 - A sheet is held in memory, so a design of more than 2,000,000 runs is refused with `:over_max_runs`. To raise or lower that limit, write `Plan.new(design, max_runs: n)`. Two million runs take one to four seconds, and 0.6 to 2 GB with their CSV. Planning a million combinations takes about three seconds. A few large crossed designs take longer for their size, such as six seconds for a Graeco-Latin square of size 512.
@@ -95,20 +156,25 @@ Proved, for every plan or sheet that's returned, in terms of the design as you w
 - More trays never count as more ovens. A factor's `units_per_value` is the number of units that it's applied to, divided by its number of values, and its `error_df` is less than that number of units.
 - A factor's verdict is `:one_unit_per_value` exactly when it has fewer than two units for each value. Otherwise it's `:no_error_df` exactly when its own stratum's `error_df` is 0. `flagged()` lists just those factors.
 - The degrees of freedom add up to one less than the number of runs. The same goes for each level or crossing: its own and those of the larger units that it's in add up to one less than its number of units.
-- A stratum's effects and error add up to its degrees of freedom. Which effects fall in it, and so how much is left for error, is only tested.
+- Pooling never moves degrees of freedom between levels. Two designs with the same levels have the same number in each level or crossing together with its larger units, whatever their lists and fractions.
+- A stratum's effects and error add up to its degrees of freedom. Which effects fall in it, and so how much is left for error and how much of that is pooled, is only tested.
 
 Proved of `Plan.new`:
-- A design with more runs than `max_runs` never gets a plan.
-- Looking for a better layout never gets a design refused, and the first layout that's found is replaced only by one with a strictly lower score. That the score follows the measure above is only tested.
+- A design with more runs than `max_runs` never gets a plan. Nor does one whose fraction is below 1, or above 1 without a list.
+- With a list and no fraction, the layout is the one that it would have been without the list, if that passes the check of effects below.
+- Without a list, looking for a better layout never gets a design refused, and the first layout that's found is replaced only by one with a strictly lower score. That the score follows the measure above is only tested.
 - A refusal with `:search_gave_up` gives the limit that the search ran out of, which is `max_dead_ends`, or 10,000 by default.
 
-Checked on every call: each treatment combination gets its stated number of runs. The check is proved to let no other sheet through, and `randomize` would panic rather than return one.
+Checked on every call:
+- Each of `plan.combinations()` gets its stated number of runs, and no other combination gets any. Without a fraction, that's every combination. The check is proved to let no other sheet through, and `randomize` would panic rather than return one.
+- With a list, no effect that matters is confounded with larger units, or mixed up with another that matters. `Plan.new` would panic rather than use a layout that fails this check, which is itself only tested.
 
 Only tested:
-- The effects in each stratum, that every larger unit gets each of a factor's values equally often, the run order, `setups()`, and the sheet as a table or CSV. They're compared with a plain analysis of the finished sheet, on random designs with factors of up to 12 values. The tables are compared with textbook ones, and `report()` with examples.
+- The effects in each stratum, their aliases, what's pooled, that a fraction has one in n of the combinations, that every larger unit gets each of a factor's values equally often, the run order, `setups()`, and the sheet as a table or CSV. They're compared with a plain analysis of the finished sheet, on random designs with factors of up to 12 values. The tables are compared with textbook ones, and `report()` with examples.
 - That a design is accepted when it should be, since no proof says that any is. Each refusal of a random design has to give a true reason, and `:no_layout` is compared with trying every regular layout. On small designs, of 8 to 27 runs with factors of up to nine values, refusals are compared with trying every assignment. Designs of up to 256 runs that are built from a known layout, with factors of two or three values, have to be accepted without a dead end.
-- That blank and look-alike values are refused, on random words with random white space around them.
-- That a small design gets the best layout. What its plan gives up is compared with a separate search of every regular layout, on random designs with their factors in two orders.
-- That planning is quick. It's timed against writing a sheet, on every way to nest or cross three levels with 32,768 runs, and on the slowest designs of 256 runs that we know of.
+- That a list or a fraction is refused only when it has no layout, and for the right entry. Small ones are compared with a separate search of every regular layout. The search for large ones is run on small ones too, where it has to agree on whether there's a layout, and on fractions of up to 128 runs that are built from a known one.
+- That blank and look-alike values are refused, on random words with random white space around them, and that look-alike names are.
+- That a small design gets the best layout. What its plan gives up is compared with a separate search of every regular layout, on random designs with their factors in two orders. So are random lists of up to 64 runs, and fractions of up to 36 runs from 128 combinations. Larger fractions are compared with textbook ones.
+- That planning is quick. It's timed against writing a sheet, on every way to nest or cross three levels with 32,768 runs, on the slowest designs of 256 runs and fractions of 64 runs that we know of, and on a fraction of 2⁶².
 - That the shuffle reaches just the allowed arrangements, equally often. That's counted for every way to nest or cross three levels of two, and for seven other designs. With four levels, two runs move together only if they're in the same unit. There are 2⁶⁴ seeds, so a design with more arrangements than that can't reach them all.
-- That a seed gives the same sheet in every release. The sheets of some 700 designs are pinned.
+- That a seed gives the same sheet in every release. The sheets of over 700 designs are pinned.
