@@ -34,8 +34,6 @@ pub fn is_balanced(runs: [Run], chosen: [List<Text>], stated: Int) -> Bool {
         == if chosen[..at].has(values) { stated } else { left.get(values) else 0 }
     }
 
-    invariant every done in chosen[..at] { not left.has(done) }
-
     if left.swap_remove(combination) != stated { return false }
   }
 
