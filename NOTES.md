@@ -1,7 +1,7 @@
 # Notes
 
 ## Open questions
-- **Does "a fraction with up to 64 runs" count repeats?** It's taken to, as "runs" does everywhere else. So 64 of 128 combinations, run twice each, are past the limit, and may not get the best layout.
+- **What if a start is a combination that the plan's fraction leaves out?** It's refused, since none of the plan's sheets starts with it, and rule 2 gives it no run. Choosing a fraction that has it would change `plan.combinations()`, so it would have to be asked for in the design.
 
 ## Rules that must always hold
 1. A factor never changes within a unit that it's applied to: one oven, one temperature.
@@ -9,13 +9,14 @@
 3. The degrees of freedom add up to one less than the number of observations.
 4. A factor without true replication is flagged. Pooling never moves degrees of freedom between levels, so more trays never count as more ovens.
 5. A factor is compared at its own level, and is never mixed up with a larger one: every oven gets each recipe equally often.
-6. The shuffle moves only whole units, among those that share the same enclosing units, and each such arrangement is equally likely, as far as 2⁶⁴ seeds allow.
-7. The same design and seed give the same run sheet, in every release. Adding a list keeps that sheet, if there's no fraction and its layout already keeps my effects.
-8. Up to 64 combinations and 256 runs, and for a fraction with up to 64 runs drawn from up to 256 combinations, no regular layout that keeps my effects is better than my plan. Error is no part of that measure.
+6. The shuffle moves only whole units, among those that share the same enclosing units, and each such arrangement is equally likely, as far as 2⁶⁴ seeds allow. With a start, that goes for each one that starts with it.
+7. The same design and seed, with the same start or with none, give the same run sheet in every release. Adding a list keeps that sheet, if there's no fraction and its layout already keeps my effects.
+8. Up to 64 combinations and 256 runs, and for a fraction with up to 64 runs drawn from up to 256 combinations, no regular layout that keeps my effects is better than my plan. The runs include repeats. Error is no part of that measure.
 9. The first layout that's found is kept unless another is strictly better, and no design is refused because a better one was looked for.
 10. A design with more runs than `max_runs` never gets a plan.
 11. An effect that matters is never confounded with larger units, or mixed up with another that matters.
 12. The search may give up, but never says falsely that there's no layout.
+13. A sheet that I asked to start with a combination has it in its first run. If the seed's usual sheet already starts with it, I get that very sheet.
 
 ## Other rules
 - A design states one run count for all of its combinations. If the units don't give exactly that, it's refused, and nothing is rounded or left empty.
@@ -30,6 +31,7 @@
 - Without a list, nothing is pooled and no effect has an alias. With one, the report has an error line for every level, even one with no effects.
 - Positions on a sheet count from 1 again in each enclosing unit, so there's a tray 1 in every oven.
 - The sheet goes through the levels of hard-to-change factors first, starting with the factor that has the fewest units, or the first listed in a tie. That one is kept together, and so is each later one whose units lie inside those of all before it. `setups` shows what it costs the rest. That goes for three hard factors too, though one may then be split up for another that's split up anyway.
+- A start with the wrong number of values is refused for that, whatever the values are.
 - A setup is counted for each visit to a unit, even if the unit before had the same value.
 - An interaction that's split over several strata is listed in each, with its share.
 - CSV cells are written exactly, with nothing added to stop a spreadsheet from reading one as a formula.
