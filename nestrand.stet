@@ -14,6 +14,8 @@ import ./core/order { run_order, setup_count }
 import ./core/replication { counts_own_units, error_fits_units, is_fair, replication_of }
 import ./core/report { alias_table, replication_table, strata_table }
 import ./core/sheet { keeps_units_whole, lists_each_once, order_heading, sheet_of }
+import ./core/shuffle { Shuffle }
+import ./core/starting { shuffle_starting_with }
 import ./core/strata { fit_their_units, strata_of }
 import ./core/structure { Structure }
 
@@ -25,6 +27,7 @@ pub type Problem = design.Problem
 pub type Replication = replication.Replication
 pub type Run = sheet.Run
 pub type RunSheet = sheet.RunSheet
+pub type StartProblem = starting.StartProblem
 pub type Stratum = strata.Stratum
 pub type Verdict = replication.Verdict
 
@@ -162,7 +165,18 @@ pub fn Plan.randomize(self, seed: Int) -> RunSheet {
   claim gives_just(result.runs, @combinations(), @runs_per_combination)
   claim if @fraction == 1 { gives_each(result.runs, @factors, @runs_per_combination) }
 
-  shuffled = sheet_of(@units, @factors, @layout, seed)
+  @checked_sheet(Shuffle.new(@units, seed))
+}
+
+// Shuffles the layout so that the first run has `start`, which is one value for each factor, in the
+// design's order. Each of the plan's sheets that starts so is equally likely, and if the seed's
+// usual sheet does, it's that one. In a fraction, `start` has to be one of `combinations()`.
+pub fn Plan.randomize_starting_with(self, seed: Int, start: [Text]) -> RunSheet fails StartProblem {
+  @checked_sheet(shuffle_starting_with(@units, @factors, @layout, seed, start))
+}
+
+fn Plan.checked_sheet(self, arrangement: Shuffle) -> RunSheet {
+  shuffled = sheet_of(@units, @factors, @layout, arrangement)
   if not is_balanced(shuffled.runs, @combinations(), @runs_per_combination) {
     panic("the layout isn't balanced")
   }

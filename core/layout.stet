@@ -58,6 +58,11 @@ pub fn Layout.value_at(self, factor: Int, positions: [Int]) -> Int {
   value
 }
 
+// Whether each factor has the value with its index in `indexes`, at these positions.
+pub fn Layout.has_values(self, indexes: [Int], positions: [Int]) -> Bool {
+  every factor, index in indexes { @value_at(factor, positions) == index }
+}
+
 // The main effect or interaction of some factors, as far as it falls in one stratum.
 pub data Term { levels: LevelSet, factors: List<Int> }
 

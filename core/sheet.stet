@@ -139,12 +139,16 @@ proof fn numbered_runs_list_each_once(runs: [Run], levels: [Level], order: [Int]
   }
 }
 
-pub fn sheet_of(structure: Structure, factors: [Applied], layout: Layout, seed: Int) -> RunSheet {
+pub fn sheet_of(
+  structure: Structure,
+  factors: [Applied],
+  layout: Layout,
+  shuffle: Shuffle,
+) -> RunSheet {
   proved require have_known_levels(structure, factors)
   claim result.runs.size == structure.run_count and is_constant_in_units(result.runs, factors)
   claim lists_each_once(result.runs, structure.levels)
 
-  shuffle = Shuffle.new(structure, seed)
   settings = List.filled_by(factors.size, at => {
     factor = factors[at]
     List.filled_by(structure.unit_count(factor.levels), unit => {

@@ -12,9 +12,14 @@ pub type Shuffle { levels: List<LevelOrders> }
 // A level's order in each of the units that `enclosing` identifies.
 type LevelOrders { enclosing: LevelSet, orders: List<List<Int>> }
 
-// Users keep a seed to reproduce a sheet, so don't change the order of the draws.
 pub fn Shuffle.new(structure: Structure, seed: Int) -> Shuffle {
-  var rng = random.new(seed), levels = List<LevelOrders>()
+  var rng = random.new(seed)
+  Shuffle.draw(structure, edit rng)
+}
+
+// Users keep a seed to reproduce a sheet, so don't change the order of the draws.
+pub fn Shuffle.draw(structure: Structure, edit rng: random.Rng) -> Shuffle {
+  var levels = List<LevelOrders>()
   for at, level in structure.levels {
     enclosing = structure.enclosing(at)
     orders = List.filled_by(structure.unit_count(enclosing), _ => {
@@ -35,4 +40,17 @@ pub fn Shuffle.source(self, structure: Structure, positions: [Int]) -> List<Int>
     level = @levels[at]
     level.orders[structure.unit_at(level.enclosing, positions)][positions[at]]
   })
+}
+
+// Returns the place whose treatments go to the sheet's first run, which is first at every level.
+pub fn Shuffle.first_source(self) -> List<Int> { @levels.map(level => level.orders[0][0]) }
+
+// Gives the first run the treatments of this place, by swapping two whole units at each level. The
+// others are still in a random order, so every shuffle that has this place first is equally likely.
+pub fn Shuffle.put_first(edit self, place: [Int]) {
+  for at, edit level in @levels {
+    edit order = level.orders[0]
+    position = order.find(place[at]) else panic("an order has every position")
+    order.swap(0, position)
+  }
 }

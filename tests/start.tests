@@ -1,0 +1,69 @@
+// A sheet may be asked to start with a combination.
+
+import nestrand { Design, Factor, Plan }
+import ./helpers { baking, design, factor, factors_named, level, listing }
+
+// README.md's trial.
+fn baking_trial() -> Plan {
+  Plan.new(Design {
+    ..baking(4),
+    factors: [
+      Factor { name: "temperature", values: ["180", "220"], applied_to: ["oven"] },
+      Factor { name: "recipe", values: ["rye", "spelt", "wheat"], applied_to: ["tray"] },
+    ],
+  })
+}
+
+fn refusal(plan: Plan, start: [Text]) -> Text {
+  _ = plan.randomize_starting_with(2027, start) catch problem { return "{problem}" }
+  "accepted"
+}
+
+test "a sheet that already has the start is left as it is" {
+  plan = baking_trial()
+  sheet = plan.randomize_starting_with(2027, ["220", "rye"])
+  expect sheet == plan.randomize(2027)
+  expect sheet.csv().lines()[1..5]
+    == ["1,1,1,220,rye", "2,1,2,220,spelt", "3,1,3,220,wheat", "4,2,1,220,rye"]
+}
+
+test "any other start goes to the first tray of the first oven" {
+  sheet = baking_trial().randomize_starting_with(2027, ["180", "wheat"])
+  expect sheet.csv().lines()[..2] == ["run order,oven,tray,temperature,recipe", "1,1,1,180,wheat"]
+}
+
+test "with no factors, a start with no values gives the usual sheet" (seed: Int) {
+  pots = each(1, 3)
+  plan = Plan.new(design([level("pot", pots)], [], pots))
+  expect plan.randomize_starting_with(seed, []) == plan.randomize(seed)
+  expect plan.randomize_starting_with(seed, ["plain"]) fails :wrong_value_count(1, 0)
+}
+
+test "a start needs one value for each factor" {
+  plan = baking_trial()
+  expect refusal(plan, []) == "the start needs 2 values, one for each factor, and not 0"
+  expect refusal(plan, ["180"]) == "the start needs 2 values, one for each factor, and not 1"
+  expect refusal(plan, ["180", "rye", "rye"])
+    == "the start needs 2 values, one for each factor, and not 3"
+
+  pots = Plan.new(design([level("pot", 2)], [factor("feed", 2, "pot")], 1))
+  expect refusal(pots, ["180", "rye"]) == "the start needs 1 value, one for each factor, and not 2"
+}
+
+test "the first value that its factor doesn't have is named" {
+  plan = baking_trial()
+  expect refusal(plan, ["200", "rye"]) == `the start has "200", which isn't a value of temperature`
+  expect refusal(plan, ["rye", "180"]) == `the start has "rye", which isn't a value of temperature`
+  expect refusal(plan, ["180", "rye "]) == `the start has "rye ", which isn't a value of recipe`
+  expect plan.randomize_starting_with(1, ["180", "Rye"]) fails :unknown_value("recipe", "Rye")
+}
+
+test "a fraction can't start with a combination that it leaves out" {
+  plan =
+    Plan.new(listing(design([level("pot", 4)], factors_named("A B C", "pot"), 1), "", fraction: 2))
+  expect plan.combinations().map(values => values.join(""))
+    == ["A1B1C1", "A1B2C2", "A2B1C2", "A2B2C1"]
+  expect refusal(plan, ["A2", "B2", "C1"]) == "accepted"
+  expect refusal(plan, ["A2", "B2", "C2"])
+    == "the plan's fraction doesn't run the combination A2, B2, C2"
+}
