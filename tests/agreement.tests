@@ -150,6 +150,22 @@ fn expect_text(request: Design, sheet: RunSheet) {
     == rows.map(row => row.join(" "))
 }
 
+// A sheet with a start keeps the rules of the seed's usual sheet, and its order of units.
+fn expect_starts(request: Design, plan: Plan, seed: Int, usual: RunSheet) {
+  expect plan.randomize_starting_with(seed, usual.runs[0].values) == usual
+
+  var rng = random.new(seed)
+  start = rng.choice(plan.combinations()) else panic("a plan has a combination")
+  sheet = plan.randomize_starting_with(seed, start)
+  expect sheet.runs[0].values == start
+  expect sheet.runs.map(run => run.units) == usual.runs.map(run => run.units)
+  expect_balance(request, plan, sheet.runs)
+  expect_even_spread(request, sheet.runs)
+  expect_replication(request, plan, sheet.runs)
+  expect model.treatment_df(request, sheet.runs) == model.treatment_df(request, usual.runs)
+  expect_text(request, sheet)
+}
+
 fn expect_true_plan(request: Design, seed: Int) {
   plan = Plan.new(request)
   sheet = plan.randomize(seed)
@@ -162,6 +178,7 @@ fn expect_true_plan(request: Design, seed: Int) {
   expect_setups(request, plan, runs)
   expect_order(request, runs)
   expect_text(request, sheet)
+  expect_starts(request, plan, seed, sheet)
 }
 
 test "a plan says what's true of its sheet" (design_seed: Int, seed: Int) {

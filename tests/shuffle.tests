@@ -1,21 +1,37 @@
-import nestrand { Design, Level, Plan }
-import ./helpers { design, factor, level }
+import nestrand { Design, Factor, Level, Plan, RunSheet, StartProblem }
+import ./helpers { design, factor, factors_named, level, listing }
 import ./model { levels_of, members, unit_of, with_parents }
 
-// Expects that the seeds reach exactly this many sheets, about equally often.
-fn expect_uniform(request: Design, arrangements: Int) {
-  plan = Plan.new(request)
-  var tally = Map<List<List<Text>>, Int>()
-  for seed in 0..arrangements * 100 {
-    tally.increment(plan.randomize(seed).runs.map(run => run.values))
-  }
+// The values of each run on a sheet.
+type Arrangement = List<List<Text>>
+
+// Expects that the seeds reach exactly this many sheets, about equally often, and returns them.
+fn reached_evenly(
+  arrangements: Int,
+  sheet_for: fn(Int) -> RunSheet fails StartProblem,
+) -> List<Arrangement> {
+  var tally = Map<Arrangement, Int>()
+  for seed in 0..arrangements * 100 { tally.increment(sheet_for(seed).runs.map(run => run.values)) }
 
   expect tally.size == arrangements
 
   // Pearson's statistic should be within four standard deviations of its mean.
   statistic = F64(tally.values().sum(count => (count - 100) * (count - 100))) / 100.0
   df = F64(arrangements - 1)
-  expect statistic < df + 4.0 * (2.0 * df).sqrt()
+  if arrangements > 1 { expect statistic < df + 4.0 * (2.0 * df).sqrt() }
+  tally.keys().sorted()
+}
+
+// Expects this many equally likely sheets. Each start has to give just those of them that have it
+// first, about equally often too.
+fn expect_uniform(request: Design, arrangements: Int) {
+  plan = Plan.new(request)
+  usual = reached_evenly(arrangements, seed => plan.randomize(seed))
+  for start in plan.combinations() {
+    allowed = usual.filter(runs => runs[0] == start)
+    expect reached_evenly(allowed.size, seed => plan.randomize_starting_with(seed, start))
+      == allowed
+  }
 }
 
 test "ovens are shuffled whole, and each one's trays separately" {
@@ -84,6 +100,45 @@ test "subplots are shuffled separately in every plot of every block" {
     ),
     4 * 16,
   )
+}
+
+test "a fraction's repeats are shuffled too" {
+  levels = [level("block", 2), level("pot", 4, "block")]
+  request = design(levels, factors_named("A B C", "pot"), 2)
+  expect_uniform(listing(request, "", fraction: 2), 24 * 24)
+}
+
+// Lists the equally likely sheets of a design with one factor, which is applied to its smallest
+// units.
+fn sheets_starting(
+  levels: [Level],
+  values: [Text],
+  runs: Int,
+  start: Text,
+  sheets: Int,
+) -> List<Text> {
+  only = Factor { name: "treatment", values, applied_to: levels.map(it => it.name) }
+  plan = Plan.new(design(levels, [only], runs))
+  reached = reached_evenly(sheets, seed => plan.randomize_starting_with(seed, [start]))
+  reached.map(arrangement => arrangement.flatten().join(" "))
+}
+
+test "four pots that start with plain have three sheets" {
+  expect sheets_starting([level("pot", 4)], ["plain", "fed"], runs: 2, start: "plain", sheets: 3)
+    == ["plain fed fed plain", "plain fed plain fed", "plain plain fed fed"]
+}
+
+test "a start leaves the second block all of its orders" {
+  levels = [level("block", 2), level("plot", 3, "block")]
+  orders = ["a b c", "a c b", "b a c", "b c a", "c a b", "c b a"]
+  expect sheets_starting(levels, ["a", "b", "c"], runs: 2, start: "c", sheets: 12)
+    == ["c a b", "c b a"].flat_map(first => orders.map(second => "{first} {second}"))
+}
+
+test "four Latin squares of size 3 have b in their corner" {
+  levels = [level("row", 3), level("column", 3)]
+  expect sheets_starting(levels, ["a", "b", "c"], runs: 3, start: "b", sheets: 4)
+    == ["b a c a c b c b a", "b a c c b a a c b", "b c a a b c c a b", "b c a c a b a b c"]
 }
 
 // Gives each level a factor with a value for each of its positions, so that a sheet shows where

@@ -32,6 +32,17 @@ test "any other start goes to the first tray of the first oven" {
   expect sheet.csv().lines()[..2] == ["run order,oven,tray,temperature,recipe", "1,1,1,180,wheat"]
 }
 
+test "that start leaves one in six of the trial's sheets" {
+  set_time_limit(120s)
+  plan = baking_trial()
+  var sheets = Set<Text>()
+  for seed in 0..25_000 {
+    sheets.put(plan.randomize_starting_with(seed, ["180", "wheat"]).csv())
+  }
+
+  expect sheets.size == 1_296
+}
+
 test "with no factors, a start with no values gives the usual sheet" (seed: Int) {
   pots = each(1, 3)
   plan = Plan.new(design([level("pot", pots)], [], pots))
