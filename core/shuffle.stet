@@ -12,14 +12,9 @@ pub type Shuffle { levels: List<LevelOrders> }
 // A level's order in each of the units that `enclosing` identifies.
 type LevelOrders { enclosing: LevelSet, orders: List<List<Int>> }
 
-pub fn Shuffle.new(structure: Structure, seed: Int) -> Shuffle {
-  var rng = random.new(seed)
-  Shuffle.draw(structure, edit rng)
-}
-
 // Users keep a seed to reproduce a sheet, so don't change the order of the draws.
-pub fn Shuffle.draw(structure: Structure, edit rng: random.Rng) -> Shuffle {
-  var levels = List<LevelOrders>()
+pub fn Shuffle.new(structure: Structure, seed: Int) -> Shuffle {
+  var rng = random.new(seed), levels = List<LevelOrders>()
   for at, level in structure.levels {
     enclosing = structure.enclosing(at)
     orders = List.filled_by(structure.unit_count(enclosing), _ => {

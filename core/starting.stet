@@ -1,6 +1,5 @@
 // Starts a sheet with a combination that the user chooses, and leaves the rest to chance.
 
-import random
 import ./factors { Applied }
 import ./layout { Layout }
 import ./shuffle { Shuffle }
@@ -32,23 +31,26 @@ pub fn shuffle_starting_with(
   start: [Text],
 ) -> Shuffle {
   wanted = value_indexes(factors, start)
-  var rng = random.new(seed)
-  var shuffle = Shuffle.draw(structure, edit rng)
+  var shuffle = Shuffle.new(structure, seed)
   if layout.has_values(wanted, shuffle.first_source()) { return shuffle }
 
-  // Each place that has the start needs the same chance. Taking the one that comes earliest on the
-  // usual sheet would favor some sheets over others.
+  // Any place that has the start gives each sheet the same chance, because the layout is regular.
+  // Shifting every position's digits by the difference between two such places moves whole units,
+  // takes one place to the other, and changes no value. An irregular layout would need a draw here.
+  place = find_place(structure, layout, wanted) else fail StartProblem.not_in_fraction(start)
+  shuffle.put_first(place)
+  shuffle
+}
+
+// Returns the positions of the first place in the unshuffled layout that has these values.
+fn find_place(structure: Structure, layout: Layout, indexes: [Int]) -> List<Int>? {
   all_levels = List.filled_by(structure.levels.size, level => level)
-  var matching = List<Int>()
   for run in 0..structure.run_count {
-    if layout.has_values(wanted, structure.positions_of(all_levels, run)) { matching.push(run) }
+    positions = structure.positions_of(all_levels, run)
+    if layout.has_values(indexes, positions) { return positions }
   }
 
-  if matching.is_empty() { fail StartProblem.not_in_fraction(start) }
-
-  chosen = matching[rng.below(matching.size)]
-  shuffle.put_first(structure.positions_of(all_levels, chosen))
-  shuffle
+  none
 }
 
 // Returns the index of each of the start's values among those of its factor.

@@ -108,6 +108,15 @@ test "a fraction's repeats are shuffled too" {
   expect_uniform(listing(request, "", fraction: 2), 24 * 24)
 }
 
+test "no sheet is favored when many places have the start" {
+  set_time_limit(120s)
+  expect_uniform(design([level("pot", 6)], [factor("feed", 3, "pot")], 2), 90)
+
+  // Half of the rows and half of the columns are flipped. The other halves give the same sheet.
+  grid = [level("row", 6), level("column", 4)]
+  expect_uniform(design(grid, [factor("feed", 2, "row column")], 12), 20 * 6 / 2)
+}
+
 // Lists the equally likely sheets of a design with one factor, which is applied to its smallest
 // units.
 fn sheets_starting(
