@@ -23,4 +23,9 @@ fn main() {
   }
 
   if plan.randomize(1).csv().count("\n") != 2_000_001 { panic("the sheet has the wrong length") }
+
+  start: List<Text> = ["4", "99"]
+  if plan.randomize_starting_with(1, start).runs[0].values != start {
+    panic("the sheet has the wrong start")
+  }
 }

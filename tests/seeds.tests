@@ -198,3 +198,25 @@ test "so do fractions, on both sides of their limits" {
 
   expect digest_of_accepted(requests) == "6a70f4164bc586fd"
 }
+
+test "so does a seed with a start" {
+  sheet = Plan.new(baking(4)).randomize_starting_with(2027, ["heat1", "recipe3"])
+  expect sheet.runs.chunks(3).map(oven => oven.flat_map(run => run.values).join(" ")) == [
+    "heat1 recipe3 heat1 recipe2 heat1 recipe1",
+    "heat2 recipe1 heat2 recipe2 heat2 recipe3",
+    "heat2 recipe3 heat2 recipe1 heat2 recipe2",
+    "heat1 recipe2 heat1 recipe1 heat1 recipe3",
+  ]
+}
+
+test "so do 200 designs with a start" {
+  set_time_limit(120s)
+  var hash = Sha256.new()
+  for number in 0..200 {
+    request = pinned_design(number, 1 + number % 4)
+    start = request.factors.map(it => it.values[number % it.values.size])
+    hash.add(Plan.new(request).randomize_starting_with(number, start).csv())
+  }
+
+  expect codec.hex(hash.digest()[..8]) == "d10c7684675a541b"
+}
