@@ -3,19 +3,21 @@
 
 pub module
 
-import ./core/balance { all_combinations, combinations_in, gives_each, gives_just, is_balanced }
+import ./core/balance {
+  all_combinations, combinations_in, gives_each, gives_just, is_balanced, is_combination,
+}
 import ./core/design { check_names }
 import ./core/factors { Applied, apply_factors, are_applied, check_balance, has_named_units }
 import ./core/goal { goal_of }
 import ./core/keeping { layout_for }
-import ./core/layout { Layout }
+import ./core/layout { Layout, are_values_at }
 import ./core/meaning { observations }
 import ./core/order { run_order, setup_count }
 import ./core/replication { counts_own_units, error_fits_units, is_fair, replication_of }
 import ./core/report { alias_table, replication_table, strata_table }
 import ./core/sheet { keeps_units_whole, lists_each_once, order_heading, sheet_of }
 import ./core/shuffle { Shuffle }
-import ./core/starting { shuffle_starting_with }
+import ./core/starting { is_first_unknown, shuffle_starting_with }
 import ./core/strata { fit_their_units, strata_of }
 import ./core/structure { Structure }
 
@@ -172,10 +174,38 @@ pub fn Plan.randomize(self, seed: Int) -> RunSheet {
 // design's order. Each of the plan's sheets that starts so is equally likely, and if the seed's
 // usual sheet does, it's that one. In a fraction, `start` has to be one of `combinations()`.
 pub fn Plan.randomize_starting_with(self, seed: Int, start: [Text]) -> RunSheet fails StartProblem {
+  claim if succeeds { result.runs[0].values == start }
+  claim if succeeds {
+    result.runs.size == @run_count
+      and result.levels == @request.levels.map(level => level.name)
+      and result.factors == @request.factors.map(factor => factor.name)
+      and lists_each_once(result.runs, @request.levels)
+      and keeps_units_whole(result.runs, @request)
+      and gives_just(result.runs, @combinations(), @runs_per_combination)
+      and (if @fraction == 1 { gives_each(result.runs, @factors, @runs_per_combination) })
+  }
+
+  claim if not is_combination(start, @factors) { fails }
+  claim if fails :wrong_value_count(given, needed) {
+    given == start.size and needed == @request.factors.size and given != needed
+  }
+
+  claim if fails :unknown_value(name, value) { is_first_unknown(@factors, start, name, value) }
+  claim if fails :not_in_fraction(_) { is_combination(start, @factors) }
+
   @checked_sheet(shuffle_starting_with(@units, @factors, @layout, seed, start))
 }
 
 fn Plan.checked_sheet(self, arrangement: Shuffle) -> RunSheet {
+  claim result.runs.size == @run_count
+  claim result.levels == @request.levels.map(level => level.name)
+  claim result.factors == @request.factors.map(factor => factor.name)
+  claim lists_each_once(result.runs, @request.levels)
+  claim keeps_units_whole(result.runs, @request)
+  claim gives_just(result.runs, @combinations(), @runs_per_combination)
+  claim if @fraction == 1 { gives_each(result.runs, @factors, @runs_per_combination) }
+  claim are_values_at(result.runs[0].values, @factors, @layout, arrangement.first_source())
+
   shuffled = sheet_of(@units, @factors, @layout, arrangement)
   if not is_balanced(shuffled.runs, @combinations(), @runs_per_combination) {
     panic("the layout isn't balanced")

@@ -63,6 +63,17 @@ pub fn Layout.has_values(self, indexes: [Int], positions: [Int]) -> Bool {
   every factor, index in indexes { @value_at(factor, positions) == index }
 }
 
+pub spec fn are_values_at(
+  values: [Text],
+  factors: [Applied],
+  layout: Layout,
+  positions: [Int],
+) -> Bool {
+  values.size == factors.size and every at, factor in factors {
+    factor.values.get(layout.value_at(at, positions)) == values[at]
+  }
+}
+
 // The main effect or interaction of some factors, as far as it falls in one stratum.
 pub data Term { levels: LevelSet, factors: List<Int> }
 

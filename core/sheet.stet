@@ -5,7 +5,7 @@ import unicode { Align, format_table }
 import ./counting { all_levels_give_observations, product, product_counts_units }
 import ./design { Design, Level }
 import ./factors { Applied, are_applied }
-import ./layout { Layout }
+import ./layout { Layout, are_values_at }
 import ./meaning { identifies, is_observation }
 import ./numbering {
   are_positions_of, is_set_of, number_gives_positions, positions_give_number, same_unit_same_number,
@@ -148,6 +148,7 @@ pub fn sheet_of(
   proved require have_known_levels(structure, factors)
   claim result.runs.size == structure.run_count and is_constant_in_units(result.runs, factors)
   claim lists_each_once(result.runs, structure.levels)
+  claim are_values_at(result.runs[0].values, factors, layout, shuffle.first_source())
 
   settings = List.filled_by(factors.size, at => {
     factor = factors[at]
@@ -168,11 +169,13 @@ fn runs_of(structure: Structure, factors: [Applied], settings: [Settings]) -> Li
   proved require have_known_levels(structure, factors)
   claim result.size == structure.run_count and is_constant_in_units(result, factors)
   claim lists_each_once(result, structure.levels)
+  claim has_first_settings(result[0], factors, settings)
 
   order = run_order(structure, factors)
   var runs = List<Run>()
   for at in 0..structure.run_count {
     invariant runs.size == at and every run in runs { follows(run, structure, factors, settings) }
+    invariant if at > 0 { has_first_settings(runs[0], factors, settings) }
 
     // A run's place on the sheet is its unit's number, which is why no unit is missed or repeated.
     invariant are_numbered(runs, structure.levels, order)
@@ -196,6 +199,9 @@ fn runs_of(structure: Structure, factors: [Applied], settings: [Settings]) -> Li
 
 fn run_at(structure: Structure, factors: [Applied], settings: [Settings], positions: [Int]) -> Run {
   claim follows(result, structure, factors, settings) and from_zero(result.units) == positions
+  claim if every position in positions { position == 0 } {
+    has_first_settings(result, factors, settings)
+  }
 
   var values = List<Text>()
   for at, factor in factors {
@@ -219,6 +225,13 @@ spec fn follows(run: Run, structure: Structure, factors: [Applied], settings: [S
     run.values.get(at) is some(value)
       and settings.get(at) is some(by_unit)
       and by_unit.get(unit_number(structure.levels, factor.levels, from_zero(run.units))) == value
+  }
+}
+
+// Each of a run's values is the setting of its factor's first unit.
+spec fn has_first_settings(run: Run, factors: [Applied], settings: [Settings]) -> Bool {
+  run.values.size == factors.size and every at, value in run.values {
+    settings.get(at) is some(by_unit) and by_unit.get(0) == value
   }
 }
 

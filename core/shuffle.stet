@@ -11,6 +11,7 @@ pub type Shuffle { levels: List<LevelOrders> }
 
 // A level's order in each of the units that `enclosing` identifies.
 type LevelOrders { enclosing: LevelSet, orders: List<List<Int>> }
+  where orders.size > 0 and orders[0].size > 0
 
 // Users keep a seed to reproduce a sheet, so don't change the order of the draws.
 pub fn Shuffle.new(structure: Structure, seed: Int) -> Shuffle {
@@ -31,6 +32,8 @@ pub fn Shuffle.new(structure: Structure, seed: Int) -> Shuffle {
 
 // Returns the place in the unshuffled layout whose treatments go to these positions.
 pub fn Shuffle.source(self, structure: Structure, positions: [Int]) -> List<Int> {
+  claim if every position in positions { position == 0 } { result == @first_source() }
+
   List.filled_by(@levels.size, at => {
     level = @levels[at]
     level.orders[structure.unit_at(level.enclosing, positions)][positions[at]]
@@ -43,7 +46,12 @@ pub fn Shuffle.first_source(self) -> List<Int> { @levels.map(level => level.orde
 // Gives the first run the treatments of this place, by swapping two whole units at each level. The
 // others are still in a random order, so every shuffle that has this place first is equally likely.
 pub fn Shuffle.put_first(edit self, place: [Int]) {
+  require place.size == @levels.size
+  claim @first_source() == place
+
   for at, edit level in @levels {
+    invariant every done in 0..at { @levels[done].orders[0][0] == place[done] }
+
     edit order = level.orders[0]
     position = order.find(place[at]) else panic("an order has every position")
     order.swap(0, position)

@@ -1,7 +1,7 @@
 // Starts a sheet with a combination that the user chooses, and leaves the rest to chance.
 
 import ./factors { Applied }
-import ./layout { Layout }
+import ./layout { Layout, are_values_at }
 import ./shuffle { Shuffle }
 import ./structure { Structure }
 
@@ -23,6 +23,16 @@ StartProblem is Shown {
   }
 }
 
+// Whether this is the start's first value that its factor doesn't have, and that factor's name.
+pub spec fn is_first_unknown(factors: [Applied], start: [Text], name: Str, value: Str) -> Bool {
+  start.size == factors.size and any at, factor in factors {
+    factor.name == name
+      and start[at] == value
+      and not factor.values.has(start[at])
+      and every earlier in 0..at { factors[earlier].values.has(start[earlier]) }
+  }
+}
+
 pub fn shuffle_starting_with(
   structure: Structure,
   factors: [Applied],
@@ -30,6 +40,8 @@ pub fn shuffle_starting_with(
   seed: Int,
   start: [Text],
 ) -> Shuffle {
+  claim if succeeds { are_values_at(start, factors, layout, result.first_source()) }
+
   wanted = value_indexes(factors, start)
   var shuffle = Shuffle.new(structure, seed)
   if layout.has_values(wanted, shuffle.first_source()) { return shuffle }
@@ -55,6 +67,12 @@ fn find_place(structure: Structure, layout: Layout, indexes: [Int]) -> List<Int>
 
 // Returns the index of each of the start's values among those of its factor.
 fn value_indexes(factors: [Applied], start: [Text]) -> List<Int> {
+  claim if succeeds {
+    result.size == factors.size
+      and start.size == factors.size
+      and every at, factor in factors { factor.values.get(result[at]) == start[at] }
+  }
+
   if start.size != factors.size {
     fail StartProblem.wrong_value_count(start.size, factors.size)
   }

@@ -21,6 +21,7 @@ pub type Structure {
   pub readonly run_count: Size,
 }
   claim @run_count == observations(@levels)
+  claim @run_count >= 1
   claim every level in @levels { level.count >= 1 }
   claim have_own_names(@levels)
   claim @paths.size == @levels.size
@@ -131,6 +132,7 @@ pub fn Structure.unit_count(self, set: [Int]) -> Int {
 // Returns the number, among its kind, of the unit that has these positions.
 pub fn Structure.unit_at(self, set: [Int], positions: [Int]) -> Int {
   claim result == unit_number(@levels, set, positions)
+  claim if every position in positions { position == 0 } { result == 0 }
 
   var unit = 0
   for level in set { unit = unit * @levels[level].count + positions[level] }
@@ -142,10 +144,18 @@ pub fn Structure.unit_at(self, set: [Int], positions: [Int]) -> Int {
 // varies fastest, and the positions at other levels are 0.
 pub fn Structure.positions_of(self, set: [Int], unit: Int) -> List<Int> {
   claim result.size == @levels.size
+  claim if unit == 0 {
+    every position in result { position == 0 }
+  }
+
   claim if is_set_of(@levels, set) { are_positions_of(@levels, set, unit, result) }
 
   var positions = List.filled(@levels.size, 0), rest = unit
   for at, level in reverse set {
+    invariant if unit == 0 {
+      rest == 0 and every position in positions { position == 0 }
+    }
+
     invariant if is_set_of(@levels, set) {
       every left in 0..at {
         position_at(@levels, set[..at], rest, set[left])
