@@ -78,6 +78,26 @@ The sheet goes through the levels in the order listed. Where levels cross, give 
 | `plan.setups()` | How many times each factor has to be set |
 | `plan.report()` | The tables above |
 | `plan.randomize(seed)` | A `RunSheet`, with `runs` as data, and `table()` and `csv()` as text |
+| `plan.randomize_starting_with(seed, start)` | A `RunSheet` whose first run has that combination, or a `StartProblem` |
+
+## Starting with a combination that you choose
+If you begin with your usual settings, a faulty oven or scale shows up in the first run. Give one value for each factor, in the design's order. For the baking trial above:
+
+```stet
+Console.print(plan.randomize_starting_with(2027, ["180", "wheat"]).table())
+```
+```text
+run order  oven  tray  temperature  recipe
+        1     1     1  180          wheat
+        2     1     2  180          spelt
+        3     1     3  180          rye
+        4     2     1  220          rye
+…
+```
+- The rest is left to chance. Each of the plan's sheets that starts with your combination is equally likely, and the units are in their usual order. If the seed's usual sheet already starts with it, you get that sheet.
+- Keep the start with the seed, since it takes both to get the sheet again. It comes about as quickly as a usual one.
+- A start with too few or too many values is refused with `:wrong_value_count`. The first value that its factor doesn't have, spelled exactly, is named by `:unknown_value`.
+- In a fraction, the start has to be one of `plan.combinations()`. Any other is refused with `:not_in_fraction`.
 
 ## The interactions that matter, and fractions
 List the `interactions` that matter, and the others go to error. Main effects always matter, so an empty list means those alone, and an entry also lists the interactions within it. With a list, a `fraction` of n runs one in n of the combinations.
@@ -165,8 +185,12 @@ Proved of `Plan.new`:
 - Without a list, looking for a better layout never gets a design refused, and the first layout that's found is replaced only by one with a strictly lower score. That the score follows the measure above is only tested.
 - A refusal with `:search_gave_up` gives the limit that the search ran out of, which is `max_dead_ends`, or 10,000 by default.
 
+Proved of a start:
+- A sheet that you asked to start with a combination has it in its first run.
+- A start is refused unless it has one of each factor's values. `:wrong_value_count` is given only for a wrong count, and says how many are needed. `:unknown_value` names the first value that its factor doesn't have, and that factor. That a combination which the plan runs is never refused is only tested.
+
 Checked on every call:
-- Each of `plan.combinations()` gets its stated number of runs, and no other combination gets any. Without a fraction, that's every combination. The check is proved to let no other sheet through, and `randomize` would panic rather than return one.
+- Each of `plan.combinations()` gets its stated number of runs, and no other combination gets any. Without a fraction, that's every combination. The check is proved to let no other sheet through, and `randomize` or `randomize_starting_with` would panic rather than return one.
 - With a list, no effect that matters is confounded with larger units, or mixed up with another that matters. `Plan.new` would panic rather than use a layout that fails this check, which is itself only tested.
 
 Only tested:
@@ -176,5 +200,6 @@ Only tested:
 - That blank and look-alike values are refused, on random words with random white space around them, and that look-alike names are.
 - That a small design gets the best layout. What its plan gives up is compared with a separate search of every regular layout, on random designs with their factors in two orders. So are random lists of up to 64 runs, and fractions of up to 36 runs from 128 combinations. Larger fractions are compared with textbook ones.
 - That planning is quick. It's timed against writing a sheet, on every way to nest or cross three levels with 32,768 runs, on the slowest designs of 256 runs and fractions of 64 runs that we know of, and on a fraction of 2⁶².
-- That the shuffle reaches just the allowed arrangements, equally often. That's counted for every way to nest or cross three levels of two, and for seven other designs. With four levels, two runs move together only if they're in the same unit. There are 2⁶⁴ seeds, so a design with more arrangements than that can't reach them all.
-- That a seed gives the same sheet in every release. The sheets of over 700 designs are pinned.
+- That the shuffle reaches just the allowed arrangements, equally often. That's counted for every way to nest or cross three levels of two, and for ten other designs. With four levels, two runs move together only if they're in the same unit. There are 2⁶⁴ seeds, so a design with more arrangements than that can't reach them all.
+- That a start reaches just the arrangements that have it first, equally often. That's counted for every start of the same small designs. On random designs, a start keeps the order of the units, and leaves a sheet alone if it already has that start. It's timed against a usual sheet, with 65,536 combinations.
+- That a seed gives the same sheet in every release. The sheets of over 700 designs are pinned, and 200 with a start.
