@@ -175,15 +175,17 @@ Proved, for every plan or sheet that's returned, in terms of the design as you w
 - One oven, one temperature. Two runs have the same value of a factor if they have the same position at the levels in its `applied_to`, and at every level that those are `within`.
 - More trays never count as more ovens. A factor's `units_per_value` is the number of units that it's applied to, divided by its number of values, and its `error_df` is less than that number of units.
 - A factor's verdict is `:one_unit_per_value` exactly when it has fewer than two units for each value. Otherwise it's `:no_error_df` exactly when its own stratum's `error_df` is 0. `flagged()` lists just those factors.
-- The degrees of freedom add up to one less than the number of runs. The same goes for each level or crossing: its own and those of the larger units that it's in add up to one less than its number of units.
-- Pooling never moves degrees of freedom between levels. Two designs with the same levels have the same number in each level or crossing together with its larger units, whatever their lists and fractions.
-- A stratum's effects and error add up to its degrees of freedom. Which effects fall in it, and so how much is left for error and how much of that is pooled, is only tested.
+- The degrees of freedom add up to one less than the number of runs. The same goes for each level or crossing, counted with the larger units that it's in. So 4 ovens have 3, and their 12 trays bring that to 11.
+- Pooling never moves degrees of freedom between levels. Those totals depend on the levels alone, whatever the list or fraction.
+- A stratum's effects and error add up to its degrees of freedom.
 
-Proved of `Plan.new`:
+Which effects fall in a stratum is only tested. So the exact `error_df` and `pooled_df` are only tested too, and the `:no_error_df` flag relies on that `error_df`.
+
+Proved of `Plan.new`, and of the searches that it calls:
 - A design with more runs than `max_runs` never gets a plan. Nor does one whose fraction is below 1, or above 1 without a list.
-- With a list and no fraction, the layout is the one that it would have been without the list, if that passes the check of effects below.
-- Without a list, looking for a better layout never gets a design refused, and the first layout that's found is replaced only by one with a strictly lower score. That the score follows the measure above is only tested.
-- A refusal with `:search_gave_up` gives the limit that the search ran out of, which is `max_dead_ends`, or 10,000 by default.
+- Adding a list, with no fraction, leaves the layout alone if it already keeps your effects. Telling whether it keeps them is only tested.
+- Without a list, looking for a better layout never gets a design refused. The first layout that's found is replaced only by one that the search scores as better. That its score matches "better" under "What it can lay out" is only tested.
+- A refusal with `:search_gave_up` names your `max_dead_ends`, or 10,000 by default. That the search for a list or a fraction really met that many dead ends isn't proved.
 
 Proved of a start:
 - A sheet that you asked to start with a combination has it in its first run.
