@@ -25,3 +25,31 @@ All of it went through a separate caller, which isn't committed.
 - **Should a fraction be able to start with your usual settings?** This is the open question in NOTES.md. Half of three two-value factors on four pots refuses the start with each at its second value. There's a way round that README.md doesn't give: the combination of every factor's first value was in each fraction that I looked at, so list your usual settings first.
 - **Is it acceptable that the search gives up on some standard large fractions?** 28 two-value factors on 1,024 pots, with every pair listed, fail with `:search_gave_up` in 2 s. I built a regular layout for them separately, so there is one.
 - **Should `csv()` guard against formulas?** The value `=1+1` is written as it is, as NOTES.md says, so a spreadsheet may show 2 in its place.
+
+## 2027-01-09, a second review, at dda9cc6
+I found no wrong layout, false refusal or panic. There are two bugs, both in what a large design costs. The code hasn't changed since the review above, so its bugs and questions still stand.
+
+### What I tried
+I looked where that review didn't, through separate callers that aren't committed.
+- Whether a plan is the best, up to the limits of rule 8. On 10,900 designs with factors of 2, 4 or 8 values, a separate random search never beat what the plan's own sheet gives up, and never found a layout for one that was refused. Where a refusal named an entry, the list had a plan up to that entry.
+- 60,000 designs built from a known layout, each with as many pairs and triples listed as that layout could keep. None was told that it has no layout.
+- The time to plan. The slowest of 33,000 designs at or near the limits of rule 8 took 0.6 s. I timed 74,000 more, most of them past those limits, with up to 131,072 runs and 128 values (bug 1), and Latin squares and cubes of up to 2,000,000 runs.
+- The time and memory of sheets with many factors (bug 2).
+- Hard-to-change factors and levels with a count of 1, on 8,000 designs. Marking a factor as hard changed only the run order, and `setups()` matched the sheet.
+- Seeds that are consecutive, negative, multiples of 2³² or clock times; zero, negative and huge values of `max_runs` and `max_dead_ends`; and adding the package to a new program, as README.md says.
+
+### Bugs
+1. **With blocks, a fraction that can't keep its one listed interaction takes minutes to be refused.**
+   - Input: 5 blocks, with 3,125 plots within each. A, B, C and D have 125, 25, 5 and 25 values, and are applied to plots. The fraction is 25, each combination that's run gets one run, and the list is A × D.
+   - Right answer: `:cannot_keep` for A × D, within seconds. B has to be independent of A, D and A × D, which takes 125 × 25 × 25 = 78,125 runs, and there are 15,625. The same factors and list on 15,625 pots with no blocks get that refusal in 9 ms, and the blocks with an empty list get a plan in 6 ms. The longest wait that README.md gives for a search that gives up is 17 seconds.
+   - What it did: it hadn't answered after nine minutes, when I stopped it.
+   - A smaller input that does finish: 3 blocks of 2,187 plots, A, B and C with 9, 27 and 81 values on plots, a fraction of 3, one run each, and A × B listed. The right refusal came after 53 s, against 7 ms on 6,561 pots. I saw waits like these only with thousands of runs.
+2. **A sheet with many factors takes much more memory and time than README.md says.**
+   - Input: factors with the values "low" and "high", with no list, and then `randomize(1).csv()`. One design has 15 of them on 61 blocks of 32,768 plots, with 61 runs for each combination. Another has 20 on one block of 1,048,576 plots, with one run for each.
+   - Right answer: README.md says "Two million runs take one to four seconds, and 0.6 to 2 GB with their CSV", with no word about factors. A user would size a machine, or set `max_runs`, by that.
+   - What it did: the first took 3 GB and 7 s. The second has half as many runs, and took 4 GB and 9 s. With two factors, two million runs took 0.9 GB and 1.2 s. README.md's own example of 82 factors in a million runs took over 10 GB in `randomize`, with no CSV. So a design that the default `max_runs` allows can need more memory than an 8 GB machine has.
+
+### For the owner to decide
+- **Should a plan say when it may not be the best?** Past the limits of rule 8, the order of the factors can decide whether main effects are mixed up with pairs. Take 4 blocks of 16 plots, with one factor of two values and four of four on plots, a fraction of 8, one run each, and an empty list. With the two-value factor first, three main effects have an alias. With it last, none has. README.md warns of this, and the aliases are reported truly, but nothing in the report says that another order might avoid them. Just past the limits, my search beat 956 of 2,218 plans, and for 25 of them it freed the main effects of all aliases.
+- **Is it acceptable that the search gives up on small fractions too?** The review above asks this of 1,024 runs. It gave up on 827 of my 60,000 designs that have a layout, some with only 32 runs. One of those got its plan in 0.1 s with a `max_dead_ends` of 100,000. It also gives up where there's plainly no layout: two factors of 16 values on 8 blocks of 16 plots, with a fraction of 2, one run each and an empty list. There, "no layout was found within max_dead_ends" invites the user to raise a limit that can't lead to a plan.
+- **Should "error" and "total" be refused as names, as "run order" is?** A factor called "error" is accepted, and `report()` then has two lines called `error` under its level, of which the first is the factor's. A level called "total" likewise gives two `total` lines. `plan.strata` isn't affected.
