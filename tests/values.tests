@@ -1,5 +1,6 @@
 // Whoever works from a sheet has to be able to tell its headings apart, and a factor's values.
 
+import csv
 import nestrand { Design, Factor, Plan, Problem }
 import random
 import ./helpers { design, factor, level }
@@ -22,6 +23,32 @@ test "other values are written exactly as they're given" {
   values: List<Text> = each(["rye", "Rye"], ["rye ", "spelt"])
   runs = Plan.new(pots(values)).randomize(1).runs
   expect runs.map(run => run.values[0]).sorted() == (values + values).sorted()
+}
+
+test "a value or a name with nothing to see is blank" {
+  unseen = each("\u{200e}", "\u{200f}", "\u{61c}", "\u{ad}", "\u{202a}\u{202c}")
+  expect Plan.new(pots(["a", unseen])) fails :blank_value("grain")
+  expect Plan.new(design([level("pot", 4)], [factor(unseen, 2, "pot")], 2)) fails :blank_name
+}
+
+test "two values that look the same are refused" {
+  (first, second) = each(
+    ("rye", "rye\u{200e}"),
+    ("rye", "\u{feff}rye"),
+    ("\u{e9}", "e\u{301}"),
+    ("a b", "a\u{a0}b"),
+    ("a\tb", "a\nb"),
+  )
+
+  expect Plan.new(pots([first, second])) fails Problem.lookalike_values("grain", first, second)
+}
+
+test "two that merely resemble each other are accepted, and are exact in the CSV" {
+  (first, second) =
+    each(("rye", "Rye"), ("rye", "r ye"), ("m2", "m²"), ("a", "\u{430}"), ("rye\u{200e}", "spelt"))
+
+  rows = csv.rows(Plan.new(pots([first, second])).randomize(1).csv(), ',')
+  expect Set.of(rows[1..].map(row => row[2])) == Set.of(["{first}", "{second}"])
 }
 
 const words: List<Text> = ["", "rye", "Rye", "r ye", "r  ye", "spelt", "épeautre", "+"]
