@@ -17,14 +17,16 @@
 11. An effect that matters is never confounded with larger units, or mixed up with another that matters.
 12. The search may give up, but never says falsely that there's no layout.
 13. A sheet that I asked to start with a combination has it in its first run. If the seed's usual sheet already starts with it, I get that very sheet.
+14. No accepted value prints as an empty cell, and no two values of a factor print the same.
 
 ## Other rules
 - A design states one run count for all of its combinations. If the units don't give exactly that, it's refused, and nothing is rounded or left empty.
 - A factor is flagged if each of its values goes to just one unit. A factor with no error degrees of freedom is flagged too, as its own case, and pooled ones count as error. A flagged design still gets a run sheet.
 - Incomplete blocks, such as four recipes on two trays an oven, are refused. So are designs with only irregular layouts.
 - A level with a count of 1 is the same thing as the unit around it. It has no stratum, and a factor that's applied to it is replicated by that larger unit.
-- Levels and factors share one set of names with "run order", the sheet's first heading. None may be blank, and no two may be the same apart from white space at their ends. `within`, `applied_to` and the list have to spell a name exactly.
-- A factor needs at least two values. None may be blank, and no two may be the same apart from white space at their ends, which is any that Unicode lists. Zero-width characters alone make a value blank, but otherwise count as a difference. Accepted values are written exactly as given.
+- Levels and factors share one set of names with "run order", the sheet's first heading. `within`, `applied_to` and the list have to spell a name exactly.
+- A factor needs at least two values.
+- Two names or values are encodings of the same letters if they're the same in Unicode's NFC, so the ohm sign is a capital omega. Spaces inside them aren't merged, so "r ye" and "r  ye" differ. What the table prints is compared as it looks too.
 - A design may have no factors.
 - A refusal names an entry of the list as it was written. The tables name an effect or an alias with its factors in the design's order.
 - Past the limits of rule 8, the search gives up if it can't tell which entry is the first that can't be kept, even when it knows that the whole list can't be.

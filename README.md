@@ -62,7 +62,9 @@ A level's `count` is per enclosing unit. Levels cross unless one is `within` the
 | Latin square | row; column | `["row", "column"]` |
 | Subsampling | tank; fish within tank | tank |
 
-Names and values go on the sheet exactly as you give them. A blank one is refused, and so are two that differ only by white space at their ends.
+Names, and each factor's values, are compared as they look. Invisible characters (Unicode's default ignorable ones) are left out, any white space character counts as a plain space, those at the ends are dropped, and an accented letter is the same however it's encoded. One with nothing left is refused as blank. Two that come out the same, or that `table()` prints the same, are refused with a reason that shows the difference, as in `"rye" and "rye<U+200E>"`.
+- Letters that merely resemble each other are accepted, such as Latin "a" and Cyrillic "а", so those are yours to watch for. So are characters that Unicode doesn't list as invisible but that may show as nothing, such as the blank Braille pattern.
+- What's accepted is exact in `runs` and in `csv()`. `table()` and `report()` print � (U+FFFD) for a tab, a line break (two for CR LF), any other control character, and a direction override, embedding or isolate. They leave out the direction marks U+200E, U+200F and U+061C.
 
 An oven that's set afresh each day is `within` day. If it crosses day, it keeps one temperature throughout, and more days don't replicate that.
 
@@ -199,7 +201,7 @@ Only tested:
 - The effects in each stratum, their aliases, what's pooled, that a fraction has one in n of the combinations, that every larger unit gets each of a factor's values equally often, the run order, `setups()`, and the sheet as a table or CSV. They're compared with a plain analysis of the finished sheet, on random designs with factors of up to 12 values. The tables are compared with textbook ones, and `report()` with examples.
 - That a design is accepted when it should be, since no proof says that any is. Each refusal of a random design has to give a true reason, and `:no_layout` is compared with trying every regular layout. On small designs, of 8 to 27 runs with factors of up to nine values, refusals are compared with trying every assignment. Designs of up to 256 runs that are built from a known layout, with factors of two or three values, have to be accepted without a dead end.
 - That a list or a fraction is refused only when it has no layout, and for the right entry. Small ones are compared with a separate search of every regular layout. The search for large ones is run on small ones too, where it has to agree on whether there's a layout, and on fractions of up to 128 runs that are built from a known one.
-- That blank and look-alike values are refused, on random words with random white space around them, and that look-alike names are.
+- That blank and look-alike names and values are refused, and no others, and that accepted values print differently. That's tried on random mixes of invisible, spacing, accented and control characters. Every invisible or white space character is also tried by itself in a value.
 - That a small design gets the best layout. What its plan gives up is compared with a separate search of every regular layout, on random designs with their factors in two orders. So are random lists of up to 64 runs, and fractions of up to 36 runs from 128 combinations. Larger fractions are compared with textbook ones.
 - That planning is quick. It's timed against writing a sheet, on every way to nest or cross three levels with 32,768 runs, on the slowest designs of 256 runs and fractions of 64 runs that we know of, and on a fraction of 2⁶².
 - That the shuffle reaches just the allowed arrangements, equally often. That's counted for every way to nest or cross three levels of two, and for ten other designs. With four levels, two runs move together only if they're in the same unit. There are 2⁶⁴ seeds, so a design with more arrangements than that can't reach them all.

@@ -1,6 +1,7 @@
 // What a user says about an experiment, and the reasons why it may be refused.
 
 import unicode
+import ./looks { Distinct, look_of, spelled_out }
 
 pub data Design {
   levels: List<Level>,
@@ -73,7 +74,7 @@ Problem is Shown {
       :blank_name => "a name is blank"
       :duplicate_name(name) => "the name {name} is already in use"
       :lookalike_names(first, second) =>
-        "the names \"{first}\" and \"{second}\" differ only by white space at their ends"
+        "the names {both_quoted(first, second)} {likeness(first, second)}"
       :no_units(level) => "the count of {level} has to be at least 1"
       :unknown_parent(level, parent) =>
         "{level} is within {parent}, which isn't a level that's listed before it"
@@ -82,7 +83,8 @@ Problem is Shown {
       :too_few_values(factor) => "{factor} needs at least two values"
       :blank_value(factor) => "{factor} has a blank value"
       :duplicate_value(factor, value) => "{factor} has the value {value} twice"
-      :lookalike_values(factor, first, second) => "{factor} has the values \"{first}\" and \"{second}\", which differ only by white space at their ends"
+      :lookalike_values(factor, first, second) =>
+        "{factor} has the values {both_quoted(first, second)}, which {likeness(first, second)}"
       :not_applied(factor) => "{factor} isn't applied to any level"
       :unknown_level(factor, level) => "{factor} is applied to {level}, which isn't a level"
       :uneven_values(factor, values, level, count) => "{factor} has {values} values, so the count of {level} has to be a multiple of {values}, and not {count}"
@@ -110,17 +112,26 @@ Problem is Shown {
   }
 }
 
-// Checks that names can be told apart on a sheet, which doesn't show white space at their ends.
+fn both_quoted(first: Str, second: Str) -> Text {
+  "\"{spelled_out(first)}\" and \"{spelled_out(second)}\""
+}
+
+fn likeness(first: Str, second: Str) -> Str {
+  if unicode.trim(first) == unicode.trim(second) {
+    "differ only by white space at their ends"
+  } else {
+    "look the same"
+  }
+}
+
+// Checks that names can be told apart on a sheet.
 pub fn check_names(names: [Text]) {
   claim if succeeds { names.all_distinct(name => name) }
 
-  var seen = Set<Text>(), shown = Map<Text, Text>()
+  var seen = Set<Text>(), shown = Distinct.new()
   for name in names {
-    if name.is_blank() { fail Problem.blank_name }
+    if look_of(name).is_empty() { fail Problem.blank_name }
     if not seen.add(name) { fail Problem.duplicate_name(name) }
-
-    trimmed = unicode.trim(name)
-    if shown.get(trimmed) is some(earlier) { fail Problem.lookalike_names(earlier, name) }
-    shown[trimmed] = name
+    if shown.add(name) is some(earlier) { fail Problem.lookalike_names(earlier, name) }
   }
 }

@@ -1,10 +1,10 @@
 // Ties each factor to its units, and refuses a design whose numbers can't be balanced.
 
-import unicode
 import ./counting {
   divisor_of_a_count, has_no_repeats, product, product_counts_units, same_counts_same_units,
 }
 import ./design { Factor, Level, Problem }
+import ./looks { Distinct, look_of }
 import ./meaning { identifies, levels_named, units_named, varies }
 import ./structure { LevelSet, Structure, find_level }
 
@@ -82,19 +82,15 @@ fn apply(structure: Structure, factor: Factor) -> Applied {
   }
 }
 
-// Checks that values can be told apart on a sheet, which doesn't show white space at their ends.
+// Checks that values can be told apart on a sheet.
 fn check_values(factor: Factor) {
-  var seen = Map<Text, Text>()
+  var shown = Distinct.new()
   for value in factor.values {
-    if value.is_blank() { fail Problem.blank_value(factor.name) }
-
-    shown = unicode.trim(value)
-    if seen.get(shown) is some(earlier) {
+    if look_of(value).is_empty() { fail Problem.blank_value(factor.name) }
+    if shown.add(value) is some(earlier) {
       if earlier == value { fail Problem.duplicate_value(factor.name, value) }
       fail Problem.lookalike_values(factor.name, earlier, value)
     }
-
-    seen[shown] = value
   }
 }
 

@@ -89,6 +89,20 @@ test "no accepted value prints as an empty cell, or as another does" (seed: Int)
   }
 }
 
+test "a reason writes two look-alikes so that they can be told apart" (seed: Int) {
+  var rng = random.new(seed)
+  for _ in 0..20 {
+    (a, b) = random_pair(edit rng)
+    if a.text == b.text or a.meant == "" or b.meant == "" or are_clear(a, b) { continue }
+
+    reason = refusal_of(as_values(a.text, b.text))
+    [_, first, _, second, _] = reason.split('"').list() else panic("it quotes both")
+    expect unicode.nfc(first) != unicode.nfc(second)
+    expect reason.char_list()
+      .all(c => unicode.is_printable(c) and not unicode.is_default_ignorable(c))
+  }
+}
+
 test "no invisible character or kind of space sets a value apart" {
   set_time_limit(120s)
   for code in 0..=0x10ffff {

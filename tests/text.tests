@@ -75,6 +75,14 @@ test "awkward values survive being written as CSV" {
   }
 }
 
+test "a table prints a tab or a line break as a sign, and leaves out a direction mark" {
+  code = Factor { name: "code", values: ["a\tb", "c\r\nd", "e\u{200e}"], applied_to: ["run"] }
+  lines =
+    Plan.new(design([level("run", 3)], [code], 1)).randomize(1).table().lines().map(it => "{it}")
+  expect lines[1..].map(line => line.words().list()[2]).sorted()
+    == ["a\u{fffd}b", "c\u{fffd}\u{fffd}d", "e"]
+}
+
 test "no other column can be called run order" {
   expect Plan.new(design([level("run order", 2)], [], 2)) fails :duplicate_name("run order")
 }

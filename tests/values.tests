@@ -43,6 +43,19 @@ test "two values that look the same are refused" {
   expect Plan.new(pots([first, second])) fails Problem.lookalike_values("grain", first, second)
 }
 
+test "the reason shows where they differ" {
+  (first, second, shown) = each(
+    ("rye", "rye\u{200e}", `"rye" and "rye<U+200E>"`),
+    ("caf\u{e9}", "cafe\u{301}", `"café" and "cafe<U+0301>"`),
+    ("ржаной", "ржанои\u{306}", `"ржаной" and "ржано<U+0438><U+0306>"`),
+    ("a b", "a\u{a0}b", `"a b" and "a<U+00A0>b"`),
+    ("a\tb", "a\nb", `"a<U+0009>b" and "a<U+000A>b"`),
+  )
+
+  expect refusal([first, second]) == "grain has the values {shown}, which look the same"
+  expect "{Problem.lookalike_names(first, second)}" == "the names {shown} look the same"
+}
+
 test "two that merely resemble each other are accepted, and are exact in the CSV" {
   (first, second) =
     each(("rye", "Rye"), ("rye", "r ye"), ("m2", "m²"), ("a", "\u{430}"), ("rye\u{200e}", "spelt"))
