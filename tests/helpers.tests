@@ -39,6 +39,17 @@ pub fn listing(request: Design, entries: Str, fraction: Int = 1) -> Design {
   Design { ..request, interactions, fraction }
 }
 
+// The factors are called A, B and so on, and are applied to plots. Each combination is run once or
+// never.
+pub fn fraction_in_blocks(blocks: Int, plots: Int, sizes: [Size], entries: Str) -> Design {
+  factors = List.filled_by(sizes.size, at => factor("ABCD"[at..at + 1], sizes[at], "plot"))
+  var combinations = 1
+  for size in sizes { combinations *= size }
+
+  levels = [level("block", blocks), level("plot", plots, "block")]
+  listing(design(levels, factors, 1), entries, combinations / (blocks * plots))
+}
+
 // Writes each stratum as in "tray: recipe 2, error 6 (2 pooled)".
 pub fn summary(plan: Plan) -> List<Text> {
   plan.strata.map(stratum => {

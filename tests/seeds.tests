@@ -6,7 +6,7 @@ import nestrand { Design, Factor, Level, Plan }
 import random
 import sha256 { Sha256 }
 import ./designs { crowded_design, improvable }
-import ./helpers { baking, design, factor, level, listing }
+import ./helpers { baking, design, factor, fraction_in_blocks, level, listing }
 
 fn lines(request: Design, seed: Int) -> List<Text> {
   Plan.new(request).randomize(seed).runs.map(run => "{run.units} {run.values.join(" ")}")
@@ -197,6 +197,15 @@ test "so do fractions, on both sides of their limits" {
   }
 
   expect digest_of_accepted(requests) == "6a70f4164bc586fd"
+}
+
+test "so do fractions of large factors in blocks" {
+  set_time_limit(120s)
+  expect digest_of([
+    fraction_in_blocks(5, 3_125, [125, 25, 5, 25], ""),
+    fraction_in_blocks(3, 2_187, [9, 27, 81], ""),
+    fraction_in_blocks(8, 2_048, [64, 64, 32], ""),
+  ]) == "9d9999bad633f3d9"
 }
 
 test "so does a seed with a start" {
