@@ -29,7 +29,7 @@
 - Two names or values are encodings of the same letters if they're the same in Unicode's NFC, so the ohm sign is a capital omega. Spaces inside them aren't merged, so "r ye" and "r  ye" differ. What the table prints is compared as it looks too.
 - A design may have no factors.
 - A refusal names an entry of the list as it was written. The tables name an effect or an alias with its factors in the design's order.
-- Past the limits of rule 8, the search gives up if it can't tell which entry is the first that can't be kept, even when it knows that the whole list can't be.
+- Past the limits of rule 8, the search gives up if it can't tell which entry is the first that can't be kept, even when it knows that the whole list can't be, as it does when two effects have more combinations between them than the fraction runs.
 - Without a list, nothing is pooled and no effect has an alias. With one, the report has an error line for every level, even one with no effects.
 - Positions on a sheet count from 1 again in each enclosing unit, so there's a tray 1 in every oven.
 - The sheet goes through the levels of hard-to-change factors first, starting with the factor that has the fewest units, or the first listed in a tie. That one is kept together, and so is each later one whose units lie inside those of all before it. `setups` shows what it costs the rest. That goes for three hard factors too, though one may then be split up for another that's split up anyway.

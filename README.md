@@ -154,6 +154,7 @@ heat          none
 heat × yeast  steam × salt
 ```
 - Each effect that matters keeps all its degrees of freedom at its own level, and is independent of every other. If no regular layout allows that, `:cannot_keep` names the first entry that can't be kept with those before it. If a fraction can't keep even the main effects, the reason is `:no_fraction`.
+- If two effects that matter have more combinations between them than the fraction runs, there's no layout. That's seen at once, so the refusal only takes as long as searching the main effects and the entries before the one at fault. If that search gives up, so does `Plan.new`, since it can't tell which entry to name.
 - **Pooled** degrees of freedom are the part of an error that compares different combinations. They assume that the unlisted interactions are zero, and they count in deciding whether a factor is flagged.
 - An effect's **aliases** are the unlisted two-factor interactions that it's wholly or partly mixed up with. Here, what looks like heat × yeast could be steam × salt.
 - Adding a list doesn't change your sheets, if there's no fraction and their layout already keeps your effects.
@@ -166,6 +167,7 @@ It builds factorials in which every main effect is estimated wholly at its own l
   - **Up to 64 combinations and 256 runs, and for a fraction with up to 64 runs drawn from up to 256 combinations,** the plan is as good as the best regular layout, however you order things. The combinations are counted before the fraction is taken, and the runs include repeats. Finding the plan, or that there's none, takes up to a second or two. The order can still decide which of several equally good layouts you get.
   - Beyond those limits, the search spares the simplest interactions first, but doesn't compare every layout, or count aliases. If the report gives up something that you need, list it, or try the factors in another order.
   - There, a list that barely fits or barely doesn't can make the search fail with `:search_gave_up`, after 10,000 dead ends. That takes under a second with 128 runs, and 17 seconds with 4,096 runs and 60 factors. It never says falsely that there's no layout. To change that limit, write `Plan.new(design, max_dead_ends: n)`.
+  - **Two kinds of design can keep you waiting for minutes,** and both have a list, even an empty one. One has over 10,000 runs or so, and effects that barely fit or barely don't, since each dead end costs more with more runs. Five factors and three pairs took 10 seconds to give up on 16,384 runs, and had no answer after eight minutes on 131,072. A lower `max_dead_ends` cuts that short. The other is a fraction of dozens of factors in a million runs or so. To name an entry, either is searched again for each halving of its list.
   - The time for a fraction goes by its runs and factors, and not by what it leaves out. 72 factors in 1,024 runs take under a tenth of a second, and 82 in a million runs take a minute. A fraction has to fit in an Int, so the largest for factors of two values is 2⁶².
   - Error isn't part of that measure. An interaction that's kept at a factor's own level takes its degrees of freedom from the error there, so check `flagged()`.
 - Layouts are regular, which means that they come from modular arithmetic. Some crossed designs only have irregular ones, and fail with `:no_layout`. Two examples are a pair of two-value factors on the cells of a 6 × 6 square, and a Graeco-Latin square of size 10.
@@ -200,7 +202,7 @@ Checked on every call:
 Only tested:
 - The effects in each stratum, their aliases, what's pooled, that a fraction has one in n of the combinations, that every larger unit gets each of a factor's values equally often, the run order, `setups()`, and the sheet as a table or CSV. They're compared with a plain analysis of the finished sheet, on random designs with factors of up to 12 values. The tables are compared with textbook ones, and `report()` with examples.
 - That a design is accepted when it should be, since no proof says that any is. Each refusal of a random design has to give a true reason, and `:no_layout` is compared with trying every regular layout. On small designs, of 8 to 27 runs with factors of up to nine values, refusals are compared with trying every assignment. Designs of up to 256 runs that are built from a known layout, with factors of two or three values, have to be accepted without a dead end.
-- That a list or a fraction is refused only when it has no layout, and for the right entry. Small ones are compared with a separate search of every regular layout. The search for large ones is run on small ones too, where it has to agree on whether there's a layout, and on fractions of up to 128 runs that are built from a known one.
+- That a list or a fraction is refused only when it has no layout, and for the right entry. Small ones are compared with a separate search of every regular layout. The search for large ones is run on small ones too, where it has to agree on whether there's a layout, and on fractions of up to 128 runs that are built from a known one. Random fractions of up to 2,048 runs that are too small for two of their effects have to be refused for the right entry, with no dead end of their own.
 - That blank and look-alike names and values are refused, and no others, and that accepted values print differently. That's tried on random mixes of invisible, spacing, accented and control characters. Every invisible or white space character is also tried by itself in a value.
 - That a small design gets the best layout. What its plan gives up is compared with a separate search of every regular layout, on random designs with their factors in two orders. So are random lists of up to 64 runs, and fractions of up to 36 runs from 128 combinations. Larger fractions are compared with textbook ones.
 - That planning is quick. It's timed against writing a sheet, on every way to nest or cross three levels with 32,768 runs, on the slowest designs of 256 runs and fractions of 64 runs that we know of, and on a fraction of 2⁶².

@@ -45,6 +45,8 @@ pub fn layout_for(
 fn search(structure: Structure, factors: [Applied], goal: Goal, max_dead_ends: Int) -> Layout? {
   claim if fails :search_gave_up(limit) { limit == max_dead_ends }
 
+  if goal.is_overfull(factors) { return none }
+
   effects = try goal.effects(structure, factors)
   if can_try_all(structure, factors, goal.fraction) {
     return Layout { keys: try best_keys(structure, factors, effects, goal.fraction) }
