@@ -167,11 +167,33 @@ It builds factorials in which every main effect is estimated wholly at its own l
   - **Up to 64 combinations and 256 runs, and for a fraction with up to 64 runs drawn from up to 256 combinations,** the plan is as good as the best regular layout, however you order things. The combinations are counted before the fraction is taken, and the runs include repeats. Finding the plan, or that there's none, takes up to a second or two. The order can still decide which of several equally good layouts you get.
   - Beyond those limits, the search spares the simplest interactions first, but doesn't compare every layout, or count aliases. If the report gives up something that you need, list it, or try the factors in another order.
   - There, a list that barely fits or barely doesn't can make the search fail with `:search_gave_up`, after 10,000 dead ends. That takes under a second with 128 runs, and 17 seconds with 4,096 runs and 60 factors. It never says falsely that there's no layout. To change that limit, write `Plan.new(design, max_dead_ends: n)`.
-  - **Two kinds of design can keep you waiting for minutes,** and both have a list, even an empty one. One has over 10,000 runs or so, and effects that barely fit or barely don't, since each dead end costs more with more runs. Five factors and three pairs took 10 seconds to give up on 16,384 runs, and had no answer after eight minutes on 131,072. A lower `max_dead_ends` cuts that short. The other is a fraction of dozens of factors in a million runs or so. To name an entry, either is searched again for each halving of its list.
+  - **Two kinds of design can keep you waiting for minutes,** and both have a list, even an empty one. One has over 10,000 runs or so, and effects that barely fit or barely don't, as when two have just as many combinations as are run. Each dead end costs more with more runs. Five factors and three pairs took 10 seconds to give up on 16,384 runs, and had no answer after eight minutes on 131,072. A lower `max_dead_ends` cuts that short. The other is a fraction of dozens of factors in a million runs or so. To name an entry, either is searched again for each halving of its list.
   - The time for a fraction goes by its runs and factors, and not by what it leaves out. 72 factors in 1,024 runs take under a tenth of a second, and 82 in a million runs take a minute. A fraction has to fit in an Int, so the largest for factors of two values is 2⁶².
   - Error isn't part of that measure. An interaction that's kept at a factor's own level takes its degrees of freedom from the error there, so check `flagged()`.
 - Layouts are regular, which means that they come from modular arithmetic. Some crossed designs only have irregular ones, and fail with `:no_layout`. Two examples are a pair of two-value factors on the cells of a 6 × 6 square, and a Graeco-Latin square of size 10.
-- A sheet is held in memory, so a design of more than 2,000,000 runs is refused with `:over_max_runs`. To raise or lower that limit, write `Plan.new(design, max_runs: n)`. Two million runs take one to four seconds, and 0.6 to 2 GB with their CSV. Planning a million combinations takes about three seconds. A few large crossed designs take longer for their size, such as six seconds for a Graeco-Latin square of size 512.
+- A sheet is held in memory, so a design of more than 2,000,000 runs is refused with `:over_max_runs`. To raise or lower that limit, write `Plan.new(design, max_runs: n)`. That doesn't count factors, so work out what a large one needs, as below.
+
+## Memory and time
+This much memory is enough for a plan, one sheet and its CSV. The combinations are those that are run, which is the runs divided by `runs_per_combination`.
+
+```text
+bytes = 20,000,000 + runs × (100 + 20 × levels + 60 × factors) + combinations × (400 + 130 × factors)
+```
+
+Allow roughly one to five seconds for each GB of that, and up to ten for a fraction. These were measured with the values "low" and "high", on plots within blocks:
+
+| Factors | Runs | Combinations | Formula | Used | Time |
+|-|-|-|-|-|-|
+| 2 | 1,998,848 | 4 | 0.54 GB | 0.35 GB | 0.7 s |
+| 15 | 1,998,848 | 32,768 | 2.2 GB | 1.7 GB | 7 s |
+| 20 | 1,048,576 | 1,048,576 | 4.6 GB | 4.1 GB | 11 s |
+| 70 | 131,072 | 131,072 | 1.8 GB | 1.3 GB | 7 s |
+| 82 | 1,048,576 | 1,048,576 | 17 GB | 11 GB | 90 s |
+
+- If names or values are longer than 16 bytes, add three times their length to the 60 and to the 130.
+- For `table()`, double the part that goes by runs, and add 70 bytes a run for each level.
+- Planning a fraction can take up to 1,000 bytes for each combination, and 100 more for each doubling of `fraction`. That's freed before a sheet is made, so it only counts if it's more than the formula, as it is with a few factors of hundreds of values.
+- Dead ends take time of their own, as described above. So do a few large crossed designs, such as six seconds for a Graeco-Latin square of size 512.
 
 ## What's proved and what's tested
 Proved, for every plan or sheet that's returned, in terms of the design as you wrote it:
@@ -206,6 +228,7 @@ Only tested:
 - That blank and look-alike names and values are refused, and no others, and that accepted values print differently. That's tried on random mixes of invisible, spacing, accented and control characters. Every invisible or white space character is also tried by itself in a value.
 - That a small design gets the best layout. What its plan gives up is compared with a separate search of every regular layout, on random designs with their factors in two orders. So are random lists of up to 64 runs, and fractions of up to 36 runs from 128 combinations. Larger fractions are compared with textbook ones.
 - That planning is quick. It's timed against writing a sheet, on every way to nest or cross three levels with 32,768 runs, on the slowest designs of 256 runs and fractions of 64 runs that we know of, and on a fraction of 2⁶².
+- That the formula for memory is enough, and within twice what's used. slow/memory.stet measures that on eleven large designs, and is run by hand. The notes below the formula, and the times, were only measured once.
 - That the shuffle reaches just the allowed arrangements, equally often. That's counted for every way to nest or cross three levels of two, and for ten other designs. With four levels, two runs move together only if they're in the same unit. There are 2⁶⁴ seeds, so a design with more arrangements than that can't reach them all.
 - That a start reaches just the arrangements that have it first, equally often. That's counted for every start of the same small designs. On random designs, a start keeps the order of the units, and leaves a sheet alone if it already has that start. It's timed against a usual sheet, with 65,536 combinations.
 - That a seed gives the same sheet in every release. The sheets of over 700 designs are pinned, and 200 with a start.

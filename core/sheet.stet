@@ -36,28 +36,33 @@ pub data Run {
 
 // Lines the sheet up in columns, for printing.
 pub fn RunSheet.table(self) -> Text {
-  format_table(@rows(), List.filled(@levels.size + 1, Align.right))
+  rows = List.filled_by(@runs.size + 1, line => @row(line))
+  format_table(rows, List.filled(@levels.size + 1, Align.right))
 }
 
 // Careful: values are written exactly, so that codes such as "+" and "-" read back unchanged. A
 // spreadsheet would run one that starts with = as a formula.
 pub fn RunSheet.csv(self) -> Text {
   var writer = csv.Writer.for_programs(',')
-  for row in @rows() { writer.write_row(row) }
+  for line in 0..=@runs.size { writer.write_row(@row(line)) }
   writer.take_text()
 }
 
-fn RunSheet.rows(self) -> List<List<Text>> {
-  var rows: List<List<Text>> = [["{order_heading}"] + @levels + @factors]
-  for at, run in @runs {
-    rows.push(["{at + 1}"] + run.units.map(position => "{position}") + run.values)
-  }
+// Returns the cells of one line. Line 0 has the headings.
+fn RunSheet.row(self, line: Int) -> List<Text> {
+  if line == 0 { return ["{order_heading}"] + @levels + @factors }
 
-  rows
+  run = @runs[line - 1]
+  ["{line}"] + run.units.map(position => "{position}") + run.values
 }
 
-// The value that a factor has in each of its units.
-type Settings = List<Text>
+// The index of the value that a factor has in each of its units.
+type Settings = List<Int>
+
+spec fn setting(factors: [Applied], settings: [Settings], factor: Int, unit: Int) -> Text? {
+  by_unit = try settings.get(factor)
+  (try factors.get(factor)).values.get(try by_unit.get(unit))
+}
 
 // One oven, one temperature: two runs have the same value of a factor if they have the same
 // position at the levels that it's applied to, and at all that those are within.
@@ -154,7 +159,7 @@ pub fn sheet_of(
     factor = factors[at]
     List.filled_by(structure.unit_count(factor.levels), unit => {
       source = shuffle.source(structure, structure.positions_of(factor.levels, unit))
-      factor.values[layout.value_at(at, source)]
+      layout.value_at(at, source)
     })
   })
 
@@ -207,12 +212,15 @@ fn run_at(structure: Structure, factors: [Applied], settings: [Settings], positi
   for at, factor in factors {
     invariant values.size == at
     invariant every done in 0..at {
-      settings.get(done) is some(by_unit)
-        and by_unit.get(unit_number(structure.levels, factors[done].levels, positions))
-          == values[done]
+      setting(
+        factors,
+        settings,
+        done,
+        unit_number(structure.levels, factors[done].levels, positions),
+      ) == values[done]
     }
 
-    values.push(settings[at][structure.unit_at(factor.levels, positions)])
+    values.push(factor.values[settings[at][structure.unit_at(factor.levels, positions)]])
   }
 
   units = positions.map(position => position + 1)
@@ -223,16 +231,19 @@ fn run_at(structure: Structure, factors: [Applied], settings: [Settings], positi
 spec fn follows(run: Run, structure: Structure, factors: [Applied], settings: [Settings]) -> Bool {
   every at, factor in factors {
     run.values.get(at) is some(value)
-      and settings.get(at) is some(by_unit)
-      and by_unit.get(unit_number(structure.levels, factor.levels, from_zero(run.units))) == value
+      and setting(
+        factors,
+        settings,
+        at,
+        unit_number(structure.levels, factor.levels, from_zero(run.units)),
+      ) == value
   }
 }
 
 // Each of a run's values is the setting of its factor's first unit.
 spec fn has_first_settings(run: Run, factors: [Applied], settings: [Settings]) -> Bool {
-  run.values.size == factors.size and every at, value in run.values {
-    settings.get(at) is some(by_unit) and by_unit.get(0) == value
-  }
+  run.values.size == factors.size
+    and every at, value in run.values { setting(factors, settings, at, 0) == value }
 }
 
 spec fn from_zero(units: [Int]) -> [Int] { units.map(position => position - 1) }
