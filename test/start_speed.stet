@@ -21,8 +21,26 @@ fn pots(factor_count: Size, value_count: Size) -> Design {
   }
 }
 
+// Each oven gets a value of its own.
+fn ovens(count: Size, trays: Int) -> Design {
+  Design {
+    levels: [Level { name: "oven", count }, Level { name: "tray", count: trays, within: ["oven"] }],
+    factors: [
+      Factor { name: "heat", values: List.filled_by(count, at => "{at}"), applied_to: ["oven"] },
+    ],
+    runs_per_combination: trays,
+  }
+}
+
 fn main() -> u8 {
-  for request in [pots(16, 2), pots(1, pot_count)] {
+  requests = [
+    pots(16, 2),
+    pots(1, pot_count),
+    ovens(4_096, 488),
+    ovens(1_024, 100),
+    ovens(65_536, 30),
+  ]
+  for request in requests {
     plan = Plan.new(request)
     start = request.factors.map(factor => factor.values[factor.values.size - 1])
 
