@@ -1,5 +1,6 @@
-// A sheet with a start should come about as quickly as a usual one, even when only one of 65,536
-// runs has that combination. Comparing the two gives the same verdict on any machine.
+// A sheet with a start should come about as quickly as a usual one, even when few runs have that
+// combination, and whichever levels the factors are applied to. Comparing the two gives the same
+// verdict on any machine.
 
 import nestrand { Design, Factor, Level, Plan }
 
@@ -32,6 +33,44 @@ fn ovens(count: Size, trays: Int) -> Design {
   }
 }
 
+// Every way that three levels with these counts can nest or cross.
+fn structures(a: Int, b: Int, c: Int) -> List<List<Level>> {
+  around_b: List<List<Text>> = [[], ["a"]]
+  around_c: List<List<Text>> = [[], ["a"], ["b"], ["a", "b"]]
+  around_b.flat_map(b_within => around_c.map(c_within => [
+    Level { name: "a", count: a },
+    Level { name: "b", count: b, within: b_within },
+    Level { name: "c", count: c, within: c_within },
+  ]))
+}
+
+fn factor_on(level: Level) -> Factor {
+  Factor {
+    name: "on {level.name}",
+    values: List.filled_by(level.count, at => "{at}"),
+    applied_to: [level.name],
+  }
+}
+
+// A level of 1,024 comes first, second or last, and has a factor of that many values. Either of the
+// others may have a factor too, which is listed before it or after.
+fn every_placement() -> List<Design> {
+  var requests = List<Design>()
+  for levels in structures(1_024, 8, 4) + structures(8, 1_024, 4) + structures(8, 4, 1_024) {
+    [small, medium, large] = levels.sorted_by(level => level.count).map(level => factor_on(level))
+      else panic("there are three levels")
+
+    choices: List<List<Factor>> = [[large], [large, small], [medium, large], [small, large, medium]]
+    for factors in choices {
+      var runs = 1_024 * 8 * 4
+      for factor in factors { runs /= factor.values.size }
+      requests.push(Design { levels, factors, runs_per_combination: runs })
+    }
+  }
+
+  requests
+}
+
 fn main() -> u8 {
   requests = [
     pots(16, 2),
@@ -40,7 +79,8 @@ fn main() -> u8 {
     ovens(1_024, 100),
     ovens(65_536, 30),
   ]
-  for request in requests {
+  var status: u8 = 0
+  for request in requests + every_placement() {
     plan = Plan.new(request)
     start = request.factors.map(factor => factor.values[factor.values.size - 1])
 
@@ -58,9 +98,12 @@ fn main() -> u8 {
       with_start = min(with_start, Clock.monotonic() - between)
     }
 
-    Log.line("a usual sheet took {usual}, and one with a start took {with_start}")
-    if with_start > usual * max_ratio { return 1 }
+    if with_start > usual * max_ratio {
+      Log.line("{request.levels}, with factors on {request.factors.map(it => it.applied_to)}")
+      Log.line("a usual sheet took {usual}, and one with a start took {with_start}")
+      status = 1
+    }
   }
 
-  0
+  status
 }
