@@ -97,7 +97,7 @@ run order  oven  tray  temperature  recipe
 …
 ```
 - The rest is left to chance. Each of the plan's sheets that starts with your combination is equally likely, and the units are in their usual order. If the seed's usual sheet already starts with it, you get that sheet.
-- Keep the start with the seed, since it takes both to get the sheet again. It comes about as quickly as a usual one.
+- Keep the start with the seed, since it takes both to get the sheet again. It takes at most three times as long as a usual one, whichever levels the factors are applied to.
 - A start with too few or too many values is refused with `:wrong_value_count`. The first value that its factor doesn't have, spelled exactly, is named by `:unknown_value`.
 - In a fraction, the start has to be one of `plan.combinations()`. Any other is refused with `:not_in_fraction`.
 
@@ -230,5 +230,5 @@ Only tested:
 - That planning is quick. It's timed against writing a sheet, on every way to nest or cross three levels with 32,768 runs, on the slowest designs of 256 runs and fractions of 64 runs that we know of, and on a fraction of 2⁶².
 - That the formula for memory is enough, and within twice what's used. slow/memory.stet measures that on eleven large designs, and is run by hand. The notes below the formula, and the times, were only measured once.
 - That the shuffle reaches just the allowed arrangements, equally often. That's counted for every way to nest or cross three levels of two, and for ten other designs. With four levels, two runs move together only if they're in the same unit. There are 2⁶⁴ seeds, so a design with more arrangements than that can't reach them all.
-- That a start reaches just the arrangements that have it first, equally often. That's counted for every start of the same small designs. On random designs, a start keeps the order of the units, and leaves a sheet alone if it already has that start. It's timed against a usual sheet, with 65,536 combinations.
-- That a seed gives the same sheet in every release. The sheets of over 700 designs are pinned, and 200 with a start.
+- That a start reaches just the arrangements that have it first, equally often. That's counted for every start of the same small designs. On random designs, a start keeps the order of the units, and leaves a sheet alone if it already has that start. It's timed against a usual sheet, with 65,536 combinations, with two million runs, and with factors on each of three levels, however those nest or cross.
+- That a seed gives the same sheet in every release. The sheets of over 700 designs are pinned, and over 200 with a start.

@@ -49,17 +49,37 @@ pub fn shuffle_starting_with(
   // Any place that has the start gives each sheet the same chance, because the layout is regular.
   // Shifting every position's digits by the difference between two such places moves whole units,
   // takes one place to the other, and changes no value. An irregular layout would need a draw here.
-  place = find_place(structure, layout, wanted) else fail StartProblem.not_in_fraction(start)
+  place =
+    find_place(structure, factors, layout, wanted) else fail StartProblem.not_in_fraction(start)
   shuffle.put_first(place)
   shuffle
 }
 
 // Returns the positions of the first place in the unshuffled layout that has these values.
-fn find_place(structure: Structure, layout: Layout, indexes: [Int]) -> List<Int>? {
+fn find_place(
+  structure: Structure,
+  factors: [Applied],
+  layout: Layout,
+  indexes: [Int],
+) -> List<Int>? {
+  // A value is slow to work out, and a sheet only does so once for each of a factor's units. So
+  // this remembers the units that have the wrong one, and passes over the rest of their runs.
+  var is_wrong = factors.map(factor => List.filled(structure.unit_count(factor.levels), false))
   all_levels = List.filled_by(structure.levels.size, level => level)
   for run in 0..structure.run_count {
     positions = structure.positions_of(all_levels, run)
-    if layout.has_values(indexes, positions) { return positions }
+    var matched = 0
+    for at, factor in factors {
+      unit = structure.unit_at(factor.levels, positions)
+      if is_wrong[at][unit] or layout.value_at(at, positions) != indexes[at] {
+        is_wrong[at][unit] = true
+        break
+      }
+
+      matched += 1
+    }
+
+    if matched == factors.size { return positions }
   }
 
   none

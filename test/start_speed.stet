@@ -3,6 +3,7 @@
 // verdict on any machine.
 
 import nestrand { Design, Factor, Level, Plan }
+import unix { Process }
 
 const pot_count = 65_536
 const max_ratio = 3
@@ -71,6 +72,12 @@ fn every_placement() -> List<Design> {
   requests
 }
 
+// Some sheets take two milliseconds, which is less than a busy machine may keep a program waiting.
+fn time_used() -> Duration {
+  :ok(user, system, _) = Process.resource_usage() else panic("the processor time is known")
+  1us * (user + system)
+}
+
 fn main() -> u8 {
   requests = [
     pots(16, 2),
@@ -87,15 +94,15 @@ fn main() -> u8 {
     // The quickest of a few tries leaves out the pauses of a busy machine.
     var usual = 1h, with_start = 1h
     for seed in 0..tries {
-      before = Clock.monotonic()
+      before = time_used()
       if plan.randomize(seed).runs[0].values == start { panic("this seed needs no start") }
-      between = Clock.monotonic()
+      between = time_used()
       if plan.randomize_starting_with(seed, start).runs[0].values != start {
         panic("the sheet has the wrong start")
       }
 
       usual = min(usual, between - before)
-      with_start = min(with_start, Clock.monotonic() - between)
+      with_start = min(with_start, time_used() - between)
     }
 
     if with_start > usual * max_ratio {
