@@ -1,5 +1,5 @@
 import csv
-import nestrand { Design, Factor, Plan }
+import nestrand { Design, Factor, Plan, Problem }
 import ./helpers { baking, design, factor, level }
 
 test "the report shows each level's comparisons, and flags what isn't replicated" {
@@ -85,4 +85,17 @@ test "a table prints a tab or a line break as a sign, and leaves out a direction
 
 test "no other column can be called run order" {
   expect Plan.new(design([level("run order", 2)], [], 2)) fails :duplicate_name("run order")
+}
+
+// Four pots, where the name goes to a factor or to the level.
+fn pots_naming(name: Str, is_level: Bool) -> Design {
+  (pot, feed) = if is_level { (name, "feed") } else { ("pot", name) }
+  design([level(pot, 4)], [Factor { name: feed, values: ["a", "b"], applied_to: [pot] }], 2)
+}
+
+test "nor can a factor or a level be called error or total" {
+  (name, is_level) = (each("error", "total"), each(false, true))
+  expect Plan.new(pots_naming(name, is_level)) fails Problem.duplicate_name(name)
+  expect Plan.new(pots_naming("{name} ", is_level)) fails Problem.lookalike_names(name, "{name} ")
+  expect Plan.new(pots_naming(each("Error", "error rate"), is_level)) succeeds
 }
