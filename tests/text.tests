@@ -1,6 +1,6 @@
 import csv
 import nestrand { Design, Factor, Plan, Problem }
-import ./helpers { baking, design, factor, level }
+import ./helpers { baking, design, factor, level, listing }
 
 test "the report shows each level's comparisons, and flags what isn't replicated" {
   expect Plan.new(baking(2)).report() == """
@@ -98,4 +98,24 @@ test "nor can a factor or a level be called error or total" {
   expect Plan.new(pots_naming(name, is_level)) fails Problem.duplicate_name(name)
   expect Plan.new(pots_naming("{name} ", is_level)) fails Problem.lookalike_names(name, "{name} ")
   expect Plan.new(pots_naming(each("Error", "error rate"), is_level)) succeeds
+}
+
+// The labels of the lines in a report's first table, below its headings.
+fn labels(plan: Plan) -> List<Text> {
+  report = plan.report()
+  report.cut_text("\n\n").0.lines()[1..].map(line => "{line.trim().cut_text("  ").0}")
+}
+
+test "no level or factor can look like a line that the report adds" {
+  plan = Plan.new(each(baking(4), listing(baking(4), "")))
+  own = plan.strata.flat_map(stratum => [stratum.name] + stratum.effects.map(it => it.name()))
+  added = labels(plan).filter(label => not own.has(label))
+  expect not added.is_empty()
+
+  is_level = each(false, true)
+  for label in added {
+    for name in [label, " {label}", "{label}\u{200e}"] {
+      expect Plan.new(pots_naming(name, is_level)) fails :duplicate_name(_) | :lookalike_names(_, _)
+    }
+  }
 }
