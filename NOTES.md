@@ -24,7 +24,7 @@
 - A factor is flagged if each of its values goes to just one unit. A factor with no error degrees of freedom is flagged too, as its own case, and pooled ones count as error. A flagged design still gets a run sheet.
 - Incomplete blocks, such as four recipes on two trays an oven, are refused. So are designs with only irregular layouts.
 - A level with a count of 1 is the same thing as the unit around it. It has no stratum, and a factor that's applied to it is replicated by that larger unit.
-- Levels and factors share one set of names with "run order", the sheet's first heading. `within`, `applied_to` and the list have to spell a name exactly.
+- Levels and factors share one set of names with "run order", "error" and "total", so one of those is refused as already in use. `within`, `applied_to` and the list have to spell a name exactly.
 - A factor needs at least two values.
 - Two names or values are encodings of the same letters if they're the same in Unicode's NFC, so the ohm sign is a capital omega. Spaces inside them aren't merged, so "r ye" and "r  ye" differ. What the table prints is compared as it looks too.
 - A design may have no factors.

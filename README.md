@@ -63,6 +63,7 @@ A level's `count` is per enclosing unit. Levels cross unless one is `within` the
 | Subsampling | tank; fish within tank | tank |
 
 Names, and each factor's values, are compared as they look. Invisible characters (Unicode's default ignorable ones) are left out, any white space character counts as a plain space, those at the ends are dropped, and an accented letter is the same however it's encoded. One with nothing left is refused as blank. Two that come out the same, or that `table()` prints the same, are refused with a reason that shows the difference, as in `"rye" and "rye<U+200E>"`.
+- No level or factor can be called "run order", "error" or "total", which the sheet and the report use.
 - Letters that merely resemble each other are accepted, such as Latin "a" and Cyrillic "а", so those are yours to watch for. So are characters that Unicode doesn't list as invisible but that may show as nothing, such as the blank Braille pattern.
 - What's accepted is exact in `runs` and in `csv()`. `table()` and `report()` print � (U+FFFD) for a tab, a line break (two for CR LF), any other control character, and a direction override, embedding or isolate. They leave out the direction marks U+200E, U+200F and U+061C.
 

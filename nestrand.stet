@@ -14,7 +14,7 @@ import ./core/layout { Layout, are_values_at }
 import ./core/meaning { observations }
 import ./core/order { run_order, setup_count }
 import ./core/replication { counts_own_units, error_fits_units, is_fair, replication_of }
-import ./core/report { alias_table, replication_table, strata_table }
+import ./core/report { alias_table, error_label, replication_table, strata_table, total_label }
 import ./core/sheet { keeps_units_whole, lists_each_once, order_heading, sheet_of }
 import ./core/shuffle { Shuffle }
 import ./core/starting { is_first_unknown, shuffle_starting_with }
@@ -87,7 +87,7 @@ pub fn Plan.new(request: Design, max_dead_ends: Int = 10_000, max_runs: Int = 2_
   }
 
   check_names(
-    ["{order_heading}"]
+    ["{order_heading}", "{error_label}", "{total_label}"]
       + request.levels.map(level => level.name)
       + request.factors.map(factor => factor.name)
   )

@@ -4,6 +4,10 @@ import unicode { Align, format_table }
 import ./replication { Replication }
 import ./strata { Stratum }
 
+// The lines that the report adds to the design's own, whose labels no level or factor may share.
+pub const error_label = "error"
+pub const total_label = "total"
+
 pub fn strata_table(strata: [Stratum], has_list: Bool) -> Text {
   var rows: List<List<Text>> = [["source", "units", "df"]]
   if has_list { rows[0].push("pooled") }
@@ -15,13 +19,13 @@ pub fn strata_table(strata: [Stratum], has_list: Bool) -> Text {
     }
 
     if has_list {
-      rows.push(["  error", "", "{stratum.error_df}", "{stratum.pooled_df}"])
+      rows.push(["  {error_label}", "", "{stratum.error_df}", "{stratum.pooled_df}"])
     } else if not stratum.effects.is_empty() {
-      rows.push(["  error", "", "{stratum.error_df}"])
+      rows.push(["  {error_label}", "", "{stratum.error_df}"])
     }
   }
 
-  rows.push(["total", "", "{strata.sum(stratum => stratum.df)}"])
+  rows.push([total_label, "", "{strata.sum(stratum => stratum.df)}"])
   format_table(rows, [:left, :right, :right, :right])
 }
 
