@@ -1,7 +1,8 @@
 # Notes
 
 ## Open questions
-- **What if a start is a combination that the plan's fraction leaves out?** It's refused, since none of the plan's sheets starts with it, and rule 2 gives it no run. Choosing a fraction that has it would change `plan.combinations()`, so it would have to be asked for in the design.
+- **What if two effects have too many combinations for the fraction, but the search gives up on the entries before them?** The refusal has to name the first entry at fault, which isn't known then, so the reason is `:search_gave_up`. Raising the limit may find that entry, but can't give a plan.
+- **Should a value be refused if it shows as nothing, though Unicode doesn't list it as invisible?** The blank Braille pattern, U+2800, is one. It's accepted, since only default ignorable characters and white space are left out.
 
 ## Rules that must always hold
 1. A factor never changes within a unit that it's applied to: one oven, one temperature.
@@ -18,6 +19,7 @@
 12. The search may give up, but never says falsely that there's no layout.
 13. A sheet that I asked to start with a combination has it in its first run. If the seed's usual sheet already starts with it, I get that very sheet.
 14. No accepted value prints as an empty cell, and no two values of a factor print the same.
+15. Every plan runs the combination of each factor's first value.
 
 ## Other rules
 - A design states one run count for all of its combinations. If the units don't give exactly that, it's refused, and nothing is rounded or left empty.
@@ -29,7 +31,7 @@
 - Two names or values are encodings of the same letters if they're the same in Unicode's NFC, so the ohm sign is a capital omega. Spaces inside them aren't merged, so "r ye" and "r  ye" differ. What the table prints is compared as it looks too.
 - A design may have no factors.
 - A refusal names an entry of the list as it was written. The tables name an effect or an alias with its factors in the design's order.
-- Past the limits of rule 8, the search gives up if it can't tell which entry is the first that can't be kept, even when it knows that the whole list can't be, as it does when two effects have more combinations between them than the fraction runs.
+- Past the limits of rule 8, the search gives up if it can't tell which entry is the first that can't be kept, even when it knows that the whole list can't be.
 - Without a list, nothing is pooled and no effect has an alias. With one, the report has an error line for every level, even one with no effects.
 - Positions on a sheet count from 1 again in each enclosing unit, so there's a tray 1 in every oven.
 - The sheet goes through the levels of hard-to-change factors first, starting with the factor that has the fewest units, or the first listed in a tie. That one is kept together, and so is each later one whose units lie inside those of all before it. `setups` shows what it costs the rest. That goes for three hard factors too, though one may then be split up for another that's split up anyway.
