@@ -100,7 +100,7 @@ run order  oven  tray  temperature  recipe
 - The rest is left to chance. Each of the plan's sheets that starts with your combination is equally likely, and the units are in their usual order. If the seed's usual sheet already starts with it, you get that sheet.
 - Keep the start with the seed, since it takes both to get the sheet again. It takes at most three times as long as a usual one, whichever levels the factors are applied to.
 - A start with too few or too many values is refused with `:wrong_value_count`. The first value that its factor doesn't have, spelled exactly, is named by `:unknown_value`.
-- In a fraction, the start has to be one of `plan.combinations()`. Any other is refused with `:not_in_fraction`.
+- In a fraction, the start has to be one of `plan.combinations()`. Any other is refused with `:not_in_fraction`. Every plan runs the combination of each factor's first value, so **list your usual settings first** in `values`.
 
 ## The interactions that matter, and fractions
 List the `interactions` that matter, and the others go to error. Main effects always matter, so an empty list means those alone, and an entry also lists the interactions within it. With a list, a `fraction` of n runs one in n of the combinations.
@@ -205,6 +205,7 @@ Proved, for every plan or sheet that's returned, in terms of the design as you w
 - The degrees of freedom add up to one less than the number of runs. The same goes for each level or crossing, counted with the larger units that it's in. So 4 ovens have 3, and their 12 trays bring that to 11.
 - Pooling never moves degrees of freedom between levels. Those totals depend on the levels alone, whatever the list or fraction.
 - A stratum's effects and error add up to its degrees of freedom.
+- `plan.combinations()` has the combination of each factor's first value, whatever the fraction.
 
 Which effects fall in a stratum is only tested. So the exact `error_df` and `pooled_df` are only tested too, and the `:no_error_df` flag relies on that `error_df`.
 
@@ -216,7 +217,7 @@ Proved of `Plan.new`, and of the searches that it calls:
 
 Proved of a start:
 - A sheet that you asked to start with a combination has it in its first run.
-- A start is refused unless it has one of each factor's values. `:wrong_value_count` is given only for a wrong count, and says how many are needed. `:unknown_value` names the first value that its factor doesn't have, and that factor. That a combination which the plan runs is never refused is only tested.
+- A start is refused unless it has one of each factor's values. `:wrong_value_count` is given only for a wrong count, and says how many are needed. `:unknown_value` names the first value that its factor doesn't have, and that factor. A start with each factor's first value is never refused. That the same goes for the plan's other combinations is only tested.
 
 Checked on every call:
 - Each of `plan.combinations()` gets its stated number of runs, and no other combination gets any. Without a fraction, that's every combination. The check is proved to let no other sheet through, and `randomize` or `randomize_starting_with` would panic rather than return one.

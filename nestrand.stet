@@ -4,7 +4,8 @@
 pub module
 
 import ./core/balance {
-  all_combinations, combinations_in, gives_each, gives_just, is_balanced, is_combination,
+  all_combinations, are_first_values, combinations_in, gives_each, gives_just, is_balanced,
+  is_combination,
 }
 import ./core/design { check_names }
 import ./core/factors { Applied, apply_factors, are_applied, check_balance, has_named_units }
@@ -133,9 +134,14 @@ pub fn Plan.flagged(self) -> List<Replication> {
   @replication.filter(each => each.is_flagged())
 }
 
-// Returns the combinations that are run, whatever the seed. Each has a value for every factor.
+// Returns the combinations that are run, whatever the seed. Each has a value for every factor, and
+// one has the first value of each.
 pub fn Plan.combinations(self) -> List<List<Text>> {
+  claim any values in result { are_first_values(values, @factors) }
+
   if @fraction == 1 {
+    spec first = @factors.map(factor => factor.values[0])
+    prove is_combination(first, @factors) and are_first_values(first, @factors)
     all_combinations(@factors)
   } else {
     combinations_in(@units, @factors, @layout)
@@ -192,6 +198,7 @@ pub fn Plan.randomize_starting_with(self, seed: Int, start: [Text]) -> RunSheet 
 
   claim if fails :unknown_value(name, value) { is_first_unknown(@factors, start, name, value) }
   claim if fails :not_in_fraction(_) { is_combination(start, @factors) }
+  claim if are_first_values(start, @factors) { succeeds }
 
   @checked_sheet(shuffle_starting_with(@units, @factors, @layout, seed, start))
 }

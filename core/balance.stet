@@ -11,6 +11,11 @@ pub spec fn is_combination(values: [Text], factors: [Applied]) -> Bool {
   values.size == factors.size and every at, factor in factors { factor.values.has(values[at]) }
 }
 
+pub spec fn are_first_values(values: [Text], factors: [Applied]) -> Bool {
+  values.size == factors.size
+    and every at, factor in factors { factor.values.first() == values[at] }
+}
+
 pub spec fn gives_each(runs: [Run], factors: [Applied], stated: Int) -> Bool {
   every values: List<Text> {
     if is_combination(values, factors) { runs.count(run => run.values == values) == stated }
@@ -56,9 +61,13 @@ pub fn combinations_in(
   factors: [Applied],
   layout: Layout,
 ) -> List<List<Text>> {
+  claim any values in result { are_first_values(values, factors) }
+
   all_levels = List.filled_by(structure.levels.size, level => level)
   var found = Set<List<Int>>()
   for run in 0..structure.run_count {
+    invariant run == 0 or found.has(List.filled(factors.size, 0))
+
     positions = structure.positions_of(all_levels, run)
     found.put(List.filled_by(factors.size, at => layout.value_at(at, positions)))
   }

@@ -252,6 +252,8 @@ pub fn add_digits(a: Int, b: Int, prime: Int) -> Int {
 
 // Returns the digit that a row gives to the observation at these positions.
 pub fn Key.digit(self, row: Row, positions: [Int]) -> Int {
+  claim if every position in positions { position == 0 } { result == 0 }
+
   var digit = 0
   for level, position in positions {
     var coefficients = row.vector[level], rest = position

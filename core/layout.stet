@@ -48,6 +48,8 @@ fn Layout.loss(self, structure: Structure, factors: [Applied]) -> Loss {
 
 // Returns the index of the value that a factor has at these positions.
 pub fn Layout.value_at(self, factor: Int, positions: [Int]) -> Int {
+  claim if every position in positions { position == 0 } { result == 0 }
+
   var value = 0
   for key in @keys {
     for row in key.rows {

@@ -1,5 +1,6 @@
 // Starts a sheet with a combination that the user chooses, and leaves the rest to chance.
 
+import ./balance { are_first_values }
 import ./factors { Applied }
 import ./layout { Layout, are_values_at }
 import ./shuffle { Shuffle }
@@ -41,6 +42,7 @@ pub fn shuffle_starting_with(
   start: [Text],
 ) -> Shuffle {
   claim if succeeds { are_values_at(start, factors, layout, result.first_source()) }
+  claim if are_first_values(start, factors) { succeeds }
 
   wanted = value_indexes(factors, start)
   var shuffle = Shuffle.new(structure, seed)
@@ -62,11 +64,21 @@ fn find_place(
   layout: Layout,
   indexes: [Int],
 ) -> List<Int>? {
+  claim if result is some(place) {
+    every at in 0..factors.size { layout.value_at(at, place) == indexes.get(at) }
+  }
+
+  claim if every index in indexes { index == 0 } { result is not none }
+
   // A value is slow to work out, and a sheet only does so once for each of a factor's units. So
   // this remembers the units that have the wrong one, and passes over the rest of their runs.
   var is_wrong = factors.map(factor => List.filled(structure.unit_count(factor.levels), false))
   all_levels = List.filled_by(structure.levels.size, level => level)
   for run in 0..structure.run_count {
+    invariant if every index in indexes { index == 0 } {
+      run == 0 and every units in is_wrong { not units.has(true) }
+    }
+
     positions = structure.positions_of(all_levels, run)
     var matched = 0
     for at, factor in factors {
@@ -91,6 +103,10 @@ fn value_indexes(factors: [Applied], start: [Text]) -> List<Int> {
     result.size == factors.size
       and start.size == factors.size
       and every at, factor in factors { factor.values.get(result[at]) == start[at] }
+  }
+
+  claim if are_first_values(start, factors) {
+    succeeds and every index in result { index == 0 }
   }
 
   if start.size != factors.size {

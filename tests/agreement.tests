@@ -32,6 +32,7 @@ fn expect_balance(request: Design, plan: Plan, runs: [Run]) {
   groups = runs.group_by(run => run.values)
   expect groups.size * request.fraction == combinations
   expect groups.keys().sorted() == plan.combinations().sorted()
+  expect groups.has(request.factors.map(it => it.values[0]))
   expect groups.all((_, group) => group.size == request.runs_per_combination)
 }
 

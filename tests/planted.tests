@@ -45,6 +45,8 @@ fn signs(request: Design, runs: [Run], effect: [Text]) -> List<Int> {
 fn expect_kept_effects(request: Design, plan: Plan) {
   runs = plan.randomize(1).runs
   expect Set.of(runs.map(run => run.values)).size == runs.size
+  first = request.factors.map(it => it.values[0])
+  expect plan.randomize_starting_with(1, first).runs[0].values == first
 
   var earlier = List<List<Int>>()
   effects = request.factors.map(it => List.filled(1, it.name)) + (request.interactions else [])

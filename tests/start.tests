@@ -78,3 +78,19 @@ test "a fraction can't start with a combination that it leaves out" {
   expect refusal(plan, ["A2", "B2", "C2"])
     == "the plan's fraction doesn't run the combination A2, B2, C2"
 }
+
+// README.md's screening trial.
+fn screening(heat: [Text]) -> Plan {
+  var factors = factors_named("heat steam", "oven") + factors_named("salt yeast water fat", "tray")
+  for edit each_factor in factors { each_factor.values = ["low", "high"] }
+  factors[0].values = heat
+
+  levels = [level("oven", 4), level("tray", 4, "oven")]
+  Plan.new(listing(design(levels, factors, 1), "heat*yeast", fraction: 4))
+}
+
+test "but it can start with settings that are listed first" (seed: Int) {
+  usual: List<Text> = ["high", "low", "low", "low", "low", "low"]
+  expect screening(["low", "high"]).randomize_starting_with(seed, usual) fails :not_in_fraction(_)
+  expect screening(["high", "low"]).randomize_starting_with(seed, usual).runs[0].values == usual
+}
