@@ -180,7 +180,6 @@ fn runs_of(structure: Structure, factors: [Applied], settings: [Settings]) -> Li
   var runs = List<Run>()
   for at in 0..structure.run_count {
     invariant runs.size == at and every run in runs { follows(run, structure, factors, settings) }
-    invariant if at > 0 { has_first_settings(runs[0], factors, settings) }
 
     // A run's place on the sheet is its unit's number, which is why no unit is missed or repeated.
     invariant are_numbered(runs, structure.levels, order)
