@@ -168,7 +168,7 @@ It builds factorials in which every main effect is estimated wholly at its own l
   - **Up to 64 combinations and 256 runs, and for a fraction with up to 64 runs drawn from up to 256 combinations,** the plan is as good as the best regular layout, however you order things. The combinations are counted before the fraction is taken, and the runs include repeats. Finding the plan, or that there's none, takes up to a second or two. The order can still decide which of several equally good layouts you get.
   - Beyond those limits, the search spares the simplest interactions first, but doesn't compare every layout, or count aliases. If the report gives up something that you need, list it, or try the factors in another order.
   - There, a list that barely fits or barely doesn't can make the search fail with `:search_gave_up`, after 10,000 dead ends. That takes under a second with 128 runs, and 17 seconds with 4,096 runs and 60 factors. It never says falsely that there's no layout. To change that limit, write `Plan.new(design, max_dead_ends: n)`.
-  - **Two kinds of design can keep you waiting for minutes,** and both have a list, even an empty one. One has over 10,000 runs or so, and effects that barely fit or barely don't, as when two have just as many combinations as are run. Each dead end costs more with more runs. Five factors and three pairs took 10 seconds to give up on 16,384 runs, and had no answer after eight minutes on 131,072. A lower `max_dead_ends` cuts that short. The other is a fraction of dozens of factors in a million runs or so. To name an entry, either is searched again for each halving of its list.
+  - **We know of two kinds of design that can keep you waiting for minutes.** Both have a list, even an empty one. One has over 10,000 runs or so, and effects that barely fit or barely don't, as when two have just as many combinations as are run. Each dead end costs more with more runs. Five factors and three pairs took 10 seconds to give up on 16,384 runs, and had no answer after eight minutes on 131,072. A lower `max_dead_ends` cuts that short. The other is a fraction of dozens of factors in a million runs or so. To name an entry, either is searched again for each halving of its list.
   - The time for a fraction goes by its runs and factors, and not by what it leaves out. 72 factors in 1,024 runs take under a tenth of a second, and 82 in a million runs take a minute. A fraction has to fit in an Int, so the largest for factors of two values is 2⁶².
   - Error isn't part of that measure. An interaction that's kept at a factor's own level takes its degrees of freedom from the error there, so check `flagged()`.
 - Layouts are regular, which means that they come from modular arithmetic. Some crossed designs only have irregular ones, and fail with `:no_layout`. Two examples are a pair of two-value factors on the cells of a 6 × 6 square, and a Graeco-Latin square of size 10.
@@ -194,6 +194,7 @@ Allow roughly one to five seconds for each GB of that, and up to ten for a fract
 - If names or values are longer than 16 bytes, add three times their length to the 60 and to the 130.
 - For `table()`, double the part that goes by runs, and add 70 bytes a run for each level.
 - Planning a fraction can take up to 1,000 bytes for each combination, and 100 more for each doubling of `fraction`. That's freed before a sheet is made, so it only counts if it's more than the formula, as it is with a few factors of hundreds of values.
+- Each of `plan.strata` takes some 500 bytes more, which only matters where over a dozen levels cross.
 - Dead ends take time of their own, as described above. So do a few large crossed designs, such as six seconds for a Graeco-Latin square of size 512.
 
 ## What's proved and what's tested
