@@ -6,6 +6,7 @@ import random
 import ./designs {
   crowded_design, improvable, random_fraction, random_units, with_random_factor, with_random_list,
 }
+import ./helpers { is_accepted }
 import ./model { count_units, is_inside, larger_kinds, levels_of, matters, members, unit_of }
 
 // A design that has a layout, with as many as four factors.
@@ -15,8 +16,7 @@ fn random_design(seed: Int) -> Design {
     larger = with_random_factor(request, edit rng)
 
     // Whether a refusal is right is tested in reasons.tests.
-    _ = Plan.new(larger) catch _ { continue }
-    if larger.factors.size <= 4 { request = larger }
+    if is_accepted(larger) and larger.factors.size <= 4 { request = larger }
   }
 
   request

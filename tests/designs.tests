@@ -1,8 +1,8 @@
 // Random designs.
 
-import nestrand { Design, Factor, Level, Plan }
+import nestrand { Design, Factor, Level }
 import random
-import ./helpers { factor }
+import ./helpers { factor, is_accepted }
 
 // Up to four levels and 144 runs, nested and crossed in any way, with no factors yet.
 pub fn random_units(edit rng: random.Rng) -> Design {
@@ -60,8 +60,7 @@ pub fn crowded_design(seed: Int, max_runs: Int = 256) -> Design {
       runs_per_combination: request.runs_per_combination / values,
     }
 
-    _ = Plan.new(larger) catch _ { continue }
-    request = larger
+    if is_accepted(larger) { request = larger }
   }
 
   request

@@ -1,7 +1,7 @@
 // On a few observations, a design is refused exactly if trying every assignment finds no layout.
 
 import nestrand { Design, Factor, Level, Plan, Run }
-import ./helpers { design, factor, level }
+import ./helpers { design, factor, is_accepted, level }
 import ./model { count_units, kinds_of_unit, larger_kinds, levels_of, members, unit_of }
 
 // The number of the group that each observation is in. Groups are numbered from 0.
@@ -99,11 +99,6 @@ fn expect_refused_only_if_impossible(levels: [Level], sizes: [Int]) {
     expect is_accepted(design(levels, chosen.map(it => it.0), observations / combinations))
       == has_layout(chosen.map(it => it.1), observations)
   }
-}
-
-fn is_accepted(request: Design) -> Bool {
-  _ = Plan.new(request) catch _ { return false }
-  true
 }
 
 fn each_two_levels(a: Int, b: Int) -> List<Level> { [level("a", a), level("b", b, each("", "a"))] }

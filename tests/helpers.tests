@@ -1,6 +1,6 @@
-// Short ways to write designs.
+// Short ways to write designs, and to read what becomes of them.
 
-import nestrand { Design, Factor, Level, Plan }
+import nestrand { Design, Factor, Level, Plan, Problem }
 
 pub fn level(name: Str, count: Int, within: Str = "") -> Level {
   Level { name, count, within: words(within) }
@@ -64,9 +64,22 @@ pub fn aliases_of(plan: Plan) -> List<Text> {
   effects.map(it => "{it.factors.join("*")}: {it.aliases.map(pair => pair.join("*")).join(" ")}")
 }
 
+// Returns none if the design gets a plan. With no `max_dead_ends`, it gets the package's default.
+pub fn problem_of(request: Design, max_dead_ends: Int? = none) -> Problem? {
+  _ = {
+    if max_dead_ends is some(limit) { Plan.new(request, limit) } else { Plan.new(request) }
+  } catch problem {
+    return problem
+  }
+
+  none
+}
+
+pub fn is_accepted(request: Design) -> Bool { problem_of(request) is none }
+
+// Returns what a design's author is told.
 pub fn refusal_of(request: Design) -> Text {
-  _ = Plan.new(request) catch problem { return "{problem}" }
-  "accepted"
+  if problem_of(request) is some(problem) { "{problem}" } else { "accepted" }
 }
 
 fn words(text: Str) -> List<Text> { text.words().map(word => "{word}") }

@@ -3,7 +3,7 @@
 import nestrand { Design, Factor, Plan }
 import random
 import unicode
-import ./helpers { design, factor, level, refusal_of }
+import ./helpers { design, factor, is_accepted, level, refusal_of }
 
 // Some text, what a reader takes it for, and what a reader sees of it in a table.
 data Piece { text: Text, meant: Text, printed: Text }
@@ -72,8 +72,8 @@ test "two values or names are accepted exactly if each shows, and shows a differ
   var rng = random.new(seed)
   for _ in 0..20 {
     (a, b) = random_pair(edit rng)
-    expect (refusal_of(as_values(a.text, b.text)) == "accepted") == are_clear(a, b)
-    expect (refusal_of(as_names(a.text, b.text)) == "accepted") == are_clear(a, b)
+    expect is_accepted(as_values(a.text, b.text)) == are_clear(a, b)
+    expect is_accepted(as_names(a.text, b.text)) == are_clear(a, b)
   }
 }
 

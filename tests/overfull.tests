@@ -2,7 +2,7 @@
 
 import nestrand { Design, Factor, Plan, Problem }
 import random
-import ./helpers { design, factor, fraction_in_blocks, level }
+import ./helpers { design, factor, fraction_in_blocks, level, problem_of }
 
 test "a pair that's too large to keep is refused in blocks, without a search for it" {
   set_time_limit(120s)
@@ -75,23 +75,18 @@ fn random_overfull(edit rng: random.Rng) -> Design {
   }
 }
 
-fn problem_without_dead_ends(request: Design) -> Problem? {
-  _ = Plan.new(request, max_dead_ends: 0) catch problem { return problem }
-  none
-}
-
 // Only the entries before the one that overfills the fraction may take any searching.
 fn expect_prompt_refusal(request: Design) {
   entries = request.interactions else panic("it has a list")
   for count in 0..=entries.size {
     start = Design { ..request, interactions: copy entries[..count] }
     if not is_overfull(start) {
-      problem = problem_without_dead_ends(start)
+      problem = problem_of(start, max_dead_ends: 0)
       if problem is none { continue }
       if problem is some(:search_gave_up(_)) { return }
     }
 
-    expect problem_without_dead_ends(request)
+    expect problem_of(request, max_dead_ends: 0)
       == if count == 0 {
         Problem.no_fraction(request.fraction)
       } else {

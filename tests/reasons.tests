@@ -1,9 +1,9 @@
 // Random designs are refused only for a reason that's true, and accepted if there's none.
 
-import nestrand { Design, Factor, Plan, Problem, Run }
+import nestrand { Design, Factor, Plan, Run }
 import random
 import ./designs { random_units, with_random_factor }
-import ./helpers { design, level }
+import ./helpers { design, level, problem_of }
 import ./model { Subset, count_units, is_inside, kinds_of_unit, larger_kinds, levels_of }
 
 // Whether every larger unit holds a multiple of the factor's number of values.
@@ -111,11 +111,6 @@ fn spanned(span: Span, added: Formula, prime: Int) -> Span {
   })
 
   sums.sorted()
-}
-
-fn problem_of(request: Design) -> Problem? {
-  _ = Plan.new(request) catch problem { return problem }
-  none
 }
 
 // Judges the package's answer, and returns whether it accepted the design.

@@ -1,29 +1,25 @@
 // Designs that can't be balanced, and what their authors are told.
 
 import nestrand { Design, Factor, Plan }
-import ./helpers { baking, design, factor, level }
-
-fn refusal(request: Design) -> Text {
-  _ = Plan.new(request) catch problem { return "{problem}" }
-  "accepted"
-}
+import ./helpers { baking, design, factor, level, refusal_of }
 
 fn with_factors(factors: [Factor]) -> Design { Design { ..baking(6), factors } }
 
 test "a factor needs its own name, distinct values and a level" {
-  expect refusal(with_factors([factor("oven", 2, "oven")])) == "the name oven is already in use"
-  expect refusal(with_factors([factor("", 2, "oven")])) == "a name is blank"
-  expect refusal(with_factors([factor("heat", each(0, 1), "oven")]))
+  expect refusal_of(with_factors([factor("oven", 2, "oven")])) == "the name oven is already in use"
+  expect refusal_of(with_factors([factor("", 2, "oven")])) == "a name is blank"
+  expect refusal_of(with_factors([factor("heat", each(0, 1), "oven")]))
     == "heat needs at least two values"
-  expect refusal(with_factors([Factor { name: "heat", values: ["a", "a"], applied_to: ["oven"] }]))
-    == "heat has the value a twice"
-  expect refusal(with_factors([factor("heat", 2, "")])) == "heat isn't applied to any level"
-  expect refusal(with_factors([factor("heat", 2, "kiln")]))
+  expect refusal_of(with_factors([
+    Factor { name: "heat", values: ["a", "a"], applied_to: ["oven"] },
+  ])) == "heat has the value a twice"
+  expect refusal_of(with_factors([factor("heat", 2, "")])) == "heat isn't applied to any level"
+  expect refusal_of(with_factors([factor("heat", 2, "kiln")]))
     == "heat is applied to kiln, which isn't a level"
 }
 
 test "every enclosing unit has to be able to take each value equally often" {
-  expect refusal(baking(5))
+  expect refusal_of(baking(5))
     == "heat has 2 values, so the count of oven has to be a multiple of 2, and not 5"
   expect Plan.new(baking(6, 2)) fails :uneven_values("recipe", 3, "tray", 2)
   expect Plan.new(baking(1)) fails :uneven_values("heat", 2, "oven", 1)
@@ -44,7 +40,7 @@ test "factors on the same units have to fit there together" {
     3,
   )
 
-  expect refusal(request)
+  expect refusal_of(request)
     == "the combinations of heat × steam can't be shared evenly among 6 units of oven"
 }
 
@@ -68,7 +64,7 @@ test "the search may meet as many dead ends as the caller allows" {
   expect Plan.new(request, max_dead_ends: 0) fails :search_gave_up(0)
   expect Plan.new(request, max_dead_ends: 3) fails :search_gave_up(3)
   expect Plan.new(request, max_dead_ends: 4) succeeds
-  expect refusal(request) == "accepted"
+  expect refusal_of(request) == "accepted"
 }
 
 test "a square of size 2 has no room for a second factor" {
@@ -79,7 +75,7 @@ test "a square of size 2 has no room for a second factor" {
   )
 
   expect Plan.new(request, max_dead_ends: 0) fails :no_layout(["a", "b"])
-  expect refusal(request) == "no regular layout balances a × b over these crossed units"
+  expect refusal_of(request) == "no regular layout balances a × b over these crossed units"
 }
 
 test "that's seen before the factors on larger units are arranged" {
@@ -96,9 +92,9 @@ test "more combinations than an Int can count are refused" {
 }
 
 test "the stated number of runs has to be what the units give" {
-  expect refusal(baking(6)) == "accepted"
+  expect refusal_of(baking(6)) == "accepted"
 
   stated = each(Int.min_value(), 0, 2, 4, Int.max_value())
-  expect refusal(Design { ..baking(6), runs_per_combination: stated })
+  expect refusal_of(Design { ..baking(6), runs_per_combination: stated })
     == "the units give each combination 3 runs, and not {stated}"
 }

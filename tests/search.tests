@@ -2,7 +2,7 @@
 
 import nestrand { Design, Factor, Level, Plan }
 import random
-import ./helpers { design, factor, level }
+import ./helpers { design, factor, level, problem_of }
 
 // Gives a factor of two values to each of these places.
 fn pairs_at(places: [Str]) -> List<Factor> {
@@ -99,14 +99,10 @@ test "a square that's repeated in blocks meets no more dead ends than it does al
   cells = List.filled_by(sizes.size, at => factor("f{at}", sizes[at], "row column"))
   alone = design([level("row", 8), level("column", 8)], cells, 1)
   var needed = 0
-  while gives_up(alone, needed) { needed += 1 }
+  while problem_of(alone, needed) is some(:search_gave_up(_)) { needed += 1 }
+  expect Plan.new(alone, needed) succeeds
 
   blocks = each(2, 4, 8)
   levels = [level("block", blocks), level("row", 8, each("", "block")), level("column", 8, "block")]
-  expect not gives_up(design(levels, [factor("site", blocks, "block")] + cells, 1), needed)
-}
-
-fn gives_up(request: Design, max_dead_ends: Int) -> Bool {
-  _ = Plan.new(request, max_dead_ends) catch :search_gave_up(_) { return true }
-  false
+  expect Plan.new(design(levels, [factor("site", blocks, "block")] + cells, 1), needed) succeeds
 }

@@ -6,7 +6,9 @@ import nestrand { Design, Factor, Level, Plan }
 import random
 import sha256 { Sha256 }
 import ./designs { crowded_design, improvable }
-import ./helpers { baking, design, factor, fraction_in_blocks, level, listing }
+import ./helpers {
+  baking, design, factor, fraction_in_blocks, is_accepted, level, listing, problem_of,
+}
 
 fn lines(request: Design, seed: Int) -> List<Text> {
   Plan.new(request).randomize(seed).runs.map(run => "{run.units} {run.values.join(" ")}")
@@ -106,8 +108,7 @@ fn pinned_design(number: Int, depth: Int) -> Design {
       request.runs_per_combination / values,
     )
 
-    _ = Plan.new(larger) catch _ { continue }
-    request = larger
+    if is_accepted(larger) { request = larger }
   }
 
   request
@@ -160,10 +161,7 @@ test "so do designs of just over 64 combinations or 256 runs" {
 
 // Of these, the designs that get a plan.
 fn digest_of_accepted(requests: [Design]) -> Text {
-  digest_of(requests.filter(request => {
-    _ = Plan.new(request, max_dead_ends: 100) catch _ { return false }
-    true
-  }))
+  digest_of(requests.filter(request => problem_of(request, max_dead_ends: 100) is none))
 }
 
 test "so do designs with a list" {

@@ -14,7 +14,7 @@ fn baking_trial() -> Plan {
   })
 }
 
-fn refusal(plan: Plan, start: [Text]) -> Text {
+fn start_refusal(plan: Plan, start: [Text]) -> Text {
   _ = plan.randomize_starting_with(2027, start) catch problem { return "{problem}" }
   "accepted"
 }
@@ -52,20 +52,24 @@ test "with no factors, a start with no values gives the usual sheet" (seed: Int)
 
 test "a start needs one value for each factor" {
   plan = baking_trial()
-  expect refusal(plan, []) == "the start needs 2 values, one for each factor, and not 0"
-  expect refusal(plan, ["180"]) == "the start needs 2 values, one for each factor, and not 1"
-  expect refusal(plan, ["180", "rye", "rye"])
+  expect start_refusal(plan, []) == "the start needs 2 values, one for each factor, and not 0"
+  expect start_refusal(plan, ["180"]) == "the start needs 2 values, one for each factor, and not 1"
+  expect start_refusal(plan, ["180", "rye", "rye"])
     == "the start needs 2 values, one for each factor, and not 3"
 
   pots = Plan.new(design([level("pot", 2)], [factor("feed", 2, "pot")], 1))
-  expect refusal(pots, ["180", "rye"]) == "the start needs 1 value, one for each factor, and not 2"
+  expect start_refusal(pots, ["180", "rye"])
+    == "the start needs 1 value, one for each factor, and not 2"
 }
 
 test "the first value that its factor doesn't have is named" {
   plan = baking_trial()
-  expect refusal(plan, ["200", "rye"]) == `the start has "200", which isn't a value of temperature`
-  expect refusal(plan, ["rye", "180"]) == `the start has "rye", which isn't a value of temperature`
-  expect refusal(plan, ["180", "rye "]) == `the start has "rye ", which isn't a value of recipe`
+  expect start_refusal(plan, ["200", "rye"])
+    == `the start has "200", which isn't a value of temperature`
+  expect start_refusal(plan, ["rye", "180"])
+    == `the start has "rye", which isn't a value of temperature`
+  expect start_refusal(plan, ["180", "rye "])
+    == `the start has "rye ", which isn't a value of recipe`
   expect plan.randomize_starting_with(1, ["180", "Rye"]) fails :unknown_value("recipe", "Rye")
 }
 
@@ -74,8 +78,8 @@ test "a fraction can't start with a combination that it leaves out" {
     Plan.new(listing(design([level("pot", 4)], factors_named("A B C", "pot"), 1), "", fraction: 2))
   expect plan.combinations().map(values => values.join(""))
     == ["A1B1C1", "A1B2C2", "A2B1C2", "A2B2C1"]
-  expect refusal(plan, ["A2", "B2", "C1"]) == "accepted"
-  expect refusal(plan, ["A2", "B2", "C2"])
+  expect start_refusal(plan, ["A2", "B2", "C1"]) == "accepted"
+  expect start_refusal(plan, ["A2", "B2", "C2"])
     == "the plan's fraction doesn't run the combination A2, B2, C2"
 }
 

@@ -3,7 +3,7 @@
 import csv
 import nestrand { Design, Factor, Plan, Problem }
 import random
-import ./helpers { design, factor, level }
+import ./helpers { design, factor, level, refusal_of }
 
 fn pots(values: [Text]) -> Design {
   grain = Factor { name: "grain", values, applied_to: ["pot"] }
@@ -11,11 +11,11 @@ fn pots(values: [Text]) -> Design {
 }
 
 test "a blank value is refused" {
-  expect refusal(["rye", each(" ", "", "\u{200b}")]) == "grain has a blank value"
+  expect refusal_of(pots(["rye", each(" ", "", "\u{200b}")])) == "grain has a blank value"
 }
 
 test "so are two that differ only by white space at their ends" {
-  expect refusal(["rye", "rye "])
+  expect refusal_of(pots(["rye", "rye "]))
     == `grain has the values "rye" and "rye ", which differ only by white space at their ends`
 }
 
@@ -52,7 +52,7 @@ test "the reason shows where they differ" {
     ("a\tb", "a\nb", `"a<U+0009>b" and "a<U+000A>b"`),
   )
 
-  expect refusal([first, second]) == "grain has the values {shown}, which look the same"
+  expect refusal_of(pots([first, second])) == "grain has the values {shown}, which look the same"
   expect "{Problem.lookalike_names(first, second)}" == "the names {shown} look the same"
 }
 
@@ -74,16 +74,11 @@ test "values are accepted exactly if each shows a word of its own" (seed: Int) {
   seen = List.filled_by(rng.between(2, 4), _ => pick(words, edit rng))
   values = seen.map(word => "{pick(spaces, edit rng)}{word}{pick(spaces, edit rng)}")
   if seen.has("") or Set.of(seen).size < seen.size {
-    expect refusal(values).starts_with("grain has ")
+    expect refusal_of(pots(values)).starts_with("grain has ")
   } else {
     expect Set.of(Plan.new(pots(values)).randomize(seed).runs.map(run => run.values[0]))
       == Set.of(values)
   }
-}
-
-fn refusal(values: [Text]) -> Text {
-  _ = Plan.new(pots(values)) catch problem { return "{problem}" }
-  "accepted"
 }
 
 test "two names that differ only by white space at their ends are refused too" {
