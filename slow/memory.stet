@@ -27,7 +27,12 @@ fn two_valued(blocks: Int, plots: Int, factor_count: Size, fraction: Int = 1) ->
 }
 
 // Levels of these counts, with factors on their smallest units.
-fn numbered(counts: [Int], is_nested: Bool, factor_count: Size, value_count: Size) -> Design {
+fn on_smallest_units(
+  counts: [Int],
+  is_nested: Bool,
+  factor_count: Size,
+  value_count: Size,
+) -> Design {
   names = List.filled_by(counts.size, at => "level{at}")
   levels = List.filled_by(counts.size, at => Level {
     name: names[at],
@@ -64,11 +69,11 @@ fn trial(number: Int) -> Design {
     3 => two_valued(1, 131_072, 70, fraction: 1 << 53)
     4 => two_valued(16, 16_384, 30, fraction: 1 << 16)
     5 => two_valued(500_000, 4, 1)
-    6 => numbered([2_000_000], false, 0, 2)
-    7 => numbered([2_000_000], false, 1, 2_000_000)
-    8 => numbered([1_000_000], false, 6, 10)
-    9 => numbered([1_024, 1_024], false, 2, 1_024)
-    10 => numbered(List.filled(20, 2), true, 1, 2)
+    6 => on_smallest_units([2_000_000], false, 0, 2)
+    7 => on_smallest_units([2_000_000], false, 1, 2_000_000)
+    8 => on_smallest_units([1_000_000], false, 6, 10)
+    9 => on_smallest_units([1_024, 1_024], false, 2, 1_024)
+    10 => on_smallest_units(List.filled(20, 2), true, 1, 2)
     else => panic("there's no such trial")
   }
 }

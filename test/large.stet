@@ -5,20 +5,11 @@
 import codec
 import nestrand { Design, Factor, Level, Plan }
 import sha256 { Sha256 }
-
-fn numbered(count: Size) -> List<Text> { List.filled_by(count, at => "{at}") }
+import ./designs { numbered_values, one_value_per_oven }
 
 // Sums up three seeds' sheets, where each oven has a value of its own and the last comes first.
 fn digest_with_start(ovens: Size, trays: Int) -> Text {
-  plan = Plan.new(Design {
-    levels: [
-      Level { name: "oven", count: ovens },
-      Level { name: "tray", count: trays, within: ["oven"] },
-    ],
-    factors: [Factor { name: "heat", values: numbered(ovens), applied_to: ["oven"] }],
-    runs_per_combination: trays,
-  })
-
+  plan = Plan.new(one_value_per_oven(ovens, trays))
   var hash = Sha256.new()
   for seed in 1..=3 {
     hash.add(plan.randomize_starting_with(seed, ["{ovens - 1}"]).csv())
@@ -35,8 +26,8 @@ fn main() {
       Level { name: "tray", count: 100, within: ["oven"] },
     ],
     factors: [
-      Factor { name: "heat", values: numbered(5), applied_to: ["oven"] },
-      Factor { name: "recipe", values: numbered(100), applied_to: ["tray"] },
+      Factor { name: "heat", values: numbered_values(5), applied_to: ["oven"] },
+      Factor { name: "recipe", values: numbered_values(100), applied_to: ["tray"] },
     ],
     runs_per_combination: 4_000,
   })

@@ -2,6 +2,7 @@
 // Comparing the two gives the same verdict on a slow machine as on a fast one.
 
 import nestrand { Design, Factor, Level, Plan }
+import ./designs { numbered_values, structures }
 
 const run_count = 32_768
 const max_ratio = 20
@@ -13,7 +14,7 @@ fn filled(levels: [Level], values: Size) -> Design {
   while runs > 1 {
     factors.push(Factor {
       name: "f{factors.size}",
-      values: List.filled_by(values, at => "{at}"),
+      values: numbered_values(values),
       applied_to: levels.map(level => level.name),
     })
 
@@ -21,17 +22,6 @@ fn filled(levels: [Level], values: Size) -> Design {
   }
 
   Design { levels, factors, runs_per_combination: 1 }
-}
-
-// Every way that three levels with these counts can nest or cross.
-fn structures(a: Int, b: Int, c: Int) -> List<List<Level>> {
-  around_b: List<List<Text>> = [[], ["a"]]
-  around_c: List<List<Text>> = [[], ["a"], ["b"], ["a", "b"]]
-  around_b.flat_map(b_within => around_c.map(c_within => [
-    Level { name: "a", count: a },
-    Level { name: "b", count: b, within: b_within },
-    Level { name: "c", count: c, within: c_within },
-  ]))
 }
 
 fn time_to_write() -> Duration {

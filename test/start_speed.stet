@@ -4,13 +4,13 @@
 
 import nestrand { Design, Factor, Level, Plan }
 import unix { Process }
+import ./designs { numbered_values, one_value_per_oven, structures }
 
 const pot_count = 65_536
 const max_ratio = 3
 const tries = 3
 
-// Each pot gets a combination of its own.
-fn pots(factor_count: Size, value_count: Size) -> Design {
+fn one_combination_per_pot(factor_count: Size, value_count: Size) -> Design {
   values = List.filled_by(value_count, at => "{at + 1}")
   Design {
     levels: [Level { name: "pot", count: pot_count }],
@@ -23,34 +23,8 @@ fn pots(factor_count: Size, value_count: Size) -> Design {
   }
 }
 
-// Each oven gets a value of its own.
-fn ovens(count: Size, trays: Int) -> Design {
-  Design {
-    levels: [Level { name: "oven", count }, Level { name: "tray", count: trays, within: ["oven"] }],
-    factors: [
-      Factor { name: "heat", values: List.filled_by(count, at => "{at}"), applied_to: ["oven"] },
-    ],
-    runs_per_combination: trays,
-  }
-}
-
-// Every way that three levels with these counts can nest or cross.
-fn structures(a: Int, b: Int, c: Int) -> List<List<Level>> {
-  around_b: List<List<Text>> = [[], ["a"]]
-  around_c: List<List<Text>> = [[], ["a"], ["b"], ["a", "b"]]
-  around_b.flat_map(b_within => around_c.map(c_within => [
-    Level { name: "a", count: a },
-    Level { name: "b", count: b, within: b_within },
-    Level { name: "c", count: c, within: c_within },
-  ]))
-}
-
 fn factor_on(level: Level) -> Factor {
-  Factor {
-    name: "on {level.name}",
-    values: List.filled_by(level.count, at => "{at}"),
-    applied_to: [level.name],
-  }
+  Factor { name: "on {level.name}", values: numbered_values(level.count), applied_to: [level.name] }
 }
 
 // A level of 1,024 comes first, second or last, and has a factor of that many values. Either of the
@@ -80,11 +54,11 @@ fn time_used() -> Duration {
 
 fn main() -> u8 {
   requests = [
-    pots(16, 2),
-    pots(1, pot_count),
-    ovens(4_096, 488),
-    ovens(1_024, 100),
-    ovens(65_536, 30),
+    one_combination_per_pot(16, 2),
+    one_combination_per_pot(1, pot_count),
+    one_value_per_oven(4_096, 488),
+    one_value_per_oven(1_024, 100),
+    one_value_per_oven(65_536, 30),
   ]
   var status: u8 = 0
   for request in requests + every_placement() {

@@ -1,23 +1,18 @@
 // A design with a list may run only a fraction of its combinations.
 
-import nestrand { Design, Factor, Plan, Problem, Verdict }
-import ./helpers { aliases_of, design, factor, factors_named, level, listing, refusal_of, summary }
+import nestrand { Design, Plan, Problem, Verdict }
+import ./helpers {
+  aliases_of, design, factor, factors_named, level, listing, numbered_factors, on_pots, refusal_of,
+  summary,
+}
 import ./model
-
-fn pots(count: Int, names: Str, runs: Int = 1) -> Design {
-  design([level("pot", count)], factors_named(names, "pot"), runs)
-}
-
-fn numbered(count: Size, applied_to: Str) -> List<Factor> {
-  List.filled_by(count, at => factor("f{at}", 2, applied_to))
-}
 
 fn is_short_of_error(plan: Plan) -> Bool {
   plan.replication.all(it => it.verdict == Verdict.no_error_df)
 }
 
 test "half of five factors' combinations are the even ones or the odd ones" {
-  plan = Plan.new(listing(pots(16, "A B C D E"), "", fraction: 2))
+  plan = Plan.new(listing(on_pots(16, "A B C D E"), "", fraction: 2))
   run = plan.randomize(each(1, 2, 3)).runs.map(it => it.values)
   expect Set.of(run).size == 16 and run.sorted() == plan.combinations()
   expect Set.of(run.map(values => values.count(value => value.ends_with("2")) % 2)).size == 1
@@ -27,7 +22,7 @@ test "half of five factors' combinations are the even ones or the odd ones" {
 
 test "they can keep all ten pairs, which leave no error" {
   pairs = "A*B A*C A*D A*E B*C B*D B*E C*D C*E D*E"
-  plan = Plan.new(listing(pots(16, "A B C D E"), pairs, fraction: 2))
+  plan = Plan.new(listing(on_pots(16, "A B C D E"), pairs, fraction: 2))
   expect plan.strata[0].effects.size == 15 and is_short_of_error(plan)
 }
 
@@ -72,9 +67,9 @@ test "factors of three values can be fractioned in blocks" {
 test "eight factors get the textbook's fractions of least aberration" {
   set_time_limit(120s)
   names = "A B C D E F G H"
-  expect constant_df(listing(pots(16, names), "", 16)) == [0, 0, 0, 0, 14, 0, 0, 0, 1]
-  expect constant_df(listing(pots(32, names), "", 8)) == [0, 0, 0, 0, 3, 4, 0, 0, 0]
-  expect constant_df(listing(pots(64, names), "", 4)) == [0, 0, 0, 0, 0, 2, 1, 0, 0]
+  expect constant_df(listing(on_pots(16, names), "", 16)) == [0, 0, 0, 0, 14, 0, 0, 0, 1]
+  expect constant_df(listing(on_pots(32, names), "", 8)) == [0, 0, 0, 0, 3, 4, 0, 0, 0]
+  expect constant_df(listing(on_pots(64, names), "", 4)) == [0, 0, 0, 0, 0, 2, 1, 0, 0]
 }
 
 fn small_ovens(entries: Str) -> Design {
@@ -116,7 +111,11 @@ test "an alias may share just a part of an effect" {
 
 fn saturated(digits: Int) -> Design {
   count = (1 << digits) - 1
-  listing(design([level("pot", count + 1)], numbered(count, "pot"), 1), "", 1 << (count - digits))
+  listing(
+    design([level("pot", count + 1)], numbered_factors(count, "pot"), 1),
+    "",
+    1 << (count - digits),
+  )
 }
 
 test "every comparison can go to a factor, however many combinations that leaves out" {
@@ -130,18 +129,18 @@ test "every comparison can go to a factor, however many combinations that leaves
 test "main effects have no aliases while there are two runs for each factor" {
   set_time_limit(120s)
   (digits, count) = each((5, 9), (5, 16), (6, 12), (6, 18), (6, 32), (7, 30), (7, 64))
-  request = design([level("pot", 1 << digits)], numbered(count, "pot"), 1)
+  request = design([level("pot", 1 << digits)], numbered_factors(count, "pot"), 1)
   expect aliases_of(Plan.new(listing(request, "", 1 << (count - digits)))).is_empty()
 }
 
 test "a large half fraction gives up only the interaction of all its factors" {
-  plan = Plan.new(listing(design([level("pot", 512)], numbered(10, "pot"), 1), "", 2))
+  plan = Plan.new(listing(design([level("pot", 512)], numbered_factors(10, "pot"), 1), "", 2))
   expect Set.of(plan.combinations().map(values => values.count(it => it.ends_with("2")) % 2)).size
     == 1
 }
 
 test "there may be more combinations than an Int can count" {
-  request = design([level("pot", 128)], numbered(69, "pot"), 1)
+  request = design([level("pot", 128)], numbered_factors(69, "pot"), 1)
   expect Plan.new(listing(request, "f0*f1", fraction: 1 << 62)).combinations().size == 128
   expect Plan.new(listing(request, "", fraction: 2)) fails :uneven_runs(2, 128)
 
@@ -152,12 +151,12 @@ test "there may be more combinations than an Int can count" {
 }
 
 test "without a fraction, every combination is run" {
-  expect Plan.new(pots(8, "A B", runs: 2)).combinations()
+  expect Plan.new(on_pots(8, "A B", runs: 2)).combinations()
     == [["A1", "B1"], ["A1", "B2"], ["A2", "B1"], ["A2", "B2"]]
 }
 
 test "a fraction has to fit the combinations and the units" {
-  eight = pots(8, "A B C D")
+  eight = on_pots(8, "A B C D")
   expect refusal_of(listing(eight, "", 2)) == "accepted"
   expect refusal_of(listing(eight, "", 0)) == "the fraction has to be at least 1, and not 0"
   expect Plan.new(Design {
@@ -171,13 +170,13 @@ test "a fraction has to fit the combinations and the units" {
   expect Plan.new(listing(eight, "", 1)) fails :uneven_combinations(_, "pot", 8)
   expect refusal_of(Design { ..eight, fraction: 2 })
     == "a fraction of 2 needs a list of the interactions that matter, which may be empty"
-  expect Plan.new(listing(pots(8, "A B C D", runs: 2), "", 2)) fails :wrong_run_count(2, 1)
-  expect refusal_of(listing(pots(12, "A B C D"), "", 2))
+  expect Plan.new(listing(on_pots(8, "A B C D", runs: 2), "", 2)) fails :wrong_run_count(2, 1)
+  expect refusal_of(listing(on_pots(12, "A B C D"), "", 2))
     == "one in 2 of the combinations can't be shared evenly among 12 runs"
 }
 
 test "its list and its names are checked as any others are" {
-  eight = pots(8, "A B C D")
+  eight = on_pots(8, "A B C D")
   expect Plan.new(listing(eight, "A", 2)) fails :too_few_factors(["A"])
   expect Plan.new(listing(eight, "A*A", 2)) fails :repeated_factor(_, "A")
   expect Plan.new(listing(eight, "A*Z", 2)) fails :unknown_factor(_, "Z")
@@ -189,14 +188,14 @@ test "its list and its names are checked as any others are" {
 
 test "a fraction that's too small for the main effects is refused, and no entry is blamed" {
   entries = each("", "A*B")
-  expect refusal_of(listing(pots(4, "A B C D"), entries, 4))
+  expect refusal_of(listing(on_pots(4, "A B C D"), entries, 4))
     == "no regular layout of one in 4 of the combinations keeps every main effect"
-  expect Plan.new(listing(pots(4, "A B", runs: 4), entries, 4)) fails :no_fraction(4)
+  expect Plan.new(listing(on_pots(4, "A B", runs: 4), entries, 4)) fails :no_fraction(4)
 }
 
 test "that's seen without trying every way to crowd the ovens" {
   levels = [level("oven", 16), level("tray", 8, "oven")]
-  factors = numbered(16, "oven") + factors_named("A B C", "tray")
+  factors = numbered_factors(16, "oven") + factors_named("A B C", "tray")
   expect Plan.new(
     listing(design(levels, factors, 1), "", 1 << 12),
     max_dead_ends: 0,

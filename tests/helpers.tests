@@ -33,6 +33,21 @@ pub fn factors_named(names: Str, applied_to: Str, values: Size = 2) -> List<Fact
   words(names).map(name => factor(name, values, applied_to))
 }
 
+// Factors of two values, called f0, f1 and so on.
+pub fn numbered_factors(count: Size, applied_to: Str) -> List<Factor> {
+  List.filled_by(count, at => factor("f{at}", 2, applied_to))
+}
+
+// One level of pots, with a factor of two values for each of the names.
+pub fn on_pots(count: Int, names: Str, runs: Int = 1) -> Design {
+  design([level("pot", count)], factors_named(names, "pot"), runs)
+}
+
+// Plots within blocks.
+pub fn in_blocks(blocks: Int, plots: Int, factors: [Factor], runs: Int = 1) -> Design {
+  design([level("block", blocks), level("plot", plots, "block")], factors, runs)
+}
+
 // Adds a list of interactions, which is written as in "A*B A*C".
 pub fn listing(request: Design, entries: Str, fraction: Int = 1) -> Design {
   interactions = words(entries).map(entry => words(entry.replace("*", " ")))
@@ -46,8 +61,7 @@ pub fn fraction_in_blocks(blocks: Int, plots: Int, sizes: [Size], entries: Str) 
   var combinations = 1
   for size in sizes { combinations *= size }
 
-  levels = [level("block", blocks), level("plot", plots, "block")]
-  listing(design(levels, factors, 1), entries, combinations / (blocks * plots))
+  listing(in_blocks(blocks, plots, factors), entries, combinations / (blocks * plots))
 }
 
 // Writes each stratum as in "tray: recipe 2, error 6 (2 pooled)".

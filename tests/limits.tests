@@ -1,23 +1,21 @@
 // A design that's too large to run gets no plan.
 
 import nestrand { Design, Plan, Problem }
-import ./helpers { design, factor, level }
+import ./helpers { design, level, on_pots }
 
-fn pots(count: Int) -> Design {
-  design([level("pot", count)], [factor("seed", 2, "pot")], count / 2)
-}
+fn with_runs(count: Int) -> Design { on_pots(count, "seed", runs: count / 2) }
 
 test "a design may have 2,000,000 runs, and no more" {
-  expect Plan.new(pots(2_000_000)).run_count == 2_000_000
-  expect Plan.new(pots(each(2_000_002, 1 << 40))) fails :over_max_runs(2_000_000)
+  expect Plan.new(with_runs(2_000_000)).run_count == 2_000_000
+  expect Plan.new(with_runs(each(2_000_002, 1 << 40))) fails :over_max_runs(2_000_000)
 }
 
 test "the caller may raise or lower that" {
-  expect Plan.new(pots(2_000_002), max_runs: 2_000_002).run_count == 2_000_002
-  expect Plan.new(pots(12), max_runs: 12).run_count == 12
+  expect Plan.new(with_runs(2_000_002), max_runs: 2_000_002).run_count == 2_000_002
+  expect Plan.new(with_runs(12), max_runs: 12).run_count == 12
 
   limit = each(11, 0, -1, Int.min_value())
-  expect Plan.new(pots(12), max_runs: limit) fails Problem.over_max_runs(limit)
+  expect Plan.new(with_runs(12), max_runs: limit) fails Problem.over_max_runs(limit)
 }
 
 test "the reason gives the limit" {

@@ -1,11 +1,11 @@
 // A design may list the interactions that matter.
 
 import nestrand { Design, Plan, Verdict }
-import ./helpers { baking, design, factors_named, level, listing, refusal_of, summary }
-
-fn in_blocks() -> Design {
-  design([level("block", 4), level("plot", 4, "block")], factors_named("A B C D", "plot"), 1)
+import ./helpers {
+  baking, design, factors_named, in_blocks, level, listing, on_pots, refusal_of, summary,
 }
+
+fn blocks_of_four() -> Design { in_blocks(4, 4, factors_named("A B C D", "plot")) }
 
 fn expect_same_sheets(request: Design, entries: Str) {
   (plain, listed) = (Plan.new(request), Plan.new(listing(request, entries)))
@@ -25,27 +25,27 @@ test "pooled error counts, but one unit per value is flagged as ever" {
 }
 
 test "with no list, nothing is pooled" {
-  plan = Plan.new(in_blocks())
+  plan = Plan.new(blocks_of_four())
   expect plan.strata.all(it => it.pooled_df == 0) and plan.flagged().size == 4
 }
 
 test "a list that the usual layout keeps doesn't change the sheets" {
   expect_same_sheets(baking(4), each("", "recipe*heat"))
-  expect_same_sheets(in_blocks(), "A*B")
+  expect_same_sheets(blocks_of_four(), "A*B")
 }
 
 test "an entry lists the interactions within it, in any order and however often" {
-  pots = design([level("pot", 16)], factors_named("A B C D", "pot"), 1)
+  pots = on_pots(16, "A B C D")
   expect summary(Plan.new(listing(pots, each("A*B*C", "C*A*B", "B*A C*B*A A*B*C A*B"))))
     == ["pot: A 1, B 1, C 1, D 1, A*B 1, A*C 1, B*C 1, A*B*C 1, error 7 (7 pooled)"]
 }
 
 test "an entry needs two or more factors, each once" {
-  expect refusal_of(listing(in_blocks(), "A*B A"))
+  expect refusal_of(listing(blocks_of_four(), "A*B A"))
     == `the interaction "A" needs at least two factors`
-  expect Plan.new(listing(in_blocks(), "*")) fails :too_few_factors([])
-  expect refusal_of(listing(in_blocks(), "A*B*A")) == "the interaction A × B × A has A twice"
-  expect refusal_of(listing(in_blocks(), "A*plot"))
+  expect Plan.new(listing(blocks_of_four(), "*")) fails :too_few_factors([])
+  expect refusal_of(listing(blocks_of_four(), "A*B*A")) == "the interaction A × B × A has A twice"
+  expect refusal_of(listing(blocks_of_four(), "A*plot"))
     == "the interaction A × plot has plot, which isn't a factor"
 }
 
@@ -73,9 +73,9 @@ test "the report says how much of each error is pooled" {
 }
 
 test "a listed interaction is no longer lost to blocks" {
-  expect Plan.new(in_blocks()).strata[0].effects.any(it => it.factors == ["A", "D"])
+  expect Plan.new(blocks_of_four()).strata[0].effects.any(it => it.factors == ["A", "D"])
 
-  plan = Plan.new(listing(in_blocks(), "D*A"))
+  plan = Plan.new(listing(blocks_of_four(), "D*A"))
   expect summary(plan)
     == ["block: error 3 (3 pooled)", "plot: A 1, B 1, C 1, D 1, A*D 1, error 7 (7 pooled)"]
   expect plan.flagged().is_empty()
@@ -83,10 +83,12 @@ test "a listed interaction is no longer lost to blocks" {
 
 test "a refusal names the first entry that can't be kept with those before it" {
   five = "A*B A*C A*D B*C B*D"
-  expect Plan.new(listing(in_blocks(), five)).strata[1].error_df == 3
-  expect Plan.new(listing(in_blocks(), "{five} C*D")) fails :cannot_keep(["C", "D"])
-  expect Plan.new(listing(in_blocks(), "{five} A*B D*C A*B*C*D")) fails :cannot_keep(["D", "C"])
-  expect refusal_of(listing(in_blocks(), "A*B*C"))
+  expect Plan.new(listing(blocks_of_four(), five)).strata[1].error_df == 3
+  expect Plan.new(listing(blocks_of_four(), "{five} C*D")) fails :cannot_keep(["C", "D"])
+  expect Plan.new(listing(blocks_of_four(), "{five} A*B D*C A*B*C*D")) fails :cannot_keep([
+    "D", "C",
+  ])
+  expect refusal_of(listing(blocks_of_four(), "A*B*C"))
     == "no regular layout keeps A × B × C along with the main effects and the interactions before it"
 }
 
@@ -96,8 +98,7 @@ test "if main effects alone can't be kept, no entry is blamed" {
 }
 
 fn in_many_blocks(plots: Int) -> Design {
-  levels = [level("block", 512 / plots), level("plot", plots, "block")]
-  design(levels, factors_named("A B C D E F G H I", "plot"), 1)
+  in_blocks(512 / plots, plots, factors_named("A B C D E F G H I", "plot"))
 }
 
 test "a large design keeps its list too" {

@@ -3,7 +3,7 @@
 import nestrand { Design, Factor, Plan, Problem }
 import random
 import ./designs { crowded_design, random_fraction, with_random_list }
-import ./helpers { design, factor, level }
+import ./helpers { design, factor, in_blocks, level, numbered_factors }
 import ./model
 import ./regular { Loss, least_loss, least_score }
 
@@ -12,9 +12,7 @@ fn listed(names: Str, applied_to: Str) -> List<Factor> {
   names.words().map(name => factor(name, if name == "D" { 4 } else { 2 }, applied_to))
 }
 
-fn in_blocks(names: Str) -> Design {
-  design([level("block", 4), level("plot", 8, "block")], listed(names, "plot"), 1)
-}
+fn blocks_of_eight(names: Str) -> Design { in_blocks(4, 8, listed(names, "plot")) }
 
 fn confounded(request: Design) -> List<Text> {
   Plan.new(request).strata.flat_map(stratum => {
@@ -24,9 +22,9 @@ fn confounded(request: Design) -> List<Text> {
 }
 
 test "four blocks of eight keep every two-factor interaction" {
-  expect confounded(in_blocks("A B C D"))
+  expect confounded(blocks_of_eight("A B C D"))
     == ["block: A × B × D 1", "block: A × C × D 1", "block: B × C × D 1"]
-  expect confounded(in_blocks("D A B C"))
+  expect confounded(blocks_of_eight("D A B C"))
     == ["block: D × A × B 1", "block: D × A × C 1", "block: D × B × C 1"]
 }
 
@@ -42,8 +40,7 @@ test "so do rows and columns" {
 }
 
 test "six factors in four blocks of 16 keep every three-factor interaction" {
-  factors = List.filled_by(6, at => factor("f{at}", 2, "plot"))
-  plan = Plan.new(design([level("block", 4), level("plot", 16, "block")], factors, 1))
+  plan = Plan.new(in_blocks(4, 16, numbered_factors(6, "plot")))
   expect plan.strata[0].effects.map(it => (it.factors.size, it.df)) == [(4, 1), (4, 1), (4, 1)]
   expect plan.strata[1].effects.all(it => not it.is_confounded)
 }
@@ -55,8 +52,8 @@ test "what's given up goes to ovens, and not to days, if it can" {
 }
 
 test "looking for a better layout uses up no dead ends" {
-  expect Plan.new(in_blocks("A B C D"), max_dead_ends: 0).strata
-    == Plan.new(in_blocks("A B C D")).strata
+  expect Plan.new(blocks_of_eight("A B C D"), max_dead_ends: 0).strata
+    == Plan.new(blocks_of_eight("A B C D")).strata
 }
 
 fn expect_least_loss(request: Design, seed: Int) {
@@ -81,8 +78,7 @@ test "that holds up to 256 runs" {
 
 test "and at the limit of 64 combinations and 256 runs" {
   set_time_limit(120s)
-  factors = List.filled_by(6, at => factor("f{at}", 2, "plot"))
-  expect_least_loss(design([level("block", 16), level("plot", 16, "block")], factors, 4), 0)
+  expect_least_loss(in_blocks(16, 16, numbered_factors(6, "plot"), runs: 4), 0)
 }
 
 // The plan is the best that keeps the list, or else the refusal blames the right entry.

@@ -1,7 +1,7 @@
 // A sheet may be asked to start with a combination.
 
 import nestrand { Design, Factor, Plan }
-import ./helpers { baking, design, factor, factors_named, level, listing }
+import ./helpers { baking, design, factors_named, level, listing, on_pots }
 
 // README.md's trial.
 fn baking_trial() -> Plan {
@@ -57,7 +57,7 @@ test "a start needs one value for each factor" {
   expect start_refusal(plan, ["180", "rye", "rye"])
     == "the start needs 2 values, one for each factor, and not 3"
 
-  pots = Plan.new(design([level("pot", 2)], [factor("feed", 2, "pot")], 1))
+  pots = Plan.new(on_pots(2, "feed"))
   expect start_refusal(pots, ["180", "rye"])
     == "the start needs 1 value, one for each factor, and not 2"
 }
@@ -74,8 +74,7 @@ test "the first value that its factor doesn't have is named" {
 }
 
 test "a fraction can't start with a combination that it leaves out" {
-  plan =
-    Plan.new(listing(design([level("pot", 4)], factors_named("A B C", "pot"), 1), "", fraction: 2))
+  plan = Plan.new(listing(on_pots(4, "A B C"), "", fraction: 2))
   expect plan.combinations().map(values => values.join(""))
     == ["A1B1C1", "A1B2C2", "A2B1C2", "A2B2C1"]
   expect start_refusal(plan, ["A2", "B2", "C1"]) == "accepted"

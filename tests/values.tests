@@ -5,29 +5,29 @@ import nestrand { Design, Factor, Plan, Problem }
 import random
 import ./helpers { design, factor, level, refusal_of }
 
-fn pots(values: [Text]) -> Design {
+fn with_values(values: [Text]) -> Design {
   grain = Factor { name: "grain", values, applied_to: ["pot"] }
   design([level("pot", 2 * values.size)], [grain], 2)
 }
 
 test "a blank value is refused" {
-  expect refusal_of(pots(["rye", each(" ", "", "\u{200b}")])) == "grain has a blank value"
+  expect refusal_of(with_values(["rye", each(" ", "", "\u{200b}")])) == "grain has a blank value"
 }
 
 test "so are two that differ only by white space at their ends" {
-  expect refusal_of(pots(["rye", "rye "]))
+  expect refusal_of(with_values(["rye", "rye "]))
     == `grain has the values "rye" and "rye ", which differ only by white space at their ends`
 }
 
 test "other values are written exactly as they're given" {
   values: List<Text> = each(["rye", "Rye"], ["rye ", "spelt"])
-  runs = Plan.new(pots(values)).randomize(1).runs
+  runs = Plan.new(with_values(values)).randomize(1).runs
   expect runs.map(run => run.values[0]).sorted() == (values + values).sorted()
 }
 
 test "a value or a name with nothing to see is blank" {
   unseen = each("\u{200e}", "\u{200f}", "\u{61c}", "\u{ad}", "\u{202a}\u{202c}")
-  expect Plan.new(pots(["a", unseen])) fails :blank_value("grain")
+  expect Plan.new(with_values(["a", unseen])) fails :blank_value("grain")
   expect Plan.new(design([level("pot", 4)], [factor(unseen, 2, "pot")], 2)) fails :blank_name
 }
 
@@ -40,7 +40,11 @@ test "two values that look the same are refused" {
     ("a\tb", "a\nb"),
   )
 
-  expect Plan.new(pots([first, second])) fails Problem.lookalike_values("grain", first, second)
+  expect Plan.new(with_values([first, second])) fails Problem.lookalike_values(
+    "grain",
+    first,
+    second,
+  )
 }
 
 test "the reason shows where they differ" {
@@ -52,7 +56,8 @@ test "the reason shows where they differ" {
     ("a\tb", "a\nb", `"a<U+0009>b" and "a<U+000A>b"`),
   )
 
-  expect refusal_of(pots([first, second])) == "grain has the values {shown}, which look the same"
+  expect refusal_of(with_values([first, second]))
+    == "grain has the values {shown}, which look the same"
   expect "{Problem.lookalike_names(first, second)}" == "the names {shown} look the same"
 }
 
@@ -60,7 +65,7 @@ test "two that merely resemble each other are accepted, and are exact in the CSV
   (first, second) =
     each(("rye", "Rye"), ("rye", "r ye"), ("m2", "m²"), ("a", "\u{430}"), ("rye\u{200e}", "spelt"))
 
-  rows = csv.rows(Plan.new(pots([first, second])).randomize(1).csv(), ',')
+  rows = csv.rows(Plan.new(with_values([first, second])).randomize(1).csv(), ',')
   expect Set.of(rows[1..].map(row => row[2])) == Set.of(["{first}", "{second}"])
 }
 
@@ -74,9 +79,9 @@ test "values are accepted exactly if each shows a word of its own" (seed: Int) {
   seen = List.filled_by(rng.between(2, 4), _ => pick(words, edit rng))
   values = seen.map(word => "{pick(spaces, edit rng)}{word}{pick(spaces, edit rng)}")
   if seen.has("") or Set.of(seen).size < seen.size {
-    expect refusal_of(pots(values)).starts_with("grain has ")
+    expect refusal_of(with_values(values)).starts_with("grain has ")
   } else {
-    expect Set.of(Plan.new(pots(values)).randomize(seed).runs.map(run => run.values[0]))
+    expect Set.of(Plan.new(with_values(values)).randomize(seed).runs.map(run => run.values[0]))
       == Set.of(values)
   }
 }
