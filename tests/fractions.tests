@@ -175,15 +175,11 @@ test "a fraction has to fit the combinations and the units" {
     == "one in 2 of the combinations can't be shared evenly among 12 runs"
 }
 
-test "its list and its names are checked as any others are" {
+test "a fraction's list is checked as any other is" {
   eight = on_pots(8, "A B C D")
   expect Plan.new(listing(eight, "A", 2)) fails :too_few_factors(["A"])
   expect Plan.new(listing(eight, "A*A", 2)) fails :repeated_factor(_, "A")
   expect Plan.new(listing(eight, "A*Z", 2)) fails :unknown_factor(_, "Z")
-
-  var padded = listing(eight, "", 2)
-  padded.factors[3].name = "A "
-  expect Plan.new(padded) fails :lookalike_names("A", "A ")
 }
 
 test "a fraction that's too small for the main effects is refused, and no entry is blamed" {

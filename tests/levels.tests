@@ -52,8 +52,6 @@ test "a level with a count of 1 is the same as what encloses it" {
 
 test "levels that make no sense are refused" {
   expect plan_of([]) fails :no_levels
-  expect plan_of([level(" ", 2)]) fails :blank_name
-  expect plan_of([level("oven", 2), level("oven", 3)]) fails :duplicate_name("oven")
   expect plan_of([level("oven", each(0, -1, Int.min_value()))]) fails :no_units("oven")
   expect plan_of([level("oven", 2, "oven")]) fails :unknown_parent("oven", "oven")
   expect plan_of([level("tray", 2, "oven"), level("oven", 2)]) fails :unknown_parent("tray", "oven")

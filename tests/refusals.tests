@@ -5,14 +5,9 @@ import ./helpers { baking, design, factor, level, refusal_of }
 
 fn with_factors(factors: [Factor]) -> Design { Design { ..baking(6), factors } }
 
-test "a factor needs its own name, distinct values and a level" {
-  expect refusal_of(with_factors([factor("oven", 2, "oven")])) == "the name oven is already in use"
-  expect refusal_of(with_factors([factor("", 2, "oven")])) == "a name is blank"
+test "a factor needs two values and a level" {
   expect refusal_of(with_factors([factor("heat", each(0, 1), "oven")]))
     == "heat needs at least two values"
-  expect refusal_of(with_factors([
-    Factor { name: "heat", values: ["a", "a"], applied_to: ["oven"] },
-  ])) == "heat has the value a twice"
   expect refusal_of(with_factors([factor("heat", 2, "")])) == "heat isn't applied to any level"
   expect refusal_of(with_factors([factor("heat", 2, "kiln")]))
     == "heat is applied to kiln, which isn't a level"

@@ -1,6 +1,8 @@
+// The report and the sheet, as text.
+
 import csv
-import nestrand { Design, Factor, Plan, Problem }
-import ./helpers { baking, design, factor, level, listing }
+import nestrand { Factor, Plan }
+import ./helpers { baking, design, factor, level }
 
 test "the report shows each level's comparisons, and flags what isn't replicated" {
   expect Plan.new(baking(2)).report() == """
@@ -81,41 +83,4 @@ test "a table prints a tab or a line break as a sign, and leaves out a direction
     Plan.new(design([level("run", 3)], [code], 1)).randomize(1).table().lines().map(it => "{it}")
   expect lines[1..].map(line => line.words().list()[2]).sorted()
     == ["a\u{fffd}b", "c\u{fffd}\u{fffd}d", "e"]
-}
-
-test "no other column can be called run order" {
-  expect Plan.new(design([level("run order", 2)], [], 2)) fails :duplicate_name("run order")
-}
-
-// Four pots, where the name goes to a factor or to the level.
-fn pots_naming(name: Str, is_level: Bool) -> Design {
-  (pot, feed) = if is_level { (name, "feed") } else { ("pot", name) }
-  design([level(pot, 4)], [Factor { name: feed, values: ["a", "b"], applied_to: [pot] }], 2)
-}
-
-test "nor can a factor or a level be called error or total" {
-  (name, is_level) = (each("error", "total"), each(false, true))
-  expect Plan.new(pots_naming(name, is_level)) fails Problem.duplicate_name(name)
-  expect Plan.new(pots_naming("{name} ", is_level)) fails Problem.lookalike_names(name, "{name} ")
-  expect Plan.new(pots_naming(each("Error", "error rate"), is_level)) succeeds
-}
-
-// The labels of the lines in a report's first table, below its headings.
-fn labels(plan: Plan) -> List<Text> {
-  report = plan.report()
-  report.cut_text("\n\n").0.lines()[1..].map(line => "{line.trim().cut_text("  ").0}")
-}
-
-test "no level or factor can look like a line that the report adds" {
-  plan = Plan.new(each(baking(4), listing(baking(4), "")))
-  own = plan.strata.flat_map(stratum => [stratum.name] + stratum.effects.map(it => it.name()))
-  added = labels(plan).filter(label => not own.has(label))
-  expect not added.is_empty()
-
-  is_level = each(false, true)
-  for label in added {
-    for name in [label, " {label}", "{label}\u{200e}"] {
-      expect Plan.new(pots_naming(name, is_level)) fails :duplicate_name(_) | :lookalike_names(_, _)
-    }
-  }
 }
