@@ -49,38 +49,6 @@ test "the refusal names the largest units that are too few" {
   expect Plan.new(request) fails :uneven_combinations(["heat", "steam"], "oven", 6)
 }
 
-test "the search may meet as many dead ends as the caller allows" {
-  request = design(
-    [level("row", 32), level("column", 32)],
-    [factor("a", 32, "row column"), factor("b", 32, "row column")],
-    1,
-  )
-
-  expect Plan.new(request, max_dead_ends: 0) fails :search_gave_up(0)
-  expect Plan.new(request, max_dead_ends: 3) fails :search_gave_up(3)
-  expect Plan.new(request, max_dead_ends: 4) succeeds
-  expect refusal_of(request) == "accepted"
-}
-
-test "a square of size 2 has no room for a second factor" {
-  request = design(
-    [level("row", 2), level("column", 2)],
-    [factor("a", 2, "row column"), factor("b", 2, "row column")],
-    1,
-  )
-
-  expect Plan.new(request, max_dead_ends: 0) fails :no_layout(["a", "b"])
-  expect refusal_of(request) == "no regular layout balances a × b over these crossed units"
-}
-
-test "that's seen before the factors on larger units are arranged" {
-  // The first six factors use up the cells in many ways, and none leaves room for the last two.
-  cells = "a b"
-  levels = [level("a", 8), level("b", 8), level("row", 2, cells), level("column", 2, cells)]
-  factors = List.filled_by(8, at => factor("f{at}", 2, if at < 6 { cells } else { "row column" }))
-  expect Plan.new(design(levels, factors, 1), max_dead_ends: 0) fails :no_layout(_)
-}
-
 test "more combinations than an Int can count are refused" {
   factors = List.filled_by(70, i => factor("f{i}", 2, "pot"))
   expect Plan.new(design([level("pot", 64)], factors, 1)) fails :uneven_combinations(_, "pot", 64)

@@ -1,8 +1,8 @@
-// The search settles a crossed design without running out of dead ends.
+// The search settles a crossed design with few dead ends, and gives up only past the limit.
 
 import nestrand { Design, Factor, Level, Plan }
 import random
-import ./helpers { design, factor, level, problem_of }
+import ./helpers { design, factor, level, problem_of, refusal_of }
 
 // Gives a factor of two values to each of these places.
 fn pairs_at(places: [Str]) -> List<Factor> {
@@ -105,4 +105,36 @@ test "a square that's repeated in blocks meets no more dead ends than it does al
   blocks = each(2, 4, 8)
   levels = [level("block", blocks), level("row", 8, each("", "block")), level("column", 8, "block")]
   expect Plan.new(design(levels, [factor("site", blocks, "block")] + cells, 1), needed) succeeds
+}
+
+test "the search may meet as many dead ends as the caller allows" {
+  request = design(
+    [level("row", 32), level("column", 32)],
+    [factor("a", 32, "row column"), factor("b", 32, "row column")],
+    1,
+  )
+
+  expect Plan.new(request, max_dead_ends: 0) fails :search_gave_up(0)
+  expect Plan.new(request, max_dead_ends: 3) fails :search_gave_up(3)
+  expect Plan.new(request, max_dead_ends: 4) succeeds
+  expect refusal_of(request) == "accepted"
+}
+
+test "a square of size 2 has no room for a second factor" {
+  request = design(
+    [level("row", 2), level("column", 2)],
+    [factor("a", 2, "row column"), factor("b", 2, "row column")],
+    1,
+  )
+
+  expect Plan.new(request, max_dead_ends: 0) fails :no_layout(["a", "b"])
+  expect refusal_of(request) == "no regular layout balances a × b over these crossed units"
+}
+
+test "that's seen before the factors on larger units are arranged" {
+  // The first six factors use up the cells in many ways, and none leaves room for the last two.
+  cells = "a b"
+  levels = [level("a", 8), level("b", 8), level("row", 2, cells), level("column", 2, cells)]
+  factors = List.filled_by(8, at => factor("f{at}", 2, if at < 6 { cells } else { "row column" }))
+  expect Plan.new(design(levels, factors, 1), max_dead_ends: 0) fails :no_layout(_)
 }
