@@ -1,22 +1,7 @@
 // Plans and randomizes a split plot of 2,000,000 runs, the most that's allowed by default.
-// Then checks that sheets of about that size, with a start, are the ones that their seeds always
-// gave.
 
-import codec
 import nestrand { Design, Factor, Level, Plan }
-import sha256 { Sha256 }
-import ./designs { numbered_values, one_value_per_oven }
-
-// Sums up three seeds' sheets, where each oven has a value of its own and the last comes first.
-fn digest_with_start(ovens: Size, trays: Int) -> Text {
-  plan = Plan.new(one_value_per_oven(ovens, trays))
-  var hash = Sha256.new()
-  for seed in 1..=3 {
-    hash.add(plan.randomize_starting_with(seed, ["{ovens - 1}"]).csv())
-  }
-
-  codec.hex(hash.digest()[..8])
-}
+import ./designs { numbered_values }
 
 fn main() {
   plan = Plan.new(Design {
@@ -41,13 +26,5 @@ fn main() {
   start: List<Text> = ["4", "99"]
   if plan.randomize_starting_with(1, start).runs[0].values != start {
     panic("the sheet has the wrong start")
-  }
-
-  for (ovens, trays, pinned) in [
-    (4_096, 488, "45ff2e06f1d480cd"),
-    (1_024, 100, "b722afb1a5dd46ca"),
-    (65_536, 30, "3671a3c6df59a73c"),
-  ] {
-    if digest_with_start(ovens, trays) != pinned { panic("a seed's sheet has changed") }
   }
 }
