@@ -22,7 +22,7 @@ test "an effect that's confounded with blocks isn't kept" {
   expect not keeps([1, 0], "")
 }
 
-test "nor are two that are the same comparison" {
+test "two effects that are the same comparison aren't kept" {
   expect keeps([0, 3], "") and not keeps([0, 3], "A*B")
   expect not keeps([0, 1], "")
 }

@@ -30,7 +30,7 @@ test "a factor on a crossing makes a Latin square" {
   expect picture(squares(3, 1), 3) == ["0 1 2", "1 2 0", "2 0 1"]
 }
 
-test "two of them make a Graeco-Latin square" {
+test "two factors on a crossing make a Graeco-Latin square" {
   size = each(3, 4, 5, 7, 8, 9)
   rows = picture(squares(size, 2), size).map(line => line.words().map(cell => "{cell}"))
   expect Set.of(rows.flatten()).size == size * size

@@ -25,13 +25,13 @@ fn expect_same_verdict(request: Design) {
   }
 }
 
-test "it finds keys just when the search of every layout does" (seed: Int) {
+test "the searches for large and small designs agree on whether a list can be kept" (seed: Int) {
   set_time_limit(120s)
   var rng = random.new(seed)
   expect_same_verdict(with_random_list(crowded_design(seed), edit rng))
 }
 
-test "and for a fraction" (seed: Int) {
+test "the searches for large and small designs agree on whether a fraction exists" (seed: Int) {
   set_time_limit(120s)
   expect_same_verdict(random_fraction(seed, max_runs: 32, max_combinations: 256))
 }

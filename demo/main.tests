@@ -17,7 +17,7 @@ test "four ovens replicate both factors" {
   expect output.ends_with("       12     4     3  180          wheat\n")
 }
 
-test "two ovens don't" {
+test "two ovens don't replicate temperature" {
   (code, output) = run("2")
   expect code == 1 and output.contains("NO TRUE REPLICATION: one unit per value")
 }

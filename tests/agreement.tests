@@ -187,12 +187,12 @@ test "a plan says what's true of its sheet" (design_seed: Int, seed: Int) {
   expect_true_plan(random_design(design_seed), seed)
 }
 
-test "so does one whose first layout was replaced by a better one" {
+test "a plan whose first layout was replaced says what's true of its sheet" {
   set_time_limit(120s)
   for number in improvable { expect_true_plan(crowded_design(number), number) }
 }
 
-test "so does one with a list" (seed: Int) {
+test "a plan with a list says what's true of its sheet" (seed: Int) {
   set_time_limit(120s)
   var rng = random.new(seed)
   request = with_random_list(crowded_design(seed, max_runs: 64), edit rng)
@@ -216,7 +216,7 @@ fn expect_true_fraction(take request: Design, seed: Int) {
   }
 }
 
-test "so does a fraction" (seed: Int) {
+test "a fraction's plan says what's true of its sheet" (seed: Int) {
   set_time_limit(120s)
   expect_true_fraction(random_fraction(seed, max_runs: 48, max_combinations: 144), seed)
 }

@@ -14,12 +14,12 @@ fn skeleton(request: Design) -> List<Text> {
   })
 }
 
-test "a split plot" {
+test "a split plot has the textbook's table" {
   expect skeleton(baking(6))
     == ["oven: heat 1, error 4", "tray: recipe 2, heat × recipe 2, error 8"]
 }
 
-test "Yates's oats, a split plot in blocks" {
+test "Yates's oats, a split plot in blocks, have the textbook's table" {
   expect skeleton(
     design(
       [level("block", 6), level("plot", 3, "block"), level("subplot", 4, "plot")],
@@ -34,7 +34,7 @@ test "Yates's oats, a split plot in blocks" {
     ]
 }
 
-test "a strip plot" {
+test "a strip plot has the textbook's table" {
   expect skeleton(
     design(
       [level("block", 3), level("row", 6, "block"), level("column", 3, "block")],
@@ -50,7 +50,7 @@ test "a strip plot" {
     ]
 }
 
-test "a Latin square" {
+test "a Latin square has the textbook's table" {
   expect skeleton(
     design([level("row", 6), level("column", 6)], [factor("feed", 6, "row column")], 6)
   ) == ["row: error 5", "column: error 5", "row × column: feed 5, error 20"]

@@ -107,17 +107,17 @@ fn each_three_levels(a: Int, b: Int, c: Int) -> List<Level> {
   each_two_levels(a, b) + [level("c", c, each("", "a", "b", "a b"))]
 }
 
-test "three levels of two" {
+test "only impossible designs are refused on three levels of two" {
   set_time_limit(120s)
   expect_refused_only_if_impossible(each_three_levels(2, 2, 2), [2, 2, 2])
 }
 
-test "a level of two and one of four" {
+test "only impossible designs are refused on a level of two and one of four" {
   count = each(2, 4)
   expect_refused_only_if_impossible(each_two_levels(count, 8 / count), [2, 2, 2])
 }
 
-test "two factors of up to nine values, on two levels of up to 18 runs" {
+test "only impossible pairs of factors are refused on two levels of up to 18 runs" {
   set_time_limit(120s)
   runs = each(8, 9, 10, 12, 16, 18)
   count = each(2..=9)
@@ -129,7 +129,7 @@ test "two factors of up to nine values, on two levels of up to 18 runs" {
   }
 }
 
-test "factors of mixed sizes, on three levels of 12 or 16 runs" {
+test "only impossible factors of mixed sizes are refused on three levels of 12 or 16 runs" {
   set_time_limit(120s)
   (a, b, c) = each((2, 2, 3), (2, 3, 2), (3, 2, 2), (4, 2, 2), (2, 4, 2), (2, 2, 4))
   levels = each_three_levels(a, b, c)
@@ -142,14 +142,13 @@ test "factors of mixed sizes, on three levels of 12 or 16 runs" {
   for sizes in cases { expect_refused_only_if_impossible(levels, sizes) }
 }
 
-test "three factors of three values, on 27 runs" {
+test "only impossible designs of three three-value factors are refused on 27 runs" {
   set_time_limit(120s)
   count = each(3, 9)
   expect_refused_only_if_impossible(each_two_levels(count, 27 / count), [3, 3, 3])
 }
 
-// Here's the limit of that. The search only knows regular layouts, and these exist only
-// irregularly.
+// The search only knows regular layouts, and this design has only irregular ones.
 test "two factors of two values are refused on a square of size 6, though a layout exists" {
   levels = [level("row", 6), level("column", 6)]
   request = design(levels, [factor("a", 2, "row column"), factor("b", 2, "row column")], 9)

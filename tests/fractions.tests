@@ -20,7 +20,7 @@ test "half of five factors' combinations are the even ones or the odd ones" {
   expect aliases_of(plan).is_empty()
 }
 
-test "they can keep all ten pairs, which leave no error" {
+test "half of five factors' combinations can keep all ten pairs, which leave no error" {
   pairs = "A*B A*C A*D A*E B*C B*D B*E C*D C*E D*E"
   plan = Plan.new(listing(on_pots(16, "A B C D E"), pairs, fraction: 2))
   expect plan.strata[0].effects.size == 15 and is_short_of_error(plan)
@@ -78,7 +78,7 @@ fn small_ovens(entries: Str) -> Design {
   listing(design(levels, factors, 1), entries, fraction: 2)
 }
 
-test "factors on larger units may be fractioned too" {
+test "factors on larger units may be fractioned" {
   plan = Plan.new(small_ovens("A*D"))
   expect summary(plan)
     == ["oven: A 1, B 1, C 1, error 0 (0 pooled)", "tray: D 1, A*D 1, error 2 (2 pooled)"]
@@ -189,7 +189,7 @@ test "a fraction that's too small for the main effects is refused, and no entry 
   expect Plan.new(listing(on_pots(4, "A B", runs: 4), entries, 4)) fails :no_fraction(4)
 }
 
-test "that's seen without trying every way to crowd the ovens" {
+test "a fraction with too many factors on its ovens is refused without a dead end" {
   levels = [level("oven", 16), level("tray", 8, "oven")]
   factors = numbered_factors(16, "oven") + factors_named("A B C", "tray")
   expect Plan.new(

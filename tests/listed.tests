@@ -18,7 +18,7 @@ test "unlisted interactions go to error at their own level" {
   expect plan.replication.map(it => (it.error_df, it.pooled_df)) == [(2, 0), (6, 2)]
 }
 
-test "pooled error counts, but one unit per value is flagged as ever" {
+test "pooled error counts, but one unit per value is still flagged" {
   plan = Plan.new(listing(baking(2), ""))
   expect plan.replication.map(it => (it.error_df, it.pooled_df)) == [(0, 0), (2, 2)]
   expect plan.replication.map(it => it.verdict) == [Verdict.one_unit_per_value, :replicated]
@@ -72,7 +72,7 @@ test "the report says how much of each error is pooled" {
     """
 }
 
-test "a listed interaction is no longer lost to blocks" {
+test "listing an interaction keeps it from being lost to blocks" {
   expect Plan.new(blocks_of_four()).strata[0].effects.any(it => it.factors == ["A", "D"])
 
   plan = Plan.new(listing(blocks_of_four(), "D*A"))
@@ -101,14 +101,14 @@ fn in_many_blocks(plots: Int) -> Design {
   in_blocks(512 / plots, plots, factors_named("A B C D E F G H I", "plot"))
 }
 
-test "a large design keeps its list too" {
+test "a large design keeps its list" {
   request = listing(in_many_blocks(4), "A*D B*E C*F A*I H*G")
   expect Plan.new(in_many_blocks(4)).strata[0].effects.any(it => it.factors == ["A", "D"])
   expect summary(Plan.new(request))[0] == "block: error 127 (127 pooled)"
   expect Plan.new(request).strata[1].error_df == 384 - 9 - 5
 }
 
-test "or is refused for the right entry" {
+test "a large design that can't keep its list is refused for the right entry" {
   request = listing(in_many_blocks(4), "A*B F*G F*H F*I G*H G*I H*I A*C")
   expect Plan.new(request) fails :cannot_keep(["H", "I"])
 

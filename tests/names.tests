@@ -42,7 +42,7 @@ test "a level's name can't be used again, for a level or a factor" {
     == "the name oven is already in use"
 }
 
-test "so are two that differ only by white space at their ends" {
+test "two values that differ only by white space at their ends are refused" {
   expect refusal_of(with_values(["rye", "rye "]))
     == `grain has the values "rye" and "rye ", which differ only by white space at their ends`
 }
@@ -63,7 +63,7 @@ test "two values that look the same are refused" {
   )
 }
 
-test "the reason shows where they differ" {
+test "the reason for refusing look-alikes shows where they differ" {
   (first, second, shown) = each(
     ("rye", "rye\u{200e}", `"rye" and "rye<U+200E>"`),
     ("caf\u{e9}", "cafe\u{301}", `"café" and "cafe<U+0301>"`),
@@ -80,7 +80,7 @@ test "the reason shows where they differ" {
 const words: List<Text> = ["", "rye", "Rye", "r ye", "r  ye", "spelt", "épeautre", "+"]
 const spaces: List<Text> = ["", "", " ", "  ", "\t", "\r\n", "\u{a0}", "\u{2003} ", "\u{3000}"]
 
-test "two names that differ only by white space at their ends are refused too" {
+test "two names that differ only by white space at their ends are refused" {
   name = each("pot", "grain", "run order")
   space = each(spaces.filter(it => not it.is_empty()))
   padded = each("{name}{space}", "{space}{name}")
@@ -94,14 +94,14 @@ test "look-alike names are refused in a fraction" {
   expect Plan.new(padded) fails :lookalike_names("A", "A ")
 }
 
-test "the reason shows both names" {
+test "the reason for refusing a padded name shows both names" {
   expect "{Problem.lookalike_names("A", "A ")}"
     == `the names "A" and "A " differ only by white space at their ends`
 }
 
 // Reserved names.
 
-test "no other column can be called run order" {
+test "a level can't be called run order" {
   expect Plan.new(design([level("run order", 2)], [], 2)) fails :duplicate_name("run order")
 }
 
@@ -111,7 +111,7 @@ fn pots_naming(name: Str, is_level: Bool) -> Design {
   design([level(pot, 4)], [Factor { name: feed, values: ["a", "b"], applied_to: [pot] }], 2)
 }
 
-test "nor can a factor or a level be called error or total" {
+test "a factor or a level can't be called error or total" {
   (name, is_level) = (each("error", "total"), each(false, true))
   expect Plan.new(pots_naming(name, is_level)) fails Problem.duplicate_name(name)
   expect Plan.new(pots_naming("{name} ", is_level)) fails Problem.lookalike_names(name, "{name} ")
@@ -140,18 +140,18 @@ test "no level or factor can look like a line that the report adds" {
 
 // What's accepted.
 
-test "other values are written exactly as they're given" {
+test "accepted values are written exactly as they're given" {
   values: List<Text> = each(["rye", "Rye"], ["rye ", "spelt"])
   runs = Plan.new(with_values(values)).randomize(1).runs
   expect runs.map(run => run.values[0]).sorted() == (values + values).sorted()
 }
 
-test "other names are written exactly as they're given" {
+test "accepted names are written exactly as they're given" {
   request = design([level("pot", 4)], [factor("Pot", 2, "pot"), factor(" grain ", 2, "pot")], 1)
   expect Plan.new(request).randomize(1).factors == ["Pot", " grain "]
 }
 
-test "two that merely resemble each other are accepted, and are exact in the CSV" {
+test "two values that merely resemble each other are accepted, and are exact in the CSV" {
   (first, second) =
     each(("rye", "Rye"), ("rye", "r ye"), ("m2", "m²"), ("a", "\u{430}"), ("rye\u{200e}", "spelt"))
 

@@ -43,7 +43,7 @@ test "where hard factors cross, the one with fewer units is kept together" {
   expect setups(request) == [6, 2]
 }
 
-test "in a tie, it's the one that's listed first" {
+test "of crossed hard factors with as many units, the first listed is kept together" {
   levels = [level("row", 2), level("column", 2)]
   plow = hard(factor("plow", 2, "row"))
   water = hard(factor("water", 2, "column"))

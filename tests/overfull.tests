@@ -97,7 +97,7 @@ fn expect_prompt_refusal(request: Design) {
   }
 }
 
-test "any such fraction is refused for its first entry at fault, without a dead end" (seed: Int) {
+test "an overfull fraction is refused for its first entry at fault, with no dead end" (seed: Int) {
   set_time_limit(120s)
   var rng = random.new(seed)
   for _ in 0..10 { expect_prompt_refusal(random_overfull(edit rng)) }

@@ -69,7 +69,7 @@ test "a large fraction that has a layout keeps its effects, unless the search gi
   expect_kept_effects(request, plan)
 }
 
-test "and it seldom does" {
+test "the search gives up on none of 200 large fractions that have a layout" {
   set_time_limit(120s)
   for number in 0..200 { expect Plan.new(planted(number)) succeeds }
 }

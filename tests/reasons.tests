@@ -69,7 +69,7 @@ test "a design is refused only for a reason that's true" (seed: Int) {
 }
 
 // Random units seldom lead the search to a dead end, and these often do.
-test "so is a crossing that's filled with factors" {
+test "a crossing that's filled with factors is refused only for a reason that's true" {
   set_time_limit(120s)
   (a, b, c) =
     each((1, 4, 4), (1, 2, 8), (1, 3, 9), (1, 6, 6), (2, 2, 2), (2, 2, 4), (2, 4, 4), (3, 3, 3))

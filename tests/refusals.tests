@@ -39,7 +39,7 @@ test "factors on the same units have to fit there together" {
     == "the combinations of heat × steam can't be shared evenly among 6 units of oven"
 }
 
-test "the refusal names the largest units that are too few" {
+test "a refusal for uneven combinations names the largest units that are too few" {
   request = design(
     [level("day", 3), level("oven", 2, "day"), level("tray", 3, "oven")],
     [factor("heat", 2, "oven"), factor("steam", 2, "oven")],

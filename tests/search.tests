@@ -82,7 +82,9 @@ test "with prime numbers of values, a layout is found without a dead end" {
   }
 }
 
-test "and a design that has none is refused without one" (seed: Int) {
+test "with factors of two values, a design with no layout is refused without a dead end" (
+  seed: Int,
+) {
   set_time_limit(120s)
   var rng = random.new(seed)
   (levels, digits) = random_levels(2, edit rng)
@@ -131,7 +133,7 @@ test "a square of size 2 has no room for a second factor" {
   expect refusal_of(request) == "no regular layout balances a × b over these crossed units"
 }
 
-test "that's seen before the factors on larger units are arranged" {
+test "an overfilled square is refused before the factors on larger units are arranged" {
   // The first six factors use up the cells in many ways, and none leaves room for the last two.
   cells = "a b"
   levels = [level("a", 8), level("b", 8), level("row", 2, cells), level("column", 2, cells)]

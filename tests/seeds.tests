@@ -37,31 +37,31 @@ fn picture(levels: [Level], factors: [Factor], runs: Int, seed: Int = 2027) -> T
   sheet.runs.map(run => run.values.join("")).join(" ")
 }
 
-test "so does a factor whose number of values has several primes" {
+test "a factor whose number of values has several primes keeps its pinned sheet" {
   expect picture([level("pot", 6)], [factor("a", 6, "pot")], 1) == "a2 a5 a3 a6 a1 a4"
   expect picture([level("pot", 12)], [factor("a", 12, "pot")], 1)
     == "a8 a10 a11 a5 a6 a3 a2 a9 a12 a7 a1 a4"
 }
 
-test "so does a deep nest" {
+test "a deep nest keeps its pinned sheet" {
   levels = [level("block", 2), level("plot", 3, "block"), level("subplot", 2, "plot")]
   expect picture(levels, [factor("a", 3, "plot"), factor("b", 2, "subplot")], 2)
     == "a3b1 a3b2 a2b1 a2b2 a1b2 a1b1 a1b2 a1b1 a2b1 a2b2 a3b2 a3b1"
 }
 
-test "so does a Graeco-Latin square" {
+test "a Graeco-Latin square keeps its pinned sheet" {
   factors = [factor("a", 4, "row column"), factor("b", 4, "row column")]
   expect picture([level("row", 4), level("column", 4)], factors, 1)
     == "a4b3 a1b2 a2b1 a3b4 a3b2 a2b3 a1b4 a4b1 a1b1 a4b4 a3b3 a2b2 a2b4 a3b1 a4b2 a1b3"
 }
 
-test "so does a confounded factorial" {
+test "a confounded factorial keeps its pinned sheet" {
   factors = [factor("a", 2, "plot"), factor("b", 2, "plot"), factor("c", 2, "plot")]
   expect picture([level("block", 2), level("plot", 4, "block")], factors, 1)
     == "a2b2c1 a2b1c2 a1b2c2 a1b1c1 a1b1c2 a2b1c1 a2b2c2 a1b2c1"
 }
 
-test "so does a design for which the search has to drop its first three choices" {
+test "a design whose search drops its first three choices keeps its pinned sheet" {
   levels = [level("x", 4), level("y", 4), level("z", 4)]
   factors = [
     factor("a", 2, "y"),
@@ -79,7 +79,7 @@ test "so does a design for which the search has to drop its first three choices"
     == "a1b2c2d4e2 a1b2c1d2e2 a1b1c1d3e2 a1b1c2d1e2 a2b1c2d2e2 a2b1c1d4e2"
 }
 
-test "so does a seed at either end of its range" {
+test "a seed at either end of its range keeps its pinned sheet" {
   pots = [level("pot", 7)]
   expect picture(pots, [factor("a", 7, "pot")], 1, Int.min_value()) == "a1 a7 a5 a4 a2 a3 a6"
   expect picture(pots, [factor("a", 7, "pot")], 1, Int.max_value()) == "a5 a2 a4 a6 a3 a7 a1"
@@ -128,7 +128,7 @@ fn digest_of_sheets(depth: Int) -> Text {
   digest_of(List.filled_by(100, number => pinned_design(number, depth)))
 }
 
-test "so do 400 designs of every kind" {
+test "400 designs of every kind keep their pinned sheets" {
   set_time_limit(120s)
   expect digest_of_sheets(1) == "9e5031c5887b4f20"
   expect digest_of_sheets(2) == "c9014fe0f8b60e57"
@@ -136,7 +136,7 @@ test "so do 400 designs of every kind" {
   expect digest_of_sheets(4) == "70142072ab0bb498"
 }
 
-test "so do crowded designs whose first layout is as good as any" {
+test "crowded designs whose first layout is as good as any keep their pinned sheets" {
   set_time_limit(120s)
   numbers = List.filled_by(300, number => number).filter(number => not improvable.has(number))
   expect digest_of(numbers.map(number => crowded_design(number))) == "54b9b60aa2c3d068"
@@ -146,12 +146,12 @@ test "so do crowded designs whose first layout is as good as any" {
   expect digest_of(List.filled(20, request)) == "2b6f98a95fe6785a"
 }
 
-test "so do those that get a better one" {
+test "crowded designs that get a better layout keep their pinned sheets" {
   set_time_limit(120s)
   expect digest_of(improvable.map(number => crowded_design(number))) == "4bfd11fcdedefa42"
 }
 
-test "so do designs of just over 64 combinations or 256 runs" {
+test "designs of just over 64 combinations or 256 runs keep their pinned sheets" {
   pairs = List.filled_by(7, at => factor("f{at}", 2, "plot"))
   expect digest_of([
     design([level("block", 4), level("plot", 32, "block")], pairs, 1),
@@ -164,7 +164,7 @@ fn digest_of_accepted(requests: [Design]) -> Text {
   digest_of(requests.filter(request => problem_of(request, max_dead_ends: 100) is none))
 }
 
-test "so do designs with a list" {
+test "designs with a list keep their pinned sheets" {
   set_time_limit(120s)
   requests = List.filled_by(200, number => {
     request = crowded_design(number)
@@ -175,7 +175,7 @@ test "so do designs with a list" {
   expect digest_of_accepted(requests) == "ed049a6a94adda1d"
 }
 
-test "so do fractions, on both sides of their limits" {
+test "fractions on both sides of their limits keep their pinned sheets" {
   set_time_limit(120s)
   var requests = List<Design>()
   for (values, blocks, plots) in [
@@ -197,7 +197,7 @@ test "so do fractions, on both sides of their limits" {
   expect digest_of_accepted(requests) == "6a70f4164bc586fd"
 }
 
-test "so do fractions of large factors in blocks" {
+test "fractions of large factors in blocks keep their pinned sheets" {
   set_time_limit(120s)
   expect digest_of([
     fraction_in_blocks(5, 3_125, [125, 25, 5, 25], ""),
@@ -206,7 +206,7 @@ test "so do fractions of large factors in blocks" {
   ]) == "9d9999bad633f3d9"
 }
 
-test "so does a seed with a start" {
+test "a seed with a start keeps its pinned sheet" {
   sheet = Plan.new(baking(4)).randomize_starting_with(2027, ["heat1", "recipe3"])
   expect sheet.runs.chunks(3).map(oven => oven.flat_map(run => run.values).join(" ")) == [
     "heat1 recipe3 heat1 recipe2 heat1 recipe1",
@@ -216,7 +216,7 @@ test "so does a seed with a start" {
   ]
 }
 
-test "so do 200 designs with a start" {
+test "200 designs with a start keep their pinned sheets" {
   set_time_limit(120s)
   var hash = Sha256.new()
   for number in 0..200 {

@@ -28,13 +28,13 @@ test "four blocks of eight keep every two-factor interaction" {
     == ["block: D × A × B 1", "block: D × A × C 1", "block: D × B × C 1"]
 }
 
-test "so does a split plot" {
+test "a split plot of 64 runs keeps every two-factor interaction" {
   levels = [level("oven", 8), level("tray", 8, "oven")]
   request = design(levels, [factor("heat", 2, "oven")] + listed("A B C D", "tray"), 1)
   expect loss_of(request) == [0, 0, 0, 3, 3, 0]
 }
 
-test "so do rows and columns" {
+test "eight rows and eight columns keep every two-factor interaction" {
   request = design([level("row", 8), level("column", 8)], listed("A B C D", "row column"), 2)
   expect loss_of(request) == [0, 0, 0, 6, 0]
 }
@@ -71,12 +71,12 @@ test "no regular layout gives up less than the plan, however its factors are lis
 }
 
 // A few designs of this size take the plain search a minute, so they aren't drawn afresh.
-test "that holds up to 256 runs" {
+test "no regular layout gives up less than the plan, with up to 256 runs" {
   set_time_limit(120s)
   for number in 0..300 { expect_least_loss(crowded_design(number), number) }
 }
 
-test "and at the limit of 64 combinations and 256 runs" {
+test "no regular layout gives up less than the plan, with 64 combinations and 256 runs" {
   set_time_limit(120s)
   expect_least_loss(in_blocks(16, 16, numbered_factors(6, "plot"), runs: 4), 0)
 }
@@ -108,13 +108,13 @@ test "no regular layout that keeps a list gives up less than the plan" (seed: In
   expect_best_answer(with_random_list(crowded_design(seed, max_runs: 64), edit rng))
 }
 
-test "nor is any regular fraction better than the plan" (seed: Int) {
+test "no regular fraction of up to 18 runs is better than the plan" (seed: Int) {
   set_time_limit(120s)
   expect_best_answer(random_fraction(seed, max_runs: 18, max_combinations: 108))
 }
 
 // A few designs of this size take the plain search minutes, so they aren't drawn afresh.
-test "that holds for larger fractions" {
+test "no regular fraction of up to 36 runs is better than the plan" {
   set_time_limit(120s)
   for number in 0..60 {
     expect_best_answer(random_fraction(number, max_runs: 36, max_combinations: 128))

@@ -27,12 +27,12 @@ test "a sheet that already has the start is left as it is" {
     == ["1,1,1,220,rye", "2,1,2,220,spelt", "3,1,3,220,wheat", "4,2,1,220,rye"]
 }
 
-test "any other start goes to the first tray of the first oven" {
+test "a start that the usual sheet lacks goes to the first tray of the first oven" {
   sheet = baking_trial().randomize_starting_with(2027, ["180", "wheat"])
   expect sheet.csv().lines()[..2] == ["run order,oven,tray,temperature,recipe", "1,1,1,180,wheat"]
 }
 
-test "that start leaves one in six of the trial's sheets" {
+test "a start leaves one in six of the baking trial's sheets" {
   set_time_limit(120s)
   plan = baking_trial()
   var sheets = Set<Text>()
@@ -62,7 +62,7 @@ test "a start needs one value for each factor" {
     == "the start needs 1 value, one for each factor, and not 2"
 }
 
-test "the first value that its factor doesn't have is named" {
+test "a start's refusal names the first value that its factor doesn't have" {
   plan = baking_trial()
   expect start_refusal(plan, ["200", "rye"])
     == `the start has "200", which isn't a value of temperature`
@@ -92,7 +92,7 @@ fn screening(heat: [Text]) -> Plan {
   Plan.new(listing(design(levels, factors, 1), "heat*yeast", fraction: 4))
 }
 
-test "but it can start with settings that are listed first" (seed: Int) {
+test "a fraction can start with the settings that are listed first" (seed: Int) {
   usual: List<Text> = ["high", "low", "low", "low", "low", "low"]
   expect screening(["low", "high"]).randomize_starting_with(seed, usual) fails :not_in_fraction(_)
   expect screening(["high", "low"]).randomize_starting_with(seed, usual).runs[0].values == usual
