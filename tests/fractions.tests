@@ -109,6 +109,18 @@ test "an alias may share just a part of an effect" {
   expect plan.report().contains("A       B × C\n")
 }
 
+test "a half fraction keeps every value of a factor of three" {
+  factors = factors_named("A B C", "pot") + [factor("D", 3, "pot")]
+  plan = Plan.new(listing(design([level("pot", 12)], factors, 1), "", fraction: 2))
+  expect plan.strata[0].df == 11
+  expect summary(plan) == ["pot: A 1, B 1, C 1, D 2, error 6 (6 pooled)"]
+  expect aliases_of(plan) == ["A: B*C", "B: A*C", "C: A*B"]
+  expect plan.combinations().map(values => values.join(""))
+    == ["A1B1C1", "A1B2C2", "A2B1C2", "A2B2C1"].flat_map(
+      start => List.filled_by(3, at => "{start}D{at + 1}")
+    )
+}
+
 fn saturated(digits: Int) -> Design {
   count = (1 << digits) - 1
   listing(

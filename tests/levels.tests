@@ -1,7 +1,7 @@
 // Degrees of freedom from the units alone, against the textbook formulas.
 
 import nestrand { Design, Level, Plan }
-import ./helpers { level }
+import ./helpers { design, factor, level }
 
 fn plan_of(levels: [Level]) -> Plan {
   var runs = 1
@@ -48,6 +48,17 @@ test "a level with a count of 1 is the same as what encloses it" {
   expect freedom([level("day", 4), level("oven", 1, "day"), level("tray", 2, "oven")])
     == "day 3, tray 4"
   expect freedom([level("oven", 1)]) == ""
+}
+
+fn ovens_and_trays(within: Str, applied_to: Str) -> Plan {
+  levels = [level("oven", 2), level("tray", 2, within)]
+  Plan.new(design(levels, [factor("recipe", 2, applied_to)], 2))
+}
+
+test "naming a level again changes nothing" (seed: Int) {
+  (once, again) = (ovens_and_trays("oven", "tray"), ovens_and_trays("oven oven", "tray tray oven"))
+  expect again.report() == once.report()
+  expect again.randomize(seed) == once.randomize(seed)
 }
 
 test "levels that make no sense are refused" {

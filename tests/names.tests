@@ -99,6 +99,25 @@ test "the reason for refusing a padded name shows both names" {
     == `the names "A" and "A " differ only by white space at their ends`
 }
 
+test "the ohm sign and a capital omega are look-alikes" {
+  expect Plan.new(with_values(["\u{2126}", "\u{3a9}"])) fails :lookalike_values(
+    "grain",
+    "\u{2126}",
+    "\u{3a9}",
+  )
+}
+
+test "a reference to a name has to be exact" {
+  levels = [level("oven ", 2), level("tray", 2, "oven")]
+  expect Plan.new(design(levels, [], 4)) fails :unknown_parent("tray", "oven")
+
+  feed = Factor { name: "feed", values: ["a", "b"], applied_to: ["pot "] }
+  expect Plan.new(design([level("pot", 4)], [feed], 2)) fails :unknown_level("feed", "pot ")
+
+  request = Design { ..on_pots(4, "A B"), interactions: [["A", "B "]] }
+  expect Plan.new(request) fails :unknown_factor(["A", "B "], "B ")
+}
+
 // Reserved names.
 
 test "a level can't be called run order" {
@@ -157,6 +176,19 @@ test "two values that merely resemble each other are accepted, and are exact in 
 
   rows = csv.rows(Plan.new(with_values([first, second])).randomize(1).csv(), ',')
   expect Set.of(rows[1..].map(row => row[2])) == Set.of(["{first}", "{second}"])
+}
+
+test "the blank Braille pattern is accepted as a value" {
+  expect Plan.new(with_values(["\u{2800}", "a"])) succeeds
+}
+
+test "a value may be a reserved word, a name or another factor's value" {
+  factors = [
+    Factor { name: "flour", values: ["error", "total"], applied_to: ["pot"] },
+    Factor { name: "salt", values: ["error", "pot"], applied_to: ["pot"] },
+  ]
+
+  expect Plan.new(design([level("pot", 4)], factors, 1)) succeeds
 }
 
 // Random mixes of characters.

@@ -50,3 +50,12 @@ test "of crossed hard factors with as many units, the first listed is kept toget
   expect order(design(levels, [plow, water], 1)) == "11 12 21 22"
   expect order(design(levels, [water, plow], 1)) == "11 21 12 22"
 }
+
+test "of three hard factors, one may be split up for another that's split up anyway" {
+  levels = [level("day", 2), level("cook", 3), level("oven", 4, "day")]
+  flour = hard(factor("flour", 2, "day"))
+  method = factor("method", 3, "cook")
+  heat = hard(factor("heat", 4, "oven"))
+  expect setups(design(levels, [flour, hard(method), heat], 1)) == [2, 6, 24]
+  expect setups(design(levels, [flour, method, heat], 1)) == [2, 24, 8]
+}

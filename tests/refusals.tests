@@ -1,7 +1,7 @@
 // Designs that can't be balanced, and what their authors are told.
 
 import nestrand { Design, Factor, Plan }
-import ./helpers { baking, design, factor, level, refusal_of }
+import ./helpers { baking, design, factor, level, listing, refusal_of }
 
 fn with_factors(factors: [Factor]) -> Design { Design { ..baking(6), factors } }
 
@@ -60,4 +60,26 @@ test "the stated number of runs has to be what the units give" {
   stated = each(Int.min_value(), 0, 2, 4, Int.max_value())
   expect refusal_of(Design { ..baking(6), runs_per_combination: stated })
     == "the units give each combination 3 runs, and not {stated}"
+}
+
+test "a design with several faults is refused for one at a time, in a fixed order" {
+  feed = Factor { name: "feed", values: ["a", "a"], applied_to: ["pot"] }
+  var request = listing(design([level("pot", 5)], [feed], 1), "feed", fraction: 0)
+  expect refusal_of(request) == "feed has the value a twice"
+
+  request.factors[0].values = ["a", "b"]
+  expect refusal_of(request)
+    == "feed has 2 values, so the count of pot has to be a multiple of 2, and not 5"
+
+  request.levels[0].count = 4
+  expect refusal_of(request) == "the fraction has to be at least 1, and not 0"
+
+  request.fraction = 1
+  expect refusal_of(request) == `the interaction "feed" needs at least two factors`
+
+  request = listing(request, "")
+  expect refusal_of(request) == "the units give each combination 2 runs, and not 1"
+
+  request.runs_per_combination = 2
+  expect refusal_of(request) == "accepted"
 }

@@ -2,7 +2,7 @@
 
 import csv
 import nestrand { Factor, Plan }
-import ./helpers { baking, design, factor, level }
+import ./helpers { baking, design, factor, level, listing }
 
 test "the report shows each level's comparisons, and flags what isn't replicated" {
   expect Plan.new(baking(2)).report() == """
@@ -57,6 +57,27 @@ test "the report marks a confounded interaction" {
   )
 
   expect Plan.new(request).report().contains("a × b (confounded)")
+}
+
+test "a design with a list and no factors has a report and a sheet" {
+  plan = Plan.new(listing(design([level("row", 2), level("column", 3)], [], 6), ""))
+  expect plan.report() == """
+    source        units  df  pooled
+    row               2   1
+      error               1       0
+    column            3   2
+      error               2       0
+    row × column      6   2
+      error               2       0
+    total                 5
+
+    factor  replicated by  units per value  error df  pooled
+
+    effect  aliases
+
+    """
+  expect plan.randomize(1).csv().lines()
+    == ["run order,row,column", "1,1,1", "2,1,2", "3,1,3", "4,2,1", "5,2,2", "6,2,3"]
 }
 
 test "a printed sheet has a line for each run" {
