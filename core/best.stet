@@ -8,7 +8,8 @@
 import ./factors { Applied, combination_count }
 import ./fractions { ranked_fractions }
 import ./goal { FactorSet, own_levels }
-import ./key { Key, primes_of }
+import ./key { Key }
+import ./primes { primes_of }
 import ./structure { Structure }
 import ./words { Column, WordSet, Words, blind_sets, max_words }
 

@@ -2,7 +2,8 @@
 
 import ./factors { Applied }
 import ./goal { FactorSet, own_levels, unlisted_pairs }
-import ./key { Key, add_digits }
+import ./key { Key }
+import ./primes { add_digits }
 import ./structure { Structure }
 
 // One degree of freedom of an effect, as its vector in each key, end to end. Two are the same

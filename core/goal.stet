@@ -2,8 +2,7 @@
 
 import ./design { Design, Problem }
 import ./factors { Applied }
-import ./key { primes_of }
-import ./room { digit_count }
+import ./primes { digit_count, primes_of }
 import ./structure { LevelSet, Structure, union }
 
 // The indexes of the factors in a main effect or an interaction, in ascending order.

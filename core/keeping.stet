@@ -5,8 +5,9 @@ import ./contrasts { Contrasts }
 import ./design { Problem }
 import ./factors { Applied }
 import ./goal { Goal }
-import ./key { Key, primes_of }
+import ./key { Key }
 import ./layout { Layout }
+import ./primes { primes_of }
 import ./stepwise { keeping_key }
 import ./structure { Structure }
 

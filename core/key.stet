@@ -7,6 +7,7 @@
 
 import ./design { Problem }
 import ./factors { Applied }
+import ./primes { add_digits, digit_owners }
 import ./room
 import ./structure { Structure, union }
 
@@ -43,36 +44,13 @@ type Search {
 pub fn find_key(structure: Structure, factors: [Applied], prime: Int, max_dead_ends: Int) -> Key {
   claim if fails :search_gave_up(limit) { limit == max_dead_ends }
 
-  var owners = List<Int>()
-  for at, factor in factors {
-    for _ in prime_factors(factor.values.size).filter(each => each == prime) { owners.push(at) }
-  }
-
   // Factors on larger units have fewer digits to choose from, so they go first.
-  owners.sort_by(owner => factors[owner].levels.size)
+  owners = digit_owners(factors, prime).sorted_by(owner => factors[owner].levels.size)
 
   var search = Search { structure, factors, owners, max_dead_ends }
   search.complete(Key.of(structure, prime, [])) else fail Problem.no_layout(
     factors.filter(it => it.values.size % prime == 0).map(it => it.name)
   )
-}
-
-// Returns the primes that divide some factor's number of values, in ascending order.
-pub fn primes_of(factors: [Applied]) -> List<Int> {
-  union([], factors.flat_map(factor => prime_factors(factor.values.size)))
-}
-
-// Returns the primes whose product is n, in ascending order and with repeats.
-pub fn prime_factors(n: Int) -> List<Int> {
-  var primes = List<Int>(), rest = n
-  for divisor in 2..=n {
-    while rest % divisor == 0 {
-      primes.push(divisor)
-      rest /= divisor
-    }
-  }
-
-  primes
 }
 
 // Adds the remaining rows, trying the best first. Only a factor with several digits, on crossed
@@ -235,19 +213,6 @@ fn Key.with_row(self, row: Row) -> Key {
   }
 
   next
-}
-
-// Adds two numbers digit by digit, with no carries.
-pub fn add_digits(a: Int, b: Int, prime: Int) -> Int {
-  if prime == 2 { return a ^ b }
-
-  var sum = 0, place = 1
-  while place <= max(a, b) {
-    sum += (a / place + b / place) % prime * place
-    place *= prime
-  }
-
-  sum
 }
 
 // Returns the digit that a row gives to the observation at these positions.

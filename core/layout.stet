@@ -2,7 +2,8 @@
 
 import ./best { Loss, best_keys, can_try_all, weight }
 import ./factors { Applied }
-import ./key { Key, find_key, levels_used, primes_of }
+import ./key { Key, find_key, levels_used }
+import ./primes { primes_of }
 import ./structure { LevelSet, Structure, union }
 
 // It has a key for each prime that divides some factor's number of values. Digits in different

@@ -9,6 +9,7 @@
 // each other, which isn't seen here, so the search may still meet a dead end.
 
 import ./key { Vector }
+import ./primes { digit_count }
 import ./structure { LevelSet, Structure }
 
 // A vector with each of its digits written out.
@@ -125,15 +126,4 @@ fn Span.remainder(self, direction: Direction) -> Direction {
   }
 
   rest
-}
-
-// Returns how many times a prime divides a count.
-pub fn digit_count(count: Int, prime: Int) -> Int {
-  var digits = 0, rest = count
-  while rest % prime == 0 {
-    digits += 1
-    rest /= prime
-  }
-
-  digits
 }

@@ -8,7 +8,8 @@ import ./draft { Draft, Packed, Simplest, Space }
 import ./factors { Applied }
 import ./goal { FactorSet, own_levels }
 import ./key { Key }
-import ./room { digit_count }
+import ./primes { digit_count, digit_owners }
+import ./room
 import ./structure { LevelSet, Structure }
 
 type Search {
@@ -44,13 +45,13 @@ pub fn keeping_key(
 ) -> Key? {
   claim if fails :search_gave_up(limit) { limit == max_dead_ends }
 
-  var owners = List<Int>(), mentions = List.filled(factors.size, 0)
-  for at, factor in factors { owners.grow_by(digit_count(factor.values.size, prime), at) }
+  var mentions = List.filled(factors.size, 0)
   for effect in effects {
     for at in effect { mentions[at] += 1 }
   }
 
   space = Space.new(structure, prime)
+  owners = digit_owners(factors, prime)
   spare = digit_count(fraction, prime)
   blame = List.filled(factors.size, 0)
   var search = Search { structure, factors, effects, space, owners, spare, blame }

@@ -4,7 +4,7 @@ import ./contrasts { Contrasts }
 import ./design as description { Design }
 import ./factors { apply_factors }
 import ./goal { goal_of }
-import ./key { primes_of }
+import ./primes { primes_of }
 import ../tests/designs { crowded_design, random_fraction, with_random_list }
 
 // Users only reach this search with large designs, where nothing else can say what's right.

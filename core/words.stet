@@ -2,7 +2,8 @@
 
 import ./factors { Applied }
 import ./goal { FactorSet }
-import ./key { Row, prime_factors }
+import ./key { Row }
+import ./primes { prime_factors }
 
 pub const max_words = 256
 
