@@ -5,7 +5,8 @@ import ./key { Row, Vector }
 import ./primes { add_digits, digit_count }
 import ./structure { Structure, union }
 
-// A vector as one number, whose digits are those of each level in turn.
+// A vector as one number, whose digits are those of each level in turn. That's quick to hash and
+// add.
 pub type Packed = Int
 
 // The vectors of one prime.

@@ -2,9 +2,10 @@
 
 import ./best { Loss, best_keys, can_try_all, weight }
 import ./factors { Applied }
-import ./key { Key, find_key, levels_used }
+import ./key { Key, levels_used }
 import ./primes { primes_of }
 import ./structure { LevelSet, Structure, union }
+import ./unlisted { find_key }
 
 // It has a key for each prime that divides some factor's number of values. Digits in different
 // primes are independent of each other, by the Chinese remainder theorem.

@@ -12,7 +12,7 @@ import ./key { Vector }
 import ./primes { digit_count }
 import ./structure { LevelSet, Structure }
 
-// A vector with each of its digits written out.
+// A vector with each of its digits written out, so that it can be eliminated a digit at a time.
 type Direction = List<Int>
 
 // Every linear combination of some vectors.
