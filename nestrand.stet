@@ -10,12 +10,12 @@ import ./core/balance {
 import ./core/design { check_names }
 import ./core/factors { Applied, apply_factors, are_applied, check_balance, has_named_units }
 import ./core/goal { goal_of }
-import ./core/keeping { layout_for }
 import ./core/layout { Layout, are_values_at }
 import ./core/meaning { observations }
 import ./core/order { run_order, setup_count }
 import ./core/replication { counts_own_units, error_fits_units, is_fair, replication_of }
 import ./core/report { alias_table, error_label, replication_table, strata_table, total_label }
+import ./core/search/choosing { layout_with_list, layout_without_list }
 import ./core/sheet { keeps_units_whole, lists_each_once, order_heading, sheet_of }
 import ./core/shuffle { Shuffle }
 import ./core/starting { is_first_unknown, shuffle_starting_with }
@@ -97,9 +97,9 @@ pub fn Plan.new(request: Design, max_dead_ends: Int = 10_000, max_runs: Int = 2_
   goal = goal_of(request)
   check_balance(units, applied, request.fraction, request.runs_per_combination)
   balanced = if goal is some(listed) {
-    layout_for(units, applied, listed, max_dead_ends)
+    layout_with_list(units, applied, listed, max_dead_ends)
   } else {
-    Layout.new(units, applied, max_dead_ends)
+    layout_without_list(units, applied, max_dead_ends)
   }
 
   table = strata_of(units, applied, balanced, goal)

@@ -41,7 +41,7 @@ pub proof fn pooling_moves_no_df(before: Design, after: Design, names: List<Text
   }
 }
 
-// The default limit reaches the search unchanged, and `Search.complete` only gives up past it.
+// The default limit reaches the searches unchanged.
 pub proof fn default_allows_ten_thousand_dead_ends(request: Design) {
   claim if Plan.new(request) fails :search_gave_up(limit) { limit == 10_000 }
 }

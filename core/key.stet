@@ -11,11 +11,12 @@ import ./structure { Structure, union }
 // A linear combination. It has a number for each level, whose digits are the coefficients of that
 // level's position digits. This is how a key holds it. Three other modules hold it in a shape of
 // their own, because each does something that this one is bad at.
-// - `Direction`, in the lookahead, has each digit written out, since elimination works on single
-//   digits.
-// - `Packed`, in a draft, is one Int, since a draft hashes and adds as many vectors as there are
-//   runs for each row that it tries.
-// - `Contrast` has a vector from every key, end to end, since an effect can involve several primes.
+// - `Direction`, in search/lookahead.stet, has each digit written out, since elimination works on
+//   single digits.
+// - `Packed`, in search/draft.stet, is one Int, since a draft hashes and adds as many vectors as
+//   there are runs for each row that it tries.
+// - `Contrast`, in contrasts.stet, has a vector from every key, end to end, since an effect can
+//   involve several primes.
 pub type Vector = List<Int>
 
 // One digit of a factor's value.

@@ -1,52 +1,12 @@
 // A balanced layout, before it's shuffled.
 
-import ./best { Loss, best_keys, can_try_all, weight }
 import ./factors { Applied }
 import ./key { Key, levels_used }
-import ./primes { primes_of }
 import ./structure { LevelSet, Structure, union }
-import ./unlisted { find_key }
 
 // It has a key for each prime that divides some factor's number of values. Digits in different
 // primes are independent of each other, by the Chinese remainder theorem.
 pub data Layout { keys: List<Key> }
-
-pub fn Layout.new(structure: Structure, factors: [Applied], max_dead_ends: Int) -> Layout {
-  claim if fails :search_gave_up(limit) { limit == max_dead_ends }
-
-  // Looking for a better layout costs no design its plan, and no seed its sheet for nothing.
-  claim if Layout.first_found(structure, factors, max_dead_ends) returns found {
-    succeeds
-      and (result == found or result.loss(structure, factors) < found.loss(structure, factors))
-  }
-
-  first = Layout.first_found(structure, factors, max_dead_ends)
-  if not can_try_all(structure, factors) { return first }
-
-  loss = first.loss(structure, factors)
-  if loss == 0 { return first }
-
-  keys = best_keys(structure, factors, Set()) else panic("a design with a layout has a best one")
-  other = Layout { keys }
-  if other.loss(structure, factors) < loss { other } else { first }
-}
-
-fn Layout.first_found(structure: Structure, factors: [Applied], max_dead_ends: Int) -> Layout {
-  claim if fails :search_gave_up(limit) { limit == max_dead_ends }
-
-  Layout {
-    keys: primes_of(factors).map(prime => find_key(structure, factors, prime, max_dead_ends)),
-  }
-}
-
-fn Layout.loss(self, structure: Structure, factors: [Applied]) -> Loss {
-  var loss = 0
-  for term, df in @terms(structure) {
-    if term.is_confounded(factors) { loss += df * weight(term.factors.size, factors) }
-  }
-
-  loss
-}
 
 // Returns the index of the value that a factor has at these positions.
 pub fn Layout.value_at(self, factor: Int, positions: [Int]) -> Int {

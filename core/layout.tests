@@ -1,5 +1,6 @@
 import ./design as description { Design }
 import ./factors { apply_factors }
+import ./search/choosing { layout_without_list }
 import ../tests/helpers { baking, design, factor, level }
 
 // Writes each observation as its factors' value indexes, and ends a line after each `width` of
@@ -7,7 +8,7 @@ import ../tests/helpers { baking, design, factor, level }
 fn picture(request: Design, width: Int, max_dead_ends: Int = 100) -> List<Text> {
   structure = Structure.new(request.levels, Int.max_value())
   factors = apply_factors(structure, request.factors)
-  layout = Layout.new(structure, factors, max_dead_ends)
+  layout = layout_without_list(structure, factors, max_dead_ends)
   all_levels = List.filled_by(request.levels.size, at => at)
   cells = List.filled_by(structure.run_count, run => {
     positions = structure.positions_of(all_levels, run)

@@ -1,9 +1,9 @@
 // A key that's partly chosen, with just enough about its words to choose the next row.
 
-import ./goal { FactorSet }
-import ./key { Row, Vector }
-import ./primes { add_digits, digit_count }
-import ./structure { Structure, union }
+import ../goal { FactorSet }
+import ../key { Row, Vector }
+import ../primes { add_digits, digit_count }
+import ../structure { Structure, union }
 
 // A vector as one number, whose digits are those of each level in turn. That's quick to hash and
 // add.

@@ -3,9 +3,9 @@
 // A fraction is settled by which words are constant over the whole sheet. Two words are the same
 // comparison in it exactly if their difference is one of those.
 
-import ./factors { Applied, combination_count }
-import ./goal { FactorSet, unlisted_pairs }
 import ./words { WordSet, Words, blind_sets }
+import ../factors { Applied, combination_count }
+import ../goal { FactorSet, unlisted_pairs }
 
 // Returns the constant words of each fraction that keeps the effects apart, in groups that are
 // equally good, with the best first.

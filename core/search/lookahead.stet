@@ -8,9 +8,9 @@
 // That settles the matter for factors of one digit. The digits of a larger factor also constrain
 // each other, which isn't seen here, so the search may still meet a dead end.
 
-import ./key { Vector }
-import ./primes { digit_count }
-import ./structure { LevelSet, Structure }
+import ../key { Vector }
+import ../primes { digit_count }
+import ../structure { LevelSet, Structure }
 
 // A vector with each of its digits written out, so that it can be eliminated a digit at a time.
 type Direction = List<Int>

@@ -1,17 +1,19 @@
-// Finds the keys that give up the least, for a design that's small enough to try them all.
+// The search for a design that's small enough to try every layout. It finds the keys that give up
+// the least.
 //
-// key.stet builds a key a row at a time, and this builds it a level at a time. All that matters
-// about a level is which words it's blind to, which are those whose vectors are 0 there. A word is
-// confounded if one of its innermost levels is blind to it, and a layout is balanced if only the
-// empty word is missed by every level. In a fraction, every level misses just the constant words.
+// The other searches build a key a row at a time, and this builds it a level at a time. All that
+// matters about a level is which words it's blind to, which are those whose vectors are 0 there. A
+// word is confounded if one of its innermost levels is blind to it, and a layout is balanced if
+// only the empty word is missed by every level. In a fraction, every level misses just the constant
+// words.
 
-import ./factors { Applied, combination_count }
 import ./fractions { ranked_fractions }
-import ./goal { FactorSet, own_levels }
-import ./key { Key }
-import ./primes { primes_of }
-import ./structure { Structure }
 import ./words { Column, WordSet, Words, blind_sets, max_words }
+import ../factors { Applied, combination_count }
+import ../goal { FactorSet, own_levels }
+import ../key { Key }
+import ../primes { primes_of }
+import ../structure { Structure }
 
 // Changing any of these limits would change users' sheets.
 const max_combinations = 64
@@ -20,7 +22,7 @@ const max_run_count = 256
 // A fraction that has no more runs than this may be drawn from `max_words` combinations.
 const max_fraction_runs = 64
 
-pub fn can_try_all(structure: Structure, factors: [Applied], fraction: Int = 1) -> Bool {
+pub fn is_small(structure: Structure, factors: [Applied], fraction: Int = 1) -> Bool {
   if structure.run_count > max_run_count or fraction > max_words { return false }
 
   // Without a fraction, there are never more combinations than runs.
@@ -47,7 +49,7 @@ data Step { level: Int, count: Int, can_confound: Bool, choices: List<Choice> }
 // The words of some number of factors that are in one limb of a set, and the weight of each.
 data Group { limb: Int, words: u64, weight: Loss }
 
-type Search {
+type SmallSearch {
   groups: List<Group>,
   fraction: Int,
   // How many steps were left, what was confounded and what every level so far was blind to.
@@ -59,13 +61,13 @@ type Search {
 }
 
 // Returns a key for each prime, or none if no layout keeps the main effects and those in `kept`.
-pub fn best_keys(
+pub fn keys_for_small_design(
   structure: Structure,
   factors: [Applied],
   kept: Set<FactorSet>,
   fraction: Int = 1,
 ) -> List<Key>? {
-  require can_try_all(structure, factors, fraction)
+  require is_small(structure, factors, fraction)
 
   words = Words.new(factors)
   all = words.of(_ => true)
@@ -82,13 +84,13 @@ pub fn best_keys(
   }
 
   // What's confounded only decides among fractions that are otherwise equally good.
-  var search = Search { groups: groups_of(words, factors), fraction }
+  var search = SmallSearch { groups: groups_of(words, factors), fraction }
   for equals in ranked_fractions(words, factors, kept, fraction) {
     for constant in equals {
       var steps = steps_for(slots, all, constant, vital) else continue
       if fraction > 1 { steps.sort_by(step => step.turn()) }
       search.tried.clear()
-      search.complete(steps, constant, all)
+      search.settle_levels(steps, constant, all)
     }
 
     if search.best_path is not none { break }
@@ -146,7 +148,7 @@ fn groups_of(words: Words, factors: [Applied]) -> List<Group> {
 }
 
 // Settles the remaining levels, and records each layout that's better than the best so far.
-fn Search.complete(edit self, steps: [Step], confounded: WordSet, blind: WordSet) {
+fn SmallSearch.settle_levels(edit self, steps: [Step], confounded: WordSet, blind: WordSet) {
   if not @tried.add((steps.size, confounded, blind)) { return }
 
   // The other levels that remain can't tell apart more words than they have positions.
@@ -182,13 +184,13 @@ fn Search.complete(edit self, steps: [Step], confounded: WordSet, blind: WordSet
     @path.push((step.level, choice.blind))
 
     // allow(may-not-terminate): each call drops a step, and there are at most eight of those.
-    @complete(steps[1..], confounded.either(choice.confounded), blind.both(choice.blind))
+    @settle_levels(steps[1..], confounded.either(choice.confounded), blind.both(choice.blind))
     _ = @path.pop()
   }
 }
 
 // Whether a choice leaves few enough words unseen, and might still beat the best layout so far.
-fn Search.is_promising(
+fn SmallSearch.is_promising(
   self,
   choice: Choice,
   confounded: WordSet,
@@ -210,4 +212,4 @@ fn Search.is_promising(
 
 fn Group.loss(self, words: WordSet) -> Loss { (words.limbs[@limb] & @words).count_ones() * @weight }
 
-fn Search.loss(self, words: WordSet) -> Loss { @groups.sum(group => group.loss(words)) }
+fn SmallSearch.loss(self, words: WordSet) -> Loss { @groups.sum(group => group.loss(words)) }

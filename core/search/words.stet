@@ -1,9 +1,9 @@
 // Every word of a small design, and the sets of them that a level can be blind to.
 
-import ./factors { Applied }
-import ./goal { FactorSet }
-import ./key { Row }
-import ./primes { prime_factors }
+import ../factors { Applied }
+import ../goal { FactorSet }
+import ../key { Row }
+import ../primes { prime_factors }
 
 pub const max_words = 256
 

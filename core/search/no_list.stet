@@ -1,14 +1,14 @@
-// The search that finds a first layout, for a design of any size. It knows nothing of a list or a
+// The search for a first layout, for a design of any size. It knows nothing of a list or a
 // fraction. It takes one prime and one row at a time, and tries the least harmful row first.
 
-import ./design { Problem }
-import ./factors { Applied }
-import ./key { Key, Row, Vector }
-import ./primes { digit_owners }
-import ./room
-import ./structure { Structure, union }
+import ./lookahead
+import ../design { Problem }
+import ../factors { Applied }
+import ../key { Key, Row, Vector }
+import ../primes { digit_owners }
+import ../structure { Structure, union }
 
-type Search {
+type NoListSearch {
   structure: read Structure,
   factors: [Applied],
   // The factor that each row is for.
@@ -17,27 +17,32 @@ type Search {
   dead_ends: Int = 0,
 }
 
-pub fn find_key(structure: Structure, factors: [Applied], prime: Int, max_dead_ends: Int) -> Key {
+pub fn key_without_list(
+  structure: Structure,
+  factors: [Applied],
+  prime: Int,
+  max_dead_ends: Int,
+) -> Key {
   claim if fails :search_gave_up(limit) { limit == max_dead_ends }
 
   // Factors on larger units have fewer digits to choose from, so they go first.
   owners = digit_owners(factors, prime).sorted_by(owner => factors[owner].levels.size)
 
-  var search = Search { structure, factors, owners, max_dead_ends }
-  search.complete(Key.of(structure, prime, [])) else fail Problem.no_layout(
+  var search = NoListSearch { structure, factors, owners, max_dead_ends }
+  search.add_balanced_rows(Key.of(structure, prime, [])) else fail Problem.no_layout(
     factors.filter(it => it.values.size % prime == 0).map(it => it.name)
   )
 }
 
 // Adds the remaining rows, trying the best first. Only a factor with several digits, on crossed
 // levels, can lead to a dead end.
-fn Search.complete(edit self, key: Key) -> Key? {
+fn NoListSearch.add_balanced_rows(edit self, key: Key) -> Key? {
   claim @max_dead_ends == old @max_dead_ends
   claim if fails :search_gave_up(limit) { limit == @max_dead_ends and @dead_ends > limit }
 
   factor = @owners.get(key.rows.size) else return key
   later = @owners[key.rows.size + 1..].map(owner => @factors[owner].levels)
-  reserved = try room.reserved(@structure, key.prime, key.rows.map(row => row.vector), later)
+  reserved = try lookahead.reserved(@structure, key.prime, key.rows.map(row => row.vector), later)
 
   var hopeless = Set<Vector>()
   for vector in @ranked_vectors(key, factor) {
@@ -45,7 +50,7 @@ fn Search.complete(edit self, key: Key) -> Key? {
     next = key.with_row(Row { factor, vector })
 
     // allow(may-not-terminate): each call adds a row, and a design has fewer than 64 of those.
-    if @complete(next) is some(found) { return found }
+    if @add_balanced_rows(next) is some(found) { return found }
     hopeless.extend(@equivalents(next, factor))
     @dead_ends += 1
     if @dead_ends > @max_dead_ends { fail Problem.search_gave_up(@max_dead_ends) }
@@ -56,7 +61,7 @@ fn Search.complete(edit self, key: Key) -> Key? {
 
 // Lists vectors that would leave the later rows no better off than the key's last row does. Those
 // only depend on which vectors are taken, and on what their own factor has at its innermost levels.
-fn Search.equivalents(self, key: Key, factor: Int) -> List<Vector> {
+fn NoListSearch.equivalents(self, key: Key, factor: Int) -> List<Vector> {
   innermost = @structure.innermost(@factors[factor].levels)
   own = Set.of(key.own_vectors(factor).map(vector => innermost.map(level => vector[level])))
   key.words
@@ -65,7 +70,7 @@ fn Search.equivalents(self, key: Key, factor: Int) -> List<Vector> {
 }
 
 // Lists the vectors that could be this factor's next row, with the least harmful first.
-fn Search.ranked_vectors(self, key: Key, factor: Int) -> List<Vector> {
+fn NoListSearch.ranked_vectors(self, key: Key, factor: Int) -> List<Vector> {
   levels = @factors[factor].levels
   var vectors = @candidates(key, levels)
 
@@ -84,7 +89,7 @@ fn Search.ranked_vectors(self, key: Key, factor: Int) -> List<Vector> {
 // Lists the vectors over these levels, leaving out those that only relabel units. At each level, a
 // vector either combines digits that are in use, or is the next unused digit alone. That digit then
 // makes the enclosing levels' coefficients irrelevant, so they stay 0.
-fn Search.candidates(self, key: Key, levels: [Int]) -> List<Vector> {
+fn NoListSearch.candidates(self, key: Key, levels: [Int]) -> List<Vector> {
   var vectors: List<Vector> = [List.filled(@structure.levels.size, 0)]
   for _, level in reverse levels {
     unused = key.unused[level]
@@ -107,7 +112,7 @@ fn Search.candidates(self, key: Key, levels: [Int]) -> List<Vector> {
 
 // Counts the levels by which each vector would push interactions out, for each number of factors in
 // them. So comparing two results spares the simplest interactions first.
-fn Search.harms(self, key: Key, factor: Int, vectors: [Vector]) -> List<List<Int>> {
+fn NoListSearch.harms(self, key: Key, factor: Int, vectors: [Vector]) -> List<List<Int>> {
   harmless = List.filled(@factors.size + 1, 0)
   orders = key.words.map(word => word.factors.count(other => other != factor) + 1)
   var harms = List.filled(vectors.size, harmless)
@@ -132,7 +137,7 @@ fn Search.harms(self, key: Key, factor: Int, vectors: [Vector]) -> List<List<Int
 // Lists the sets of levels at which a word has to match a row, for their interaction to lose one of
 // the factor's levels. That takes a match at the level and at all that are inside it. The loss is
 // counted once for each innermost level that matches too, and users' sheets depend on that.
-fn Search.cancellations(self, levels: [Int]) -> List<List<Int>> {
+fn NoListSearch.cancellations(self, levels: [Int]) -> List<List<Int>> {
   all_levels = List.filled_by(@structure.levels.size, at => at)
   levels.flat_map(level => {
     inside = all_levels.filter(other => @structure.crossing([other]).has(level))

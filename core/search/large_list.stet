@@ -1,18 +1,18 @@
-// Searches for a key that keeps the effects that matter, when there are too many keys to compare.
+// The search for a design that has a list, and too many layouts to compare.
 //
-// Like key.stet, it takes one prime and one row at a time, and tries the least harmful row first.
+// Like no_list.stet, it takes one prime and one row at a time, and tries the least harmful first.
 // It only skips rows that can't work or that relabel another, so if it runs out, there's no key.
 
-import ./design { Problem }
 import ./draft { Draft, Packed, Simplest, Space }
-import ./factors { Applied }
-import ./goal { FactorSet, own_levels }
-import ./key { Key }
-import ./primes { digit_count, digit_owners }
-import ./room
-import ./structure { LevelSet, Structure }
+import ./lookahead
+import ../design { Problem }
+import ../factors { Applied }
+import ../goal { FactorSet, own_levels }
+import ../key { Key }
+import ../primes { digit_count, digit_owners }
+import ../structure { LevelSet, Structure }
 
-type Search {
+type LargeListSearch {
   structure: read Structure,
   factors: [Applied],
   effects: read Set<FactorSet>,
@@ -35,7 +35,7 @@ const patience = 20
 type CutShort {}
 
 // Returns none only if there's no such key.
-pub fn keeping_key(
+pub fn key_for_large_list(
   structure: Structure,
   factors: [Applied],
   effects: Set<FactorSet>,
@@ -54,7 +54,7 @@ pub fn keeping_key(
   owners = digit_owners(factors, prime)
   spare = digit_count(fraction, prime)
   blame = List.filled(factors.size, 0)
-  var search = Search { structure, factors, effects, space, owners, spare, blame }
+  var search = LargeListSearch { structure, factors, effects, space, owners, spare, blame }
   if not search.has_room() { return none }
 
   // Going back a row at a time is slow to undo an early mistake. So the search starts again now and
@@ -67,7 +67,7 @@ pub fn keeping_key(
     })
 
     limit = min(search.dead_ends + search.dead_ends / 2 + patience, max_dead_ends)
-    found = search.complete(Draft.new(search.space), limit) catch CutShort {
+    found = search.add_keeping_rows(Draft.new(search.space), limit) catch CutShort {
       if search.dead_ends > max_dead_ends { fail Problem.search_gave_up(max_dead_ends) }
       continue
     }
@@ -77,14 +77,17 @@ pub fn keeping_key(
 }
 
 // Taking the best row each time can lead into a corner. It would mix up main effects with pairs for
-// 18 factors in 64 runs, where a foldover has room for 32. So this tries one, which makes only
+// 18 factors in 64 runs, where a foldover can take up to 32. So this tries one, which makes only
 // interactions of even numbers of factors constant, and keeps it if its resolution is higher.
-fn Search.improved(edit self, take first: Draft) -> Draft {
+fn LargeListSearch.improved(edit self, take first: Draft) -> Draft {
   resolution = first.resolution else return first
   if @space.prime != 2 or resolution % 2 == 0 { return first }
 
   @is_folding = true
-  found = @complete(Draft.new(@space), @dead_ends + patience) catch CutShort { return first }
+  found = @add_keeping_rows(Draft.new(@space), @dead_ends + patience) catch CutShort {
+    return first
+  }
+
   if found is some(folded) and folded.resolution is some(higher) and higher > resolution {
     folded
   } else {
@@ -93,11 +96,11 @@ fn Search.improved(edit self, take first: Draft) -> Draft {
 }
 
 // How many combinations the finished rows have.
-fn Search.span_size(self) -> Int { @space.prime.pow(@owners.size - @spare) }
+fn LargeListSearch.span_size(self) -> Int { @space.prime.pow(@owners.size - @spare) }
 
 // Whether the key and each stratum have as many vectors as the effects need. The search would only
 // find that they haven't by trying every way to hand them out.
-fn Search.has_room(self) -> Bool {
+fn LargeListSearch.has_room(self) -> Bool {
   var needed = Map<LevelSet, Int>()
   for effect in @effects {
     var words = 1
@@ -121,11 +124,11 @@ fn Search.has_room(self) -> Bool {
 }
 
 // Adds the remaining rows, trying the best first.
-fn Search.complete(edit self, draft: Draft, limit: Int) -> Draft? fails CutShort {
+fn LargeListSearch.add_keeping_rows(edit self, draft: Draft, limit: Int) -> Draft? fails CutShort {
   factor = @owners.get(draft.rows.size) else return draft
   later = @owners[draft.rows.size + 1..].map(owner => @factors[owner].levels)
   taken = draft.rows.map(row => row.vector)
-  reserved = try room.reserved(@structure, @space.prime, taken, later, @spare)
+  reserved = try lookahead.reserved(@structure, @space.prime, taken, later, @spare)
   partners = draft.partners(factor, @effects)
 
   var hopeless = Set<Packed>()
@@ -137,7 +140,7 @@ fn Search.complete(edit self, draft: Draft, limit: Int) -> Draft? fails CutShort
     if @owners.get(next.rows.size) != factor { next.close_factor() }
 
     // allow(may-not-terminate): each call adds a row, and a design has fewer than 128 of those.
-    if @complete(next, limit) is some(found) { return found }
+    if @add_keeping_rows(next, limit) is some(found) { return found }
 
     // Any other vector of the factor's own would only renumber its values.
     hopeless.extend(next.kept[[factor]])
@@ -150,8 +153,8 @@ fn Search.complete(edit self, draft: Draft, limit: Int) -> Draft? fails CutShort
 }
 
 // Lists the vectors that keep a factor's effects at their own levels. Those that only relabel units
-// are left out, as they are in key.stet.
-fn Search.candidates(
+// are left out, as they are in no_list.stet.
+fn LargeListSearch.candidates(
   self,
   draft: Draft,
   factor: Int,
@@ -185,7 +188,7 @@ fn Search.candidates(
 
 // Sorts vectors by the interactions that they would make constant, and then by those that they
 // would push out to larger units.
-fn Search.ranked(self, draft: Draft, factor: Int, vectors: [Packed]) -> List<Packed> {
+fn LargeListSearch.ranked(self, draft: Draft, factor: Int, vectors: [Packed]) -> List<Packed> {
   var confounded = List.filled(vectors.size, Simplest {})
   for level in @structure.innermost(@factors[factor].levels) {
     var matching = List.filled(draft.unused[level] + 1, Simplest {})

@@ -1,11 +1,11 @@
 import random
-import ./best { best_keys }
-import ./contrasts { Contrasts }
-import ./design as description { Design }
-import ./factors { apply_factors }
-import ./goal { goal_of }
-import ./primes { primes_of }
-import ../tests/designs { crowded_design, random_fraction, with_random_list }
+import ./small_design { keys_for_small_design }
+import ../contrasts { Contrasts }
+import ../design as description { Design }
+import ../factors { apply_factors }
+import ../goal { goal_of }
+import ../primes { primes_of }
+import ../../tests/designs { crowded_design, random_fraction, with_random_list }
 
 // Users only reach this search with large designs, where nothing else can say what's right.
 fn expect_same_verdict(request: Design) {
@@ -16,10 +16,10 @@ fn expect_same_verdict(request: Design) {
 
   primes = primes_of(factors)
   keys = primes.filter_map(
-    prime => keeping_key(structure, factors, effects, goal.fraction, prime, 10_000)
+    prime => key_for_large_list(structure, factors, effects, goal.fraction, prime, 10_000)
   )
   expect (keys.size == primes.size)
-    == (best_keys(structure, factors, effects, goal.fraction) is not none)
+    == (keys_for_small_design(structure, factors, effects, goal.fraction) is not none)
   if keys.size == primes.size {
     expect Contrasts.new(structure, factors, keys).keep(structure, factors, effects)
   }
