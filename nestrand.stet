@@ -7,12 +7,14 @@ import ./core/balance {
   all_combinations, are_first_values, combinations_in, gives_each, gives_just, is_balanced,
   is_combination,
 }
-import ./core/design { check_names }
+import ./core/design
 import ./core/factors { Applied, apply_factors, are_applied, check_balance, has_named_units }
 import ./core/goal { goal_of }
 import ./core/layout { Layout, are_values_at }
 import ./core/meaning { observations }
 import ./core/order { run_order, setup_count }
+import ./core/refusals/names { check_names }
+import ./core/refusals/problem
 import ./core/replication { counts_own_units, error_fits_units, is_fair, replication_of }
 import ./core/report { alias_table, error_label, replication_table, strata_table, total_label }
 import ./core/search/choosing { layout_with_list, layout_without_list }
@@ -26,7 +28,7 @@ pub type Design = design.Design
 pub type Effect = strata.Effect
 pub type Factor = design.Factor
 pub type Level = design.Level
-pub type Problem = design.Problem
+pub type Problem = problem.Problem
 pub type Replication = replication.Replication
 pub type Run = sheet.Run
 pub type RunSheet = sheet.RunSheet

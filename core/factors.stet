@@ -3,9 +3,10 @@
 import ./counting {
   divisor_of_a_count, has_no_repeats, product, product_counts_units, same_counts_same_units,
 }
-import ./design { Factor, Level, Problem }
-import ./looks { Distinct, look_of }
+import ./design { Factor, Level }
 import ./meaning { identifies, levels_named, units_named, varies }
+import ./refusals/names { check_values }
+import ./refusals/problem { Problem }
 import ./structure { LevelSet, Structure, find_level }
 
 // A factor, with the set of levels that identifies the units that receive it.
@@ -79,18 +80,6 @@ fn apply(structure: Structure, factor: Factor) -> Applied {
     values: factor.values,
     levels,
     is_hard_to_change: factor.is_hard_to_change,
-  }
-}
-
-// Checks that values can be told apart on a sheet.
-fn check_values(factor: Factor) {
-  var shown = Distinct.new()
-  for value in factor.values {
-    if look_of(value).is_empty() { fail Problem.blank_value(factor.name) }
-    if shown.add(value) is some(earlier) {
-      if earlier == value { fail Problem.duplicate_value(factor.name, value) }
-      fail Problem.lookalike_values(factor.name, earlier, value)
-    }
   }
 }
 

@@ -1,8 +1,9 @@
 // The effects that matter, which a layout has to keep.
 
-import ./design { Design, Problem }
+import ./design { Design }
 import ./factors { Applied }
 import ./primes { digit_count, primes_of }
+import ./refusals/problem { Problem }
 import ./structure { LevelSet, Structure, union }
 
 // The indexes of the factors in a main effect or an interaction, in ascending order.

@@ -4,10 +4,11 @@
 // observations that agree at some set of levels.
 
 import ./counting { has_no_repeats, product }
-import ./design { Level, Problem }
+import ./design { Level }
 import ./freedom { freedom_inside, is_inside, is_kind_of_unit }
 import ./meaning { have_own_names, lies_in, observations, units_in, varies }
 import ./numbering { are_positions_of, is_set_of, position_at, unit_number }
+import ./refusals/problem { Problem }
 
 // The indexes of the levels whose positions identify a kind of unit, in ascending order. With any
 // level, it has those that enclose it. It leaves out a level whose count is 1, since such a unit is

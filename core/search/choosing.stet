@@ -13,12 +13,12 @@ import ./large_list { key_for_large_list }
 import ./no_list { key_without_list }
 import ./small_design { Loss, is_small, keys_for_small_design, weight }
 import ../contrasts { Contrasts }
-import ../design { Problem }
 import ../factors { Applied }
 import ../goal { Goal }
 import ../key { Key }
 import ../layout { Layout }
 import ../primes { primes_of }
+import ../refusals/problem { Problem }
 import ../structure { Structure }
 
 pub fn layout_without_list(structure: Structure, factors: [Applied], max_dead_ends: Int) -> Layout {

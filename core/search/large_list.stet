@@ -5,11 +5,11 @@
 
 import ./draft { Draft, Packed, Simplest, Space }
 import ./lookahead
-import ../design { Problem }
 import ../factors { Applied }
 import ../goal { FactorSet, own_levels }
 import ../key { Key }
 import ../primes { digit_count, digit_owners }
+import ../refusals/problem { Problem }
 import ../structure { LevelSet, Structure }
 
 type LargeListSearch {

@@ -2,10 +2,10 @@
 // fraction. It takes one prime and one row at a time, and tries the least harmful row first.
 
 import ./lookahead
-import ../design { Problem }
 import ../factors { Applied }
 import ../key { Key, Row, Vector }
 import ../primes { digit_owners }
+import ../refusals/problem { Problem }
 import ../structure { Structure, union }
 
 type NoListSearch {

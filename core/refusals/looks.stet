@@ -3,7 +3,7 @@
 import unicode { format_table, is_default_ignorable }
 
 // Returns what a reader sees of some text. It's empty if there's nothing to see.
-pub fn look_of(text: Str) -> Text {
+fn look_of(text: Str) -> Text {
   var visible = ""
   for c in text.chars {
     if not is_default_ignorable(c) {
@@ -14,21 +14,29 @@ pub fn look_of(text: Str) -> Text {
   unicode.nfc(visible.trim())
 }
 
-// Texts that can all be told apart. A table prints every control character as the same sign, so two
-// that look different as they're written may not once they're printed. A tab and a space are the
-// other way round.
-pub type Distinct { by_look: Map<Text, Text> = Map(), by_printed_look: Map<Text, Text> = Map() }
+// Why a reader couldn't tell which text is meant.
+pub type Unclear = blank | repeated(Text) | lookalike(first: Text, second: Text)
 
-pub fn Distinct.new() -> Distinct { Distinct {} }
+// Finds the first text that's blank, or that could be taken for an earlier one. A table prints
+// every control character as the same sign, so two that look different as they're written may not
+// once they're printed. A tab and a space are the other way round.
+pub fn first_unclear(texts: [Text]) -> Unclear? {
+  claim if result is none { texts.all_distinct(text => text) }
 
-// Adds a text, or else returns the earlier one that it could be taken for.
-pub fn Distinct.add(edit self, text: Str) -> Text? {
-  look = look_of(text)
-  printed = look_of(format_table([[text]], []))
-  if (@by_look.get(look) else @by_printed_look.get(printed)) is some(earlier) { return earlier }
+  var by_look = Map<Text, Text>(), by_printed_look = Map<Text, Text>()
+  for text in texts {
+    look = look_of(text)
+    if look.is_empty() { return :blank }
 
-  @by_look[look] = text
-  @by_printed_look[printed] = text
+    printed = look_of(format_table([[text]], []))
+    if (by_look.get(look) else by_printed_look.get(printed)) is some(earlier) {
+      return if earlier == text { :repeated(text) } else { :lookalike(earlier, text) }
+    }
+
+    by_look[look] = text
+    by_printed_look[printed] = text
+  }
+
   none
 }
 
