@@ -3,18 +3,17 @@
 
 pub module
 
-import ./core/balance {
-  all_combinations, are_first_values, combinations_in, gives_each, gives_just, is_balanced,
-  is_combination,
-}
+import ./core/balance { gives_each, gives_just, is_balanced }
+import ./core/combinations { all_combinations, are_first_values, combinations_in, is_combination }
 import ./core/design
-import ./core/factors { Applied, apply_factors, are_applied, check_balance, has_named_units }
+import ./core/factors { Applied, apply_factors, are_applied, has_named_units }
 import ./core/goal { goal_of }
 import ./core/layout { Layout, are_values_at }
 import ./core/meaning { observations }
 import ./core/order { run_order, setup_count }
 import ./core/refusals/names { check_names }
 import ./core/refusals/problem
+import ./core/refusals/run_counts { check_run_counts }
 import ./core/replication { counts_own_units, error_fits_units, is_fair, replication_of }
 import ./core/report { alias_table, error_label, replication_table, strata_table, total_label }
 import ./core/search/choosing { layout_with_list, layout_without_list }
@@ -97,7 +96,7 @@ pub fn Plan.new(request: Design, max_dead_ends: Int = 10_000, max_runs: Int = 2_
   units = Structure.new(request.levels, max_runs)
   applied = apply_factors(units, request.factors)
   goal = goal_of(request)
-  check_balance(units, applied, request.fraction, request.runs_per_combination)
+  check_run_counts(units, applied, request.fraction, request.runs_per_combination)
   balanced = if goal is some(listed) {
     layout_with_list(units, applied, listed, max_dead_ends)
   } else {

@@ -1,3 +1,5 @@
+import ./combinations { all_combinations }
+
 fn two_by_two() -> List<Applied> {
   ["a", "b"].map(name => Applied {
     name,

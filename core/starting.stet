@@ -1,6 +1,6 @@
 // Starts a sheet with a combination that the user chooses, and leaves the rest to chance.
 
-import ./balance { are_first_values }
+import ./combinations { are_first_values }
 import ./factors { Applied }
 import ./layout { Layout, are_values_at }
 import ./shuffle { Shuffle }
