@@ -1,6 +1,7 @@
 import ./factors { apply_factors }
 import ./goal { goal_of }
 import ./key { Row }
+import ./refusals/capacity { effects_if_few_enough }
 import ../tests/helpers { design, factors_named, level, listing }
 
 // Two blocks of four plots, where A and B are the plot's two digits. `c` has C's coefficients.
@@ -9,7 +10,8 @@ fn keeps(c: List<Int>, entries: Str) -> Bool {
   request = listing(design(levels, factors_named("A B C", "plot"), 1), entries)
   structure = Structure.new(levels, 8)
   factors = apply_factors(structure, request.factors)
-  effects = goal_of(request)?.effects(structure, factors) else panic("the list fits")
+  goal = goal_of(request) else panic("it has a list")
+  effects = effects_if_few_enough(goal, structure, factors) else panic("the list fits")
 
   vectors: List<List<Int>> = [[0, 1], [0, 2], c]
   key = Key.of(structure, 2, List.filled_by(3, at => Row { factor: at, vector: vectors[at] }))

@@ -2,9 +2,8 @@
 
 import ./design { Design }
 import ./factors { Applied }
-import ./primes { digit_count, primes_of }
 import ./refusals/problem { Problem }
-import ./structure { LevelSet, Structure, union }
+import ./structure { LevelSet, union }
 
 // The indexes of the factors in a main effect or an interaction, in ascending order.
 pub type FactorSet = List<Int>
@@ -45,49 +44,8 @@ fn read_entry(request: Design, entry: [Text]) -> List<Int> {
 pub fn Goal.cut_to(self, count: Int) -> Goal { Goal { ..self, entries: @entries[..count] } }
 
 // Returns the main effects and the entries.
-fn Goal.listed(self, factors: [Applied]) -> List<List<Int>> {
+pub fn Goal.listed(self, factors: [Applied]) -> List<List<Int>> {
   List.filled_by(factors.size, at => List.filled(1, at)) + @entries
-}
-
-// Whether two effects that matter need more combinations than the fraction runs. They and the
-// effects within them are only independent if every combination of their factors is run equally
-// often. So for each prime, those factors can't have more digits than the fraction leaves.
-pub fn Goal.is_overfull(self, factors: [Applied]) -> Bool {
-  listed = @listed(factors)
-  primes_of(factors).filter(prime => @fraction % prime == 0).any(prime => {
-    digits = factors.map(factor => digit_count(factor.values.size, prime))
-    available = digits.sum() - digit_count(@fraction, prime)
-    listed.any(larger => {
-      // A list may be long, and the larger of two such effects takes over half of the digits.
-      taken = larger.sum(at => digits[at])
-      if 2 * taken <= available { return false }
-
-      var added = copy digits
-      for at in larger { added[at] = 0 }
-      listed.any(other => taken + other.sum(at => added[at]) > available)
-    })
-  })
-}
-
-// Returns the main effects, the entries and the interactions within those. A short list can stand
-// for billions of them, so this stops and returns none once they need more runs than there are.
-pub fn Goal.effects(self, structure: Structure, factors: [Applied]) -> Set<FactorSet>? {
-  var effects = Set<FactorSet>(), df = 0
-  for entry in @listed(factors) {
-    whole = entry.sorted()
-    if effects.has(whole) { continue }
-
-    var within: List<FactorSet> = [[]]
-    for factor in whole {
-      for larger in within.map(effect => effect + [factor]) {
-        if effects.add(larger) { df += effect_df(factors, larger) }
-        if df >= structure.run_count { return none }
-        within.push(larger)
-      }
-    }
-  }
-
-  effects
 }
 
 // Lists the two-factor interactions that don't matter, in the design's order.

@@ -8,6 +8,7 @@ import ./freedom { freedom_inside, is_inside, is_kind_of_unit, names_give_a_kind
 import ./goal { FactorSet, Goal, effect_df, own_levels }
 import ./layout { Layout, Term }
 import ./meaning { levels_named, units_in, units_named }
+import ./refusals/capacity { effects_if_few_enough }
 import ./structure { LevelSet, Structure }
 
 // The comparisons that are available among one kind of unit.
@@ -147,7 +148,8 @@ fn kept_by_stratum(
     every effect in listed { effect.df >= 0 }
   }
 
-  effects = goal.effects(structure, factors) else panic("the effects of a layout fit in it")
+  effects =
+    effects_if_few_enough(goal, structure, factors) else panic("the effects of a layout fit in it")
   var terms = Map<Term, Int>()
   for effect in effects {
     term = Term { levels: own_levels(factors, effect), factors: effect }

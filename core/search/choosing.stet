@@ -18,6 +18,7 @@ import ../goal { Goal }
 import ../key { Key }
 import ../layout { Layout }
 import ../primes { primes_of }
+import ../refusals/capacity { effects_if_few_enough, two_effects_overfill }
 import ../refusals/problem { Problem }
 import ../structure { Structure }
 
@@ -96,9 +97,9 @@ pub fn layout_with_list(
 fn search(structure: Structure, factors: [Applied], goal: Goal, max_dead_ends: Int) -> Layout? {
   claim if fails :search_gave_up(limit) { limit == max_dead_ends }
 
-  if goal.is_overfull(factors) { return none }
+  if two_effects_overfill(goal, factors) { return none }
 
-  effects = try goal.effects(structure, factors)
+  effects = try effects_if_few_enough(goal, structure, factors)
   if is_small(structure, factors, goal.fraction) {
     return Layout { keys: try keys_for_small_design(structure, factors, effects, goal.fraction) }
   }
@@ -137,6 +138,6 @@ fn reason(structure: Structure, factors: [Applied], goal: Goal, max_dead_ends: I
 }
 
 fn meets(structure: Structure, factors: [Applied], goal: Goal, layout: Layout) -> Bool {
-  effects = goal.effects(structure, factors) else return false
+  effects = effects_if_few_enough(goal, structure, factors) else return false
   Contrasts.new(structure, factors, layout.keys).keep(structure, factors, effects)
 }

@@ -9,8 +9,9 @@ import ../factors { Applied }
 import ../goal { FactorSet, own_levels }
 import ../key { Key }
 import ../primes { digit_count, digit_owners }
+import ../refusals/capacity { effects_overfill_key }
 import ../refusals/problem { Problem }
-import ../structure { LevelSet, Structure }
+import ../structure { Structure }
 
 type LargeListSearch {
   structure: read Structure,
@@ -45,6 +46,8 @@ pub fn key_for_large_list(
 ) -> Key? {
   claim if fails :search_gave_up(limit) { limit == max_dead_ends }
 
+  if effects_overfill_key(structure, factors, effects, fraction, prime) { return none }
+
   var mentions = List.filled(factors.size, 0)
   for effect in effects {
     for at in effect { mentions[at] += 1 }
@@ -55,7 +58,6 @@ pub fn key_for_large_list(
   spare = digit_count(fraction, prime)
   blame = List.filled(factors.size, 0)
   var search = LargeListSearch { structure, factors, effects, space, owners, spare, blame }
-  if not search.has_room() { return none }
 
   // Going back a row at a time is slow to undo an early mistake. So the search starts again now and
   // then, with the factors that got stuck at the front, and a larger share of the dead ends.
@@ -97,31 +99,6 @@ fn LargeListSearch.improved(edit self, take first: Draft) -> Draft {
 
 // How many combinations the finished rows have.
 fn LargeListSearch.span_size(self) -> Int { @space.prime.pow(@owners.size - @spare) }
-
-// Whether the key and each stratum have as many vectors as the effects need. The search would only
-// find that they haven't by trying every way to hand them out.
-fn LargeListSearch.has_room(self) -> Bool {
-  var needed = Map<LevelSet, Int>()
-  for effect in @effects {
-    var words = 1
-    for at in effect {
-      words *= @space.prime.pow(@owners.count(owner => owner == at)) - 1
-    }
-
-    needed.get_or_insert(own_levels(@factors, effect), 0) += words
-  }
-
-  if needed.values().sum() >= @span_size() { return false }
-  needed.all((levels, words) => {
-    innermost = @structure.innermost(levels)
-    var vectors = 1
-    for level in levels {
-      vectors *= @space.sizes[level] - if innermost.has(level) { 1 } else { 0 }
-    }
-
-    words <= vectors
-  })
-}
 
 // Adds the remaining rows, trying the best first.
 fn LargeListSearch.add_keeping_rows(edit self, draft: Draft, limit: Int) -> Draft? fails CutShort {

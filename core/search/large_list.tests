@@ -5,6 +5,7 @@ import ../design as description { Design }
 import ../factors { apply_factors }
 import ../goal { goal_of }
 import ../primes { primes_of }
+import ../refusals/capacity { effects_if_few_enough }
 import ../../tests/designs { crowded_design, random_fraction, with_random_list }
 
 // Users only reach this search with large designs, where nothing else can say what's right.
@@ -12,7 +13,7 @@ fn expect_same_verdict(request: Design) {
   structure = Structure.new(request.levels, Int.max_value())
   factors = apply_factors(structure, request.factors)
   goal = goal_of(request) else panic("it has a list")
-  effects = goal.effects(structure, factors) else return
+  effects = effects_if_few_enough(goal, structure, factors) else return
 
   primes = primes_of(factors)
   keys = primes.filter_map(
