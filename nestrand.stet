@@ -9,15 +9,17 @@ import ./core/design
 import ./core/factors { Applied, apply_factors, are_applied, has_named_units }
 import ./core/goal { goal_of }
 import ./core/layout { Layout, are_values_at }
-import ./core/meaning { observations }
+import ./core/meaning { keeps_units_whole, lists_each_once, observations }
 import ./core/order { run_order, setup_count }
 import ./core/refusals/names { check_names }
 import ./core/refusals/problem
 import ./core/refusals/run_counts { check_run_counts }
 import ./core/replication { counts_own_units, error_fits_units, is_fair, replication_of }
 import ./core/report { alias_table, error_label, replication_table, strata_table, total_label }
+import ./core/run_lemmas { constant_units_are_whole }
+import ./core/runs { sheet_of }
 import ./core/search/choosing { layout_with_list, layout_without_list }
-import ./core/sheet { keeps_units_whole, lists_each_once, order_heading, sheet_of }
+import ./core/sheet { order_heading }
 import ./core/shuffle { Shuffle }
 import ./core/starting { is_first_unknown, shuffle_starting_with }
 import ./core/strata { fit_their_units, strata_of }
@@ -219,6 +221,6 @@ fn Plan.checked_sheet(self, arrangement: Shuffle) -> RunSheet {
     panic("the layout isn't balanced")
   }
 
-  proof sheet.constant_units_are_whole(shuffled.runs, @request, @factors)
+  proof constant_units_are_whole(shuffled.runs, @request, @factors)
   shuffled
 }

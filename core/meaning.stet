@@ -1,7 +1,33 @@
-// What a design says, in its author's terms. The claims are stated with these, so they mustn't call
-// any of the package's code.
+// What a design says, and what its sheet has to do, in its author's terms. The claims are stated
+// with these, so they mustn't call any of the package's code.
 
-import ./design { Level }
+import ./design { Design, Level }
+import ./sheet { Run }
+
+// Every unit is on the sheet exactly once, and nothing else is.
+pub spec fn lists_each_once(runs: [Run], levels: [Level]) -> Bool {
+  (every run in runs { is_observation(levels, run.units) }) and every units: List<Int> {
+    if is_observation(levels, units) { runs.count(run => run.units == units) == 1 }
+  }
+}
+
+// One oven, one temperature: two runs have the same value of a factor if they have the same
+// position at the levels that it's applied to, and at all that those are within.
+pub spec fn keeps_units_whole(runs: [Run], request: Design) -> Bool {
+  every a in runs {
+    every b in runs {
+      every at, factor in request.factors {
+        if every level in 0..request.levels.size {
+          if identifies(request.levels, level, factor.applied_to) {
+            a.units.get(level) == b.units.get(level)
+          }
+        } {
+          a.values.get(at) is some(value) and b.values.get(at) == value
+        }
+      }
+    }
+  }
+}
 
 // Whether each unit of the level `inner` lies in one unit of the level `outer`.
 pub spec fn lies_in(levels: [Level], inner: Int, outer: Int) -> Bool {
