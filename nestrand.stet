@@ -165,16 +165,21 @@ pub fn Plan.setups(self) -> Map<Text, Int> {
   Map.of(@factors, factor => (factor.name, setup_count(@units, order, factor)))
 }
 
+// What holds for each of a plan's sheets, with a start or without.
+spec fn Plan.is_carried_out_by(self, shuffled: RunSheet) -> Bool {
+  shuffled.runs.size == @run_count
+    and shuffled.levels == @request.levels.map(level => level.name)
+    and shuffled.factors == @request.factors.map(factor => factor.name)
+    and lists_each_once(shuffled.runs, @request.levels)
+    and keeps_units_whole(shuffled.runs, @request)
+    and gives_just(shuffled.runs, @combinations(), @runs_per_combination)
+    and (if @fraction == 1 { gives_each(shuffled.runs, @factors, @runs_per_combination) })
+}
+
 // Shuffles the layout. The same design and seed always give the same sheet, so draw a fresh seed
 // for each experiment, and keep it with the results.
 pub fn Plan.randomize(self, seed: Int) -> RunSheet {
-  claim result.runs.size == @run_count
-  claim result.levels == @request.levels.map(level => level.name)
-  claim result.factors == @request.factors.map(factor => factor.name)
-  claim lists_each_once(result.runs, @request.levels)
-  claim keeps_units_whole(result.runs, @request)
-  claim gives_just(result.runs, @combinations(), @runs_per_combination)
-  claim if @fraction == 1 { gives_each(result.runs, @factors, @runs_per_combination) }
+  claim @is_carried_out_by(result)
 
   @checked_sheet(Shuffle.new(@units, seed))
 }
@@ -184,16 +189,7 @@ pub fn Plan.randomize(self, seed: Int) -> RunSheet {
 // usual sheet does, it's that one. In a fraction, `start` has to be one of `combinations()`.
 pub fn Plan.randomize_starting_with(self, seed: Int, start: [Text]) -> RunSheet fails StartProblem {
   claim if succeeds { result.runs[0].values == start }
-  claim if succeeds {
-    result.runs.size == @run_count
-      and result.levels == @request.levels.map(level => level.name)
-      and result.factors == @request.factors.map(factor => factor.name)
-      and lists_each_once(result.runs, @request.levels)
-      and keeps_units_whole(result.runs, @request)
-      and gives_just(result.runs, @combinations(), @runs_per_combination)
-      and (if @fraction == 1 { gives_each(result.runs, @factors, @runs_per_combination) })
-  }
-
+  claim if succeeds { @is_carried_out_by(result) }
   claim if not is_combination(start, @factors) { fails }
   claim if fails :wrong_value_count(given, needed) {
     given == start.size and needed == @request.factors.size and given != needed
@@ -207,13 +203,7 @@ pub fn Plan.randomize_starting_with(self, seed: Int, start: [Text]) -> RunSheet 
 }
 
 fn Plan.checked_sheet(self, arrangement: Shuffle) -> RunSheet {
-  claim result.runs.size == @run_count
-  claim result.levels == @request.levels.map(level => level.name)
-  claim result.factors == @request.factors.map(factor => factor.name)
-  claim lists_each_once(result.runs, @request.levels)
-  claim keeps_units_whole(result.runs, @request)
-  claim gives_just(result.runs, @combinations(), @runs_per_combination)
-  claim if @fraction == 1 { gives_each(result.runs, @factors, @runs_per_combination) }
+  claim @is_carried_out_by(result)
   claim are_values_at(result.runs[0].values, @factors, @layout, arrangement.first_source())
 
   shuffled = sheet_of(@units, @factors, @layout, arrangement)
