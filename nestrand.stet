@@ -54,8 +54,6 @@ pub type Plan {
   factors: List<Applied>,
   layout: Layout,
   has_list: Bool,
-  // The limit that the search had, so that a test can see the default.
-  max_dead_ends: Int,
 }
   claim @units.levels == @request.levels
   claim are_applied(@request.levels, @request.factors, @factors)
@@ -125,7 +123,6 @@ pub fn Plan.new(request: Design, max_dead_ends: Int = 10_000, max_runs: Int = 2_
     factors: applied,
     layout: balanced,
     has_list: goal is not none,
-    max_dead_ends,
   }
 }
 

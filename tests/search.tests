@@ -2,7 +2,7 @@
 
 import nestrand { Design, Factor, Level, Plan }
 import random
-import ./helpers { design, factor, level, problem_of, refusal_of }
+import ./helpers { design, factor, level, numbered_factors, problem_of, refusal_of }
 
 // Gives a factor of two values to each of these places.
 fn pairs_at(places: [Str]) -> List<Factor> {
@@ -120,6 +120,21 @@ test "the search may meet as many dead ends as the caller allows" {
   expect Plan.new(request, max_dead_ends: 3) fails :search_gave_up(3)
   expect Plan.new(request, max_dead_ends: 4) succeeds
   expect refusal_of(request) == "accepted"
+}
+
+test "by default, the search gives up after 10,000 dead ends" {
+  set_time_limit(120s)
+
+  // No regular fraction of 128 runs keeps every pair of 12 factors, but counting can't show that.
+  var pairs = List<List<Text>>()
+  for second in 0..12 {
+    for first in 0..second { pairs.push(["f{first}", "f{second}"]) }
+  }
+
+  request = design([level("pot", 128)], numbered_factors(12, "pot"), 1)
+  expect Plan.new(Design { ..request, interactions: pairs, fraction: 32 }) fails :search_gave_up(
+    10_000
+  )
 }
 
 test "a square of size 2 has no room for a second factor" {
