@@ -15,16 +15,14 @@
 12. No accepted value prints as an empty cell, and no two values of a factor print the same.
 
 ## Other rules
-- A design states one run count for all of its combinations. If the units don't give exactly that, it's refused, and nothing is rounded or left empty.
 - A design with several faults is refused for the first of them. Its names are checked first, and then its levels, each factor in turn, the fraction, the list, the run count, and last whether it has a layout.
 - A design may have no factors, but a factor needs at least two values.
 - A flagged design still gets a run sheet.
 - A level with a count of 1 is the same thing as the unit around it. It has no stratum, and a factor that's applied to it is replicated by that larger unit.
-- Levels and factors share one set of names with "run order", "error" and "total", so one of those is refused as already in use. A value may be any of them.
+- Levels and factors share one set of names, and a reserved name is refused as already in use. Only names are reserved, so a value may be "error".
 - `within`, `applied_to` and the list have to spell a name exactly. Naming a level again in `within` or `applied_to` changes nothing.
 - Two names or values are encodings of the same letters if they're the same in Unicode's NFC, so the ohm sign is a capital omega. Spaces inside them aren't merged, so "r ye" and "r  ye" differ.
 - A refusal names an entry of the list as it was written. The tables name an effect or an alias with its factors in the design's order.
-- The search gives up if it can't tell which entry is the first that can't be kept, even when it knows that the whole list can't be.
 - `max_dead_ends` is allowed afresh for each prime, and for each start of the list that's tried to find the entry at fault. Looking for a better layout uses none of them.
 - An interaction that's split over several strata is listed in each, with its share.
 - With a list, the report has an error line for every level, even one with no effects.
@@ -32,4 +30,3 @@
 - The sheet goes through the levels of hard-to-change factors first, starting with the factor that has the fewest units, or the first listed in a tie. That one is kept together, and so is each later one whose units lie inside those of all before it. So one may be split up for another that's split up anyway.
 - A setup is counted for each visit to a unit, even if the unit before had the same value.
 - A start with the wrong number of values is refused for that, whatever the values are.
-- CSV cells are written exactly, with nothing added to stop a spreadsheet from reading one as a formula.
