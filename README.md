@@ -183,7 +183,7 @@ Adding a list doesn't change your sheets, if there's no fraction and their layou
 - **The search gave up.** It fails with `:search_gave_up` after 10,000 dead ends, or the number that you give in `Plan.new(design, max_dead_ends: n)`. There may still be a layout, and it never says falsely that there's none. It also gives up if it knows that a list can't be kept, but can't tell which entry to name.
 - **There are too many runs.** A sheet is held in memory, so more than 2,000,000 runs fail with `:over_max_runs`. To raise or lower that limit, write `Plan.new(design, max_runs: n)`. A fraction also has to fit in an Int, so the largest for factors of two values is 2⁶².
 - **A name is reserved.** No level or factor can be called "run order", "error" or "total", which the sheet and the report use.
-- **Names, or a factor's values, can't be told apart.** They're compared as they look. Invisible characters (Unicode's default ignorable ones) are left out, any white space counts as a plain space, spaces at the ends are dropped, and an accented letter is the same however it's encoded. One with nothing left is refused as blank. Two that come out the same, or that `table()` prints the same, are refused with a reason that shows the difference, as in `"rye" and "rye<U+200E>"`.
+- **Names, or a factor's values, can't be told apart.** They're compared as they look. Invisible characters (Unicode's default ignorable ones) are left out, any white space counts as a plain space, spaces at the ends are dropped, and an accented letter is the same however it's encoded. One with nothing left is refused as blank. Two that come out the same, or that do once `table()` has printed them, are refused with a reason that shows the difference, as in `"rye" and "rye<U+200E>"`.
 
 Letters that merely resemble each other are accepted, such as Latin "a" and Cyrillic "а", so those are yours to watch for. So are characters that may show as nothing though Unicode doesn't list them as invisible, such as the blank Braille pattern.
 
